@@ -1,0 +1,99 @@
+// Reads a code checker's output.
+import ./spacing
+
+pub type LineNumber = Size where it >= 1
+
+pub data Warning { line: LineNumber, column: Size? = none, message: Text }
+
+// A warning, and its file as the checker spelled it.
+pub data Listed { path: Text, warning: Warning }
+
+pub data Listing { warnings: List<Listed> = [], other_lines: List<Text> = [] }
+
+// Checkers also print excerpts, notes and totals. Those end up in `other_lines`.
+pub fn parse(lines: [Text]) -> Listing {
+  var listing = Listing {}
+  for line in lines {
+    if parse_line(line) is some(listed) {
+      listing.warnings.push(listed)
+    } else if not line.is_blank() {
+      listing.other_lines.push(line)
+    }
+  }
+
+  listing
+}
+
+// Reads `path:line: message` or `path:line:column: message`.
+fn parse_line(text: Str) -> Listed? {
+  (path, some(after_path)) = text.cut(':') else return none
+  (digits, some(after_line)) = after_path.cut(':') else return none
+  if path.is_empty() or path[0].is_space() { return none }
+
+  // Some checkers put a warning about a whole file on line 0.
+  line = max(try parse_number(digits), 1)
+  (column, message) = split_column(after_line)
+  if message.is_empty() or is_note(message) { return none }
+  Listed { path, warning: Warning { line, column, message } }
+}
+
+fn split_column(text: Str) -> (Size?, Str) {
+  (digits, rest) = text.cut(':')
+  if rest is some(message) and parse_number(digits) is some(column) {
+    return (column, message.trim())
+  }
+
+  (none, text.trim())
+}
+
+fn parse_number(digits: Str) -> Size? { Size.of(try digits.parse_digits(10)) }
+
+// A compiler's note explains the warning before it. One that ends with a rule's name in brackets,
+// as ShellCheck's do, is a warning in its own right.
+fn is_note(message: Str) -> Bool { message.starts_with("note:") and not message.ends_with("]") }
+
+// Returns the message without the line numbers that it mentions, as in "first defined on line 12"
+// or "see a.c:12:3". Those change when unrelated lines are inserted, and the warning doesn't.
+pub fn gist(message: Str) -> Text {
+  var words = List<Text>(), follows_line = false
+  for word in message.words() {
+    is_line_number = follows_line and word[0].is_digit()
+    words.push(if is_line_number { without_digits(word) } else { without_position(word) })
+
+    // A list such as "lines 7, 8 and 9" goes on.
+    follows_line = is_word_for_line(word)
+      or (is_line_number and word.trim_chars(",").parse_digits(10) is not none)
+      or (follows_line and word == "and")
+  }
+
+  words.join(" ")
+}
+
+const punctuation = ascii_set("([:")
+
+fn is_word_for_line(word: Str) -> Bool {
+  word.trim_chars(punctuation).lower_ascii() is "line" | "lines"
+}
+
+// Turns "a.c:12:3" into "a.c::".
+fn without_position(word: Str) -> Text {
+  (name, some(position)) = word.cut(':') else return word
+  if name.has('.') { "{name}:{without_digits(position)}" } else { word }
+}
+
+fn without_digits(text: Str) -> Text {
+  text.bytes.filter(byte => not byte.is_digit()).into_text() else panic("only ASCII was removed")
+}
+
+// Returns the message without its numbers and quoted names, which leaves the rule that was broken.
+pub fn rule(message: Str) -> Text {
+  plain = message.replace("‘", "'").replace("’", "'")
+  var kept = List<u8>(), quoted_until = 0
+  for at, byte in plain.bytes {
+    if at < quoted_until { continue }
+    if byte is '\'' | '"' | '`' { quoted_until = spacing.end_of_quote(plain, at) }
+    kept.push(byte)
+  }
+
+  without_digits(kept.utf8() else panic("only whole characters were removed"))
+}
