@@ -22,6 +22,9 @@ pub spec fn inserts_no_copy(places: [Size], long: [Text], text: Text) -> Bool {
 // it doesn't fit, no line has a place.
 pub fn certain_places(short: [Text], long: [Text]) -> List<Size?> {
   claim result.size == short.size
+  claim every at in 0..short.size {
+    if result[at] is some(place) { place < long.size and long[place] == short[at] }
+  }
 
   // A line is only ever placed where it really went.
   claim every places: [Size], at: Size {

@@ -1,0 +1,35 @@
+// Aligns the old and the new text of a file.
+import ./fit { inserts_no_copy, is_fit }
+import ./landmarks
+
+// Returns where each old line is now. That's none if it was changed or removed, or if its match is
+// ambiguous. The lines should have had their spacing squeezed out.
+pub fn follow(before: [Text], after: [Text]) -> List<Size?> {
+  claim result.size == before.size
+
+  // A line is only ever followed to an equal one.
+  claim every at in 0..before.size {
+    if result[at] is some(place) { place < after.size and after[place] == before[at] }
+  }
+
+  // Inserting lines, anywhere, never loses a line unless one of them is a copy of it.
+  claim every places: [Size], at: Size {
+    if at < before.size
+        and is_fit(places, before, after)
+        and inserts_no_copy(places, after, before[at]) {
+      result[at] == places[at]
+    }
+  }
+
+  certain = fit.certain_places(before, after)
+  if certain.all(place => place is not none) { return certain }
+
+  // The search by landmarks isn't proved, so it only fills the blanks, and its answers are checked.
+  var followed = copy certain
+  for move in landmarks.find_moves(before, after) {
+    if before[move.from] != after[move.to] { panic("a line was matched with a different one") }
+    if followed[move.from] is none { followed[move.from] = move.to }
+  }
+
+  followed
+}

@@ -1,0 +1,84 @@
+// Each character stands for a line, and a space for a blank one.
+fn as_lines(text: Str) -> List<Text> { text.char_list().map(char => "{char}".trim()) }
+
+// Returns where each x went.
+fn follow_x(before: Str, after: Str) -> List<Size?> {
+  followed = follow(as_lines(before), as_lines(after))
+  var places = List<Size?>()
+  for at, byte in before.bytes {
+    if byte == 'x' { places.push(followed[at]) }
+  }
+
+  places
+}
+
+test "a line is followed past insertions, removals and edits" {
+  expect follow_x("axb", "nnaxb") == [3]
+  expect follow_x("aaxb", "xb") == [0]
+  expect follow_x("axb", "cxd") == [1]
+}
+
+test "a line that occurs once is followed wherever it moves" {
+  expect follow_x("axbcd", "cdaxb") == [3]
+  expect follow_x("xab", "abx") == [2]
+}
+
+test "a line that was changed or removed isn't followed" {
+  expect follow_x("axb", "ayb") == [none]
+  expect follow_x("axbxc", "aybxc") == [none, 3]
+}
+
+test "repeated lines are told apart by the lines around them" {
+  expect follow_x("axbxcd", "nxaxbxc") == [3, 5]
+  expect follow_x("axbcxd", "cxdaxb") == [4, 1]
+}
+
+test "removing one copy and adding another doesn't shift the rest" {
+  expect follow_x("axbcxd", "cxdexf") == [none, 1]
+}
+
+test "repeated lines keep their order among edited ones" {
+  expect follow_x("axbxc", "dxexf") == [1, 3]
+}
+
+test "lines that repeat elsewhere can be landmarks within their stretch" {
+  expect follow_x("pqrsapxqrxsb", "pqrsarxspxqb") == [9, 6]
+}
+
+test "a match is ambiguous when a line is doubled, or one of a pair is removed" {
+  expect follow_x("axb", "axxb") == [none]
+  expect follow_x("axxb", "axb") == [none, none]
+  expect follow_x("axb", "axbaxb") == [none]
+}
+
+// So few different lines make repeats common.
+type Line = a | b | c | d | x | blank
+
+fn texts(lines: [Line]) -> List<Text> {
+  lines.map(line => if line is :blank { "" } else { line.name })
+}
+
+test "no two lines are followed to the same place" (before: List<Line>, after: List<Line>) {
+  places = follow(texts(before), texts(after)).filter_map(place => place)
+  expect Set.of(places).size == places.size
+}
+
+test "insertions above a line don't lose it when the end of the file changes too" (
+  lines: List<(Line, Line?)>,
+  old_end: List<Line>,
+  new_end: List<Line>,
+) {
+  var before = List<Text>(), after = List<Text>(), flagged = List<(Size, Size)>()
+  for (line, inserted) in lines {
+    if inserted is some(extra) and extra is not :x { after.extend(texts([extra])) }
+    if line is :x { flagged.push((before.size, after.size)) }
+    before.extend(texts([line]))
+    after.extend(texts([line]))
+  }
+
+  // What's below has lines of its own, or more of those that are above.
+  before.extend(["end"] + texts(old_end) + texts(old_end))
+  after.extend(["end"] + texts(new_end) + texts(new_end))
+  followed = follow(before, after)
+  for (from, to) in flagged { expect followed[from] == to }
+}

@@ -1,0 +1,103 @@
+// Works out where lines went in a file that was edited in any way. A *landmark* is a line that the
+// old and the new text each have exactly once. It's followed wherever it moves, and repeated lines
+// are told apart by the landmarks around them.
+import ./fit
+import ./unique
+
+// A line's position in the old text and in the new one.
+pub data Move { from: Size, to: Size }
+
+// The positions from `start` up to `end`, without `end`.
+data Span { start: Size, end: Size } where start <= end
+
+// Part of the old text, and the part of the new one that took its place.
+data Stretch { before: Span, after: Span }
+
+// A repeated line may be a landmark within a smaller stretch. Each level reads the whole text
+// again, and real code needs two or three.
+const max_levels = 8
+
+pub fn find_moves(before: [Text], after: [Text]) -> List<Move> {
+  whole = Stretch {
+    before: Span { start: 0, end: before.size },
+    after: Span { start: 0, end: after.size },
+  }
+
+  moves_within(before, after, whole, max_levels)
+}
+
+fn moves_within(before: [Text], after: [Text], stretch: Stretch, levels: Size) -> List<Move> {
+  old_lines = before[stretch.before.start..stretch.before.end]
+  new_lines = after[stretch.after.start..stretch.after.end]
+  landmarks = stretch.placed(as_moves(unique.partners(old_lines, new_lines)))
+  if landmarks.is_empty() or levels == 0 { return stretch.placed(in_order(old_lines, new_lines)) }
+
+  var moves = copy landmarks
+  for gap in stretch.gaps_between(landmarks) {
+    moves.append(moves_within(before, after, gap, levels - 1))
+  }
+
+  moves
+}
+
+fn as_moves(places: [Size?]) -> List<Move> {
+  var moves = List<Move>()
+  for from, place in places {
+    if place is some(to) { moves.push(Move { from, to }) }
+  }
+
+  moves
+}
+
+// Turns positions within the stretch into positions in the whole texts.
+fn Stretch.placed(self, moves: [Move]) -> List<Move> {
+  moves.map(move => Move { from: @before.start + move.from, to: @after.start + move.to })
+}
+
+// Returns the stretch between each two landmarks that are neighbors in both texts. The ends of this
+// stretch count as landmarks.
+fn Stretch.gaps_between(self, landmarks: [Move]) -> List<Stretch> {
+  new_places = landmarks.map(landmark => landmark.to).sorted()
+  var gaps = List<Stretch>(), start = Move { from: @before.start, to: @after.start }
+  for end in landmarks + [Move { from: @before.end, to: @after.end }] {
+    next_in_new = new_places.get(new_places.partition_point(place => place < start.to))
+    if start.from < end.from and end.to == (next_in_new else @after.end) {
+      gaps.push(Stretch {
+        before: Span { start: start.from, end: end.from },
+        after: Span { start: start.to, end: end.to },
+      })
+    }
+
+    start = Move { from: end.from + 1, to: end.to + 1 }
+  }
+
+  gaps
+}
+
+// With no landmark, only the order of the lines is left to go by. That settles a line if the lines
+// that both texts have were only added to, or only removed from, and it could have gone to one
+// place.
+fn in_order(before: [Text], after: [Text]) -> List<Move> {
+  old_shared = positions_also_in(before, after)
+  new_shared = positions_also_in(after, before)
+  old_lines = old_shared.map(at => before[at])
+  new_lines = new_shared.map(at => after[at])
+  moves = if old_lines.size <= new_lines.size {
+    as_moves(fit.certain_places(old_lines, new_lines))
+  } else {
+    as_moves(fit.certain_places(new_lines, old_lines))
+      .map(back => Move { from: back.to, to: back.from })
+  }
+
+  moves.map(move => Move { from: old_shared[move.from], to: new_shared[move.to] })
+}
+
+fn positions_also_in(lines: [Text], others: [Text]) -> List<Size> {
+  known = Set.of(others)
+  var positions = List<Size>()
+  for at, line in lines {
+    if known.has(line) { positions.push(at) }
+  }
+
+  positions
+}
