@@ -51,6 +51,24 @@ test "a match is ambiguous when a line is doubled, or one of a pair is removed" 
   expect follow_x("axb", "axbaxb") == [none]
 }
 
+test "a repeated line stays with its paragraph" {
+  expect follow_x("ax bx c", "bx ax c") == [4, 1]
+  expect follow_x("ax c", "ax bx c") == [1]
+  expect follow_x("a xc", "a xb xc") == [5]
+  expect follow_x("ax bx c", "ax c") == [1, none]
+}
+
+test "a line that's inserted in a moved paragraph doesn't lose the lines below it" {
+  expect follow_x("ax bx c", "bnx anx c") == [6, 2]
+}
+
+test "a match is ambiguous when the lines above and below disagree" {
+  expect follow_x("axc", "ax bxc") == [none]
+  expect follow_x("axbxc", "axc") == [none, none]
+  expect follow_x("ax b", "axx b") == [none]
+  expect follow_x("ax b", "ax ax b") == [none]
+}
+
 // So few different lines make repeats common.
 type Line = a | b | c | d | x | blank
 
@@ -81,4 +99,40 @@ test "insertions above a line don't lose it when the end of the file changes too
   after.extend(["end"] + texts(new_end) + texts(new_end))
   followed = follow(before, after)
   for (from, to) in flagged { expect followed[from] == to }
+}
+
+// Only its first line is its own. Its body is made of the same few lines as all the others.
+data Function { body: List<Line>, new_rank: u8, is_new: Bool }
+
+// Returns the file's lines, and for each its function's number and its position in that function.
+fn write_out(functions: [(Int, Function)]) -> (List<Text>, List<(Int, Int)>) {
+  var lines = List<Text>(), identities = List<(Int, Int)>()
+  for (number, function) in functions {
+    for at, line in ["fn f{number}"]
+        + texts(function.body.filter(line => line is not :blank))
+        + [""] {
+      lines.push(line)
+      identities.push((number, at))
+    }
+  }
+
+  (lines, identities)
+}
+
+test "every line stays with its function as functions are reordered, and added or removed" (
+  functions: List<Function>,
+  is_undone: Bool,
+) {
+  numbered = List.filled_by(functions.size, at => (Int(at), functions[at]))
+  fewer = write_out(numbered.filter(((_, function)) => not function.is_new))
+  more = write_out(numbered.sorted_by(((_, function)) => function.new_rank))
+  ((before, old_identities), (after, new_identities)) = if is_undone {
+    (more, fewer)
+  } else {
+    (fewer, more)
+  }
+
+  for at, place in follow(before, after) {
+    if not before[at].is_empty() { expect place == new_identities.find(old_identities[at]) }
+  }
 }

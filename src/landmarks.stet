@@ -23,7 +23,8 @@ pub fn find_moves(before: [Text], after: [Text]) -> List<Move> {
     after: Span { start: 0, end: after.size },
   }
 
-  moves_within(before, after, whole, max_levels)
+  moves = moves_within(before, after, whole, max_levels)
+  moves + uncontested(moves_by_paragraph(before, after, moves))
 }
 
 fn moves_within(before: [Text], after: [Text], stretch: Stretch, levels: Size) -> List<Move> {
@@ -100,4 +101,62 @@ fn positions_also_in(lines: [Text], others: [Text]) -> List<Size> {
   }
 
   positions
+}
+
+// A line that's still unmatched may share a paragraph with one that's matched, as the last lines of
+// a function do when it's moved. The matched lines above and below it each get a say.
+fn moves_by_paragraph(before: [Text], after: [Text], settled: [Move]) -> List<Move> {
+  old_loose = loose_lines(before, settled.map(move => move.from))
+  new_loose = loose_lines(after, settled.map(move => move.to))
+  var offers = List<Move>()
+  for move in settled {
+    if before[move.from].is_empty() { continue }
+    above = Stretch {
+      before: run_above(old_loose, move.from),
+      after: run_above(new_loose, move.to),
+    }
+
+    below = Stretch {
+      before: run_below(old_loose, move.from),
+      after: run_below(new_loose, move.to),
+    }
+
+    for stretch in [above, below] {
+      if stretch.before.start == stretch.before.end { continue }
+      offers.append(moves_within(before, after, stretch, max_levels))
+    }
+  }
+
+  offers
+}
+
+// Says of each line whether it's neither matched nor blank.
+fn loose_lines(lines: [Text], matched: [Size]) -> List<Bool> {
+  var is_loose = lines.map(line => not line.is_empty())
+  for at in matched { is_loose[at] = false }
+  is_loose
+}
+
+fn run_above(is_loose: [Bool], at: Size) -> Span {
+  var start = at
+  while start > 0 and is_loose[start - 1] { start -= 1 }
+  Span { start, end: at }
+}
+
+fn run_below(is_loose: [Bool], at: Size) -> Span {
+  var end = at + 1
+  while end < is_loose.size and is_loose[end] { end += 1 }
+  Span { start: at + 1, end }
+}
+
+// Drops the offers that disagree about an old line or a new one, since those matches are ambiguous.
+fn uncontested(offers: [Move]) -> List<Move> {
+  distinct_offers = Set.of(offers).keys()
+  var for_old = Map<Size, Int>(), for_new = Map<Size, Int>()
+  for offer in distinct_offers {
+    for_old.increment(offer.from)
+    for_new.increment(offer.to)
+  }
+
+  distinct_offers.filter(offer => for_old.get(offer.from) == 1 and for_new.get(offer.to) == 1)
 }
