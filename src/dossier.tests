@@ -1,0 +1,107 @@
+import time { Date }
+import ./helpers { annotated }
+import ./verdicts { Verdict }
+
+const day = Date { year: 2027, month: 1, day: 6 }
+const excuse = Verdict { choice: :excuse, judged_on: day }
+
+fn Dossier.next(self, marked: [Str]) -> Update {
+  (lines, found) = annotated(marked)
+  @updated(lines, found)
+}
+
+fn all_excused(marked: [Str]) -> Dossier {
+  fresh = Dossier { path: "a.py" }.next(marked).dossier
+  Dossier { ..fresh, cases: fresh.cases.map(each => Case { ..each, verdict: excuse }) }
+}
+
+fn Update.excused(self) -> List<Bool> { @dossier.cases.map(each => each.verdict == excuse) }
+
+fn Update.gone_code(self) -> List<Text> { @gone.map(each => each.code) }
+
+test "verdicts follow their lines, and a new warning has none" {
+  update = all_excused(["x <- bad", "y <- bad"]).next(["z <- bad", "y <- bad", "x <- bad"])
+  expect update.excused() == [false, true, true] and update.gone.is_empty()
+  expect update.dossier.cases.map(each => each.warning.line) == [1, 2, 3]
+}
+
+test "an altered warning is asked about with a reminder, and isn't reported as gone" {
+  update = all_excused(["x=1 <- bad"]).next(["x=2 <- bad"])
+  reminder = Earlier { doubt: :line_changed, code: "x=1", message: "bad", verdict: excuse }
+  expect update.excused() == [false] and update.gone.is_empty()
+  expect update.dossier.cases[0].earlier == reminder
+
+  // The reminder lasts until the question is answered.
+  expect update.dossier.next(["x=2 <- bad"]).dossier.cases[0].earlier == reminder
+  expect update.dossier.next(["x=3 <- bad"]).dossier.cases[0].earlier == reminder
+}
+
+test "a warning that disappears is reported once, judged or not" {
+  update = all_excused(["x <- bad", "y <- bad", "z <- bad"]).next(["y", "z <- bad", "w <- other"])
+  expect update.gone_code() == ["x", "y"]
+  expect update.dossier.next(["y", "z <- bad", "w"]).gone_code() == ["w"]
+}
+
+test "when one of two copies goes, one is reported and the other is asked about" {
+  update = all_excused(["x <- bad", "x <- bad"]).next(["x <- bad"])
+  expect update.excused() == [false] and update.gone_code() == ["x"]
+}
+
+test "a verdict survives runs that leave its warning out, while its line stays" {
+  quiet = all_excused(["x <- bad", "y <- bad"]).next(["new", "x", "y2"]).dossier.next(["x", "y2"])
+  expect quiet.dossier.next(["new", "x <- bad", "y <- bad"]).excused() == [true, false]
+}
+
+test "a list from before an edit loses no verdict" {
+  judged = all_excused(["import a <- 'a' is unused", "import b <- 'b' is unused"])
+  stale = judged.next(["new <- 'a' is unused", "import a <- 'b' is unused", "import b"]).dossier
+  expect stale.next(["new", "import a <- 'a' is unused", "import b <- 'b' is unused"]).excused()
+    == [true, true]
+}
+
+table Line  | text: Str {
+  plain_a   | "a"
+  plain_x   | "x"
+  blank     | ""
+  flagged_x | "x <- bad"
+  spaced_x  | " x <- bad"
+  twice_x   | "x <- bad <- bad"
+  other_x   | "x <- worse"
+  flagged_y | "y <- bad"
+}
+
+fn marked_lines(lines: [Line]) -> List<Str> { lines.map(line => line.text) }
+
+test "a run with nothing changed changes nothing" (first: List<Line>, second: List<Line>) {
+  dossier = all_excused(marked_lines(first)).next(marked_lines(second)).dossier
+  expect dossier.next(marked_lines(second)) == Update { dossier, gone: [] }
+}
+
+test "no verdict is ever duplicated, over many runs" (first: List<Line>, runs: List<List<Line>>) {
+  // Each verdict has a date of its own.
+  var dossier = all_excused(marked_lines(first))
+  for at, edit each in dossier.cases {
+    each.verdict = Verdict { ..excuse, judged_on: Date.from_day_number(at) }
+  }
+
+  for run in runs {
+    dossier = dossier.next(marked_lines(run)).dossier
+    dates = (dossier.cases + dossier.dormant).filter_map(each => each.verdict?.judged_on)
+    expect Set.of(dates).size == dates.size
+  }
+}
+
+test "every old warning is carried, asked about again or reported" (
+  first: List<Line>,
+  second: List<Line>,
+) {
+  before = all_excused(marked_lines(first))
+  update = before.next(marked_lines(second))
+  cases = update.dossier.cases
+  accounted =
+    cases.count(each => each.verdict is not none or each.earlier is not none) + update.gone.size
+
+  // Several new warnings can be ambiguous matches of one old one.
+  ambiguous = cases.count(each => each.earlier?.doubt == :ambiguous)
+  expect accounted - max(ambiguous - 1, 0) <= before.cases.size <= accounted
+}

@@ -1,0 +1,47 @@
+// What the maintainer has decided about a warning, and when that has to be decided again.
+import json { Json }
+import time { Date }
+import ./successors { Doubt }
+import ./warnings { Warning }
+
+pub type Choice = fix | excuse | wait(until: Date)
+
+pub data Verdict { choice: Choice, judged_on: Date }
+
+// The verdict on the warning that this one took the place of. It's only a reminder.
+pub data Earlier { doubt: Doubt, code: Text, message: Text, verdict: Verdict }
+
+pub data Case { warning: Warning, verdict: Verdict? = none, earlier: Earlier? = none }
+
+pub Case is Json
+
+pub type Standing = queued | to_fix | excused | waiting
+
+pub fn Case.standing(self, today: Date) -> Standing {
+  // The question is asked if there's no verdict or the wait is over, and never otherwise.
+  claim (result is :queued)
+    == (@verdict is none
+      or (@verdict?.choice is some(:wait(until)) and until.day_number() <= today.day_number()))
+
+  // Nothing is excused unless somebody excused it.
+  claim (result is :excused) == (@verdict?.choice == :excuse)
+
+  verdict = @verdict else return :queued
+  match verdict.choice {
+    :fix => :to_fix
+    :excuse => :excused
+    :wait(until) => if time.days_between(today, until) > 0 { :waiting } else { :queued }
+  }
+}
+
+test "a wait is over on its last date, and other verdicts never expire" {
+  day = Date { year: 2027, month: 1, day: 6 }
+  until = Date { year: 2027, month: 2, day: 5 }
+  unjudged = Case { warning: Warning { line: 1, message: "bad" } }
+  waiting = Case { ..unjudged, verdict: Verdict { choice: :wait(until), judged_on: day } }
+  to_fix = Case { ..unjudged, verdict: Verdict { choice: :fix, judged_on: day } }
+  expect unjudged.standing(day) == :queued
+  expect waiting.standing(Date { ..until, day: 4 }) == :waiting
+    and waiting.standing(until) == :queued
+  expect to_fix.standing(Date { ..day, year: 9999 }) == :to_fix
+}
