@@ -1,0 +1,60 @@
+// Keeps the dossiers in a folder, with a JSON file for each. A file has its verdicts and the text
+// that they're about, and is replaced whole, so a crash can't leave those out of step.
+import codec
+import io
+import json
+import sha256
+import system
+import ./dossier { Dossier }
+
+pub type Failure = in_use | damaged(name: Text, reason: Text)
+
+Failure is Shown {
+  fn text(self) -> LogLine {
+    match self {
+      :in_use => "another copy of this program is using them"
+      :damaged(name, reason) => "{name} is damaged: {system.unquoted_line(reason)}"
+    }
+  }
+}
+
+// Creates the folder if need be, and keeps other runs out until the result is dropped.
+pub fn lock(folder: Path) -> io.Lock {
+  io.make_folders(folder)
+  io.lock("{folder}/", wait: 0s) catch io.Error { reason: :busy, .. } { fail Failure.in_use }
+}
+
+// Returns the dossiers by their paths. A damaged one stops the run, since carrying on would
+// overwrite it.
+pub fn load(folder: Path) -> Map<Text, Dossier> {
+  var dossiers = Map<Text, Dossier>()
+  for name in io.list_names(folder) {
+    if not is_file_name(name) { continue }
+    bytes = io.read("{folder}/{name}")
+    saved = json.decode_saved<Dossier>(bytes) catch e { fail Failure.damaged(name, "{e}") }
+    if file_name(saved.path) != name {
+      fail Failure.damaged(name, "its name doesn't go with its path")
+    }
+
+    dossiers[saved.path] = saved
+  }
+
+  dossiers
+}
+
+pub fn save(folder: Path, saved: Dossier) {
+  path: Path = "{folder}/{file_name(saved.path)}"
+  if saved.cases.is_empty() and saved.dormant.is_empty() { return io.remove(path) }
+  io.save(path, json.pretty(json.encode(saved)) + "\n")
+}
+
+const digest_bytes = 16
+
+// A source file's path may be too long for a name, so its hash is used.
+fn file_name(source_path: Str) -> Text {
+  "{codec.hex(sha256.sha256(source_path)[..digest_bytes])}.json"
+}
+
+fn is_file_name(name: Str) -> Bool {
+  name.strip_suffix(".json") is some(stem) and codec.from_hex(stem)?.size == digest_bytes
+}
