@@ -5,6 +5,12 @@ pub type LineNumber = Size where it >= 1
 
 pub data Warning { line: LineNumber, column: Size? = none, message: Text }
 
+pub fn Warning.position_in(self, path: Str) -> Text {
+  if @column is some(column) { "{path}:{@line}:{column}" } else { "{path}:{@line}" }
+}
+
+pub fn Warning.listed_as(self, path: Str) -> Text { "{@position_in(path)}: {@message}" }
+
 // A warning, and its file as the checker spelled it.
 pub data Listed { path: Text, warning: Warning }
 
