@@ -4,22 +4,35 @@ import extra/term_ui as ui
 import extra/tui { Style }
 import ./context
 import ./desk { CaseId, Desk }
+import ./findings
 import ./verdicts { Choice, Standing, Verdict }
 import ./wording
 
 pub type WaitDays = Int where it >= 1
 
+table Tab | title: Str | when_empty: Str                                  | standing: Standing? {
+  queue   | "Queue"    | "Nothing is left to judge."                      | :queued
+  to_fix  | "To fix"   | "No warning is marked to fix."                   | :to_fix
+  excused | "Excused"  | "No warning is excused."                         | :excused
+  waiting | "Waiting"  | "No warning is waiting."                         | :waiting
+  gone    | "Gone"     | "No warning has disappeared since the last run." | none
+  skipped | "Skipped"  | "Every line of the list was used."               | none
+}
+
 data Notice { text: Text, is_problem: Bool = false }
 
 pub type Screen {
   wait_days: WaitDays,
-  selected: Size = 0,
-  scroll: Int = 0,  // of the source text, from the flagged line
+  tab: Tab = :queue,
+  selected: List<Size> = List.filled(Tab.all.size, 0),  // the row in each tab
+  scroll: Int = 0,                                      // of the source text, from the flagged line
   scrolled_case: CaseId? = none,
   notice: Notice? = none,
 }
 
 pub fn Screen.new(wait_days: WaitDays) -> Screen { Screen { wait_days } }
+
+fn Screen.row(self) -> edit Size { @selected[Int(@tab)] }
 
 const problem_style = Style { color: :red, bold: true }
 
@@ -32,16 +45,17 @@ const case_columns = [
 // This runs again after every key, so the state changes only inside a handler.
 pub fn show(edit screen: Screen, edit desk: Desk, today: Date) {
   show_progress(desk)
-  show_cases(edit screen, edit desk, :queued, today)
-  if desk.can_undo() and ui.is_pressed(:char('u'), help: "undo") { undo(edit screen, edit desk) }
-  if ui.is_pressed(:char('q'), help: "quit") { ui.quit() }
+  show_tabs(edit screen, desk)
+  ui.column(height: :fill, () => show_tab(edit screen, edit desk, today))
+  if desk.can_undo() and ui.is_pressed(:char('u')) { undo(edit screen, edit desk) }
+  if ui.is_pressed(:char('q')) { ui.quit() }
 
   notice = screen.notice else Notice { text: "" }
   ui.label(
     notice.text,
     style: if notice.is_problem { problem_style } else { Style { color: :green } },
   )
-  ui.key_help()
+  ui.label(key_help(screen, desk), style: Style { dim: true })
 }
 
 fn show_progress(desk: Desk) {
@@ -53,24 +67,66 @@ fn show_progress(desk: Desk) {
   })
 }
 
+fn show_tabs(edit screen: Screen, desk: Desk) {
+  titles = Tab.all.map(tab => "{tab.title} {row_count(desk, tab)}")
+  var chosen = Size(Int(screen.tab))
+  ui.tabs("tabs", titles.map(title => title[..]), edit chosen, takes_focus: false)
+  screen.tab = Tab.all[chosen]
+}
+
+fn row_count(desk: Desk, tab: Tab) -> Size {
+  if tab.standing is some(standing) { return desk.ids(standing).size }
+  if tab is :gone {
+    desk.survey.gone.size
+  } else {
+    desk.survey.unreadable.size + desk.survey.other_lines.size
+  }
+}
+
+fn show_tab(edit screen: Screen, edit desk: Desk, today: Date) {
+  if row_count(desk, screen.tab) == 0 {
+    show_empty(screen.tab.when_empty)
+  } else if screen.tab.standing is some(standing) {
+    show_cases(edit screen, edit desk, standing, today)
+  } else if screen.tab is :gone {
+    findings.show_gone(desk.survey.gone, edit screen.row())
+  } else {
+    findings.show_skipped(desk.survey, edit screen.row())
+  }
+}
+
+// The widgets' own keys belong here too, so `ui.key_help` won't do.
+fn key_help(screen: Screen, desk: Desk) -> Text {
+  var keys = List<Text>()
+  if screen.tab.standing is some(standing) and not desk.ids(standing).is_empty() {
+    keys.extend([
+      "f fix",
+      "e excuse",
+      "w wait {screen.wait_days.with_noun("day", "days")}",
+      "[] scroll",
+    ])
+  }
+
+  if desk.can_undo() { keys.push("u undo") }
+  (keys + ["↑↓ pick", "←→ tab", "q quit"]).join("  ")
+}
+
 fn show_cases(edit screen: Screen, edit desk: Desk, standing: Standing, today: Date) {
   ids = desk.ids(standing)
-  if ids.is_empty() { return show_empty("Nothing is left to judge.") }
-
-  screen.selected = ui.table_list(
+  screen.row() = ui.table_list(
     "cases",
     case_columns,
     ids.size,
-    screen.selected,
+    screen.row(),
     height: :percent(30),
     (row, column) => { ui.label(case_cell(desk, ids[row], column)) },
   )
 
-  id = ids[screen.selected]
+  id = ids[screen.row()]
   show_case(edit screen, desk, id)
-  if ui.is_pressed(:char('f'), help: "fix") { judge(edit screen, edit desk, id, :fix, today) }
-  if ui.is_pressed(:char('e'), help: "excuse") { judge(edit screen, edit desk, id, :excuse, today) }
-  if ui.is_pressed(:char('w'), help: "wait {screen.wait_days.with_noun("day", "days")}") {
+  if ui.is_pressed(:char('f')) { judge(edit screen, edit desk, id, :fix, today) }
+  if ui.is_pressed(:char('e')) { judge(edit screen, edit desk, id, :excuse, today) }
+  if ui.is_pressed(:char('w')) {
     if today.plus_days(screen.wait_days) is some(until) {
       judge(edit screen, edit desk, id, :wait(until), today)
     } else {
@@ -130,7 +186,10 @@ fn undo(edit screen: Screen, edit desk: Desk) {
     return
   }
 
-  screen.selected = desk.ids(:queued).find(id) else panic("only queued cases are judged")
+  standing = desk.case(id).standing(desk.opened_on)
+  screen.tab =
+    Tab.all.first_where(tab => tab.standing == standing) else panic("each standing has a tab")
+  screen.row() = desk.ids(standing).find(id) else panic("each case is listed under its standing")
   screen.notice = Notice { text: "Took back the verdict on {position(desk, id)}." }
 }
 

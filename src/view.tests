@@ -7,6 +7,8 @@ import ./survey
 with Fs, Disk, FileInfo, FileControl = FakeDisk.new()
 
 const day = Date { year: 2027, month: 1, day: 6 }
+const right = "\x1b[C"
+const left = "\x1b[D"
 const down = "\x1b[B"
 
 fn write_project(
@@ -92,6 +94,36 @@ test "it says why it's asking again" {
     "ambiguous",
     "may be a warning that was to fix",
   ])
+}
+
+test "a verdict can be changed in its tab, and undo goes back there" {
+  write_project()
+  expect has_all(screen_after("fe{right}"), [
+    "Queue 1", "To fix 1", "Excused 1", "It's to fix", "> 1 │",
+  ])
+  expect has_all(screen_after("{right}w"), [
+    "To fix 0",
+    "Waiting 1",
+    "No warning is marked to fix.",
+  ])
+  expect has_all(screen_after("{right}{right}f{left}{left}u"), [
+    "Excused 1", "It's excused", "> 2 │",
+  ])
+}
+
+test "the Gone tab has each warning that disappeared, with its verdict and its line" {
+  write_project()
+  _ = screen_after("f")
+  write_project("x=1\ny=2\n", "a.py:1: cramped\na.py:2: cramped")
+  expect has_all(screen_after("{right.repeat(4)}e"), [
+    "Gone 1", "to fix", "unused", "import os", "0 of 2",
+  ])
+}
+
+test "the Skipped tab says why" {
+  write_project(list: "Checking...\nb.py:1: bad")
+  expect has_all(screen_after(right.repeat(5)), ["Skipped 2", "b.py:1: bad", "no such file"])
+  expect has_all(screen_after(right.repeat(5) + down), ["Checking...", "isn't a warning"])
 }
 
 test "a verdict that can't be saved leaves the question on the screen" {

@@ -48,3 +48,9 @@ pub fn explain(shown: Case, code: Str, today: Date) -> Text {
   if earlier.code.trim() != code.trim() { text.add("\nOld line: {earlier.code.trim()}") }
   text
 }
+
+// What had been decided about a warning that has disappeared.
+pub fn describe_past(former: Case) -> Text {
+  verdict = former.verdict else return "not judged"
+  describe_choice(verdict.choice)
+}

@@ -1,0 +1,49 @@
+// The tabs that are only for reading: what has disappeared, and what couldn't be asked about.
+import extra/term_ui as ui
+import extra/tui { Style }
+import ./dossier { Gone }
+import ./survey { Skipped, Survey }
+import ./wording
+
+const gone_columns = [
+  ui.TableColumn { title: "Was", width: :fit },
+  ui.TableColumn { title: "Place", width: :at_most(40) },
+  ui.TableColumn { title: "Warning" },
+]
+
+pub fn show_gone(all: [Gone], edit selected: Size) {
+  require not all.is_empty()
+
+  selected = ui.table_list("gone", gone_columns, all.size, selected, (row, column) => {
+    gone = all[row]
+    ui.label(match column {
+      0 => wording.describe_past(gone.former)
+      1 => "{gone.path}:{gone.former.warning.line}"
+      else => gone.former.warning.message
+    })
+  })
+
+  Gone { path, former, code } = all[selected]
+  show_detail(former.warning.position_in(path), former.warning.message, "Old line: {code.trim()}")
+}
+
+pub fn show_skipped(survey: Survey, edit selected: Size) {
+  count = survey.unreadable.size + survey.other_lines.size
+  selected = ui.list("skipped", count, selected, row => ui.label(skipped_at(survey, row).text))
+  skipped = skipped_at(survey, selected)
+  show_detail("Skipped", skipped.text, "Why: {skipped.reason}")
+}
+
+fn skipped_at(survey: Survey, row: Size) -> Skipped {
+  survey.unreadable.get(row) else Skipped {
+    text: survey.other_lines[row - survey.unreadable.size],
+    reason: "it isn't a warning of the form FILE:LINE: MESSAGE",
+  }
+}
+
+fn show_detail(title: Str, heading: Str, detail: Str) {
+  ui.panel(title, height: :fixed(8), () => {
+    ui.column(height: :at_most(3), () => ui.text(heading, style: Style { bold: true }))
+    ui.text(detail, style: Style { color: :cyan })
+  })
+}
