@@ -8,6 +8,7 @@ import terminal
 import time { Date }
 import extra/term_ui as ui
 import ./desk { Desk }
+import ./report
 import ./store
 import ./survey
 import ./view { Screen, WaitDays }
@@ -67,6 +68,12 @@ fn run(options: Options) -> ui.Ending {
 
   var desk = open_desk(options.warnings.path(), folder)
   ending = run_on_screen(edit desk, options.wait)
+
+  // The report comes before the save, so that if it's lost, the next run makes it again.
+  io.write_stdout(report.summary(desk)) catch e {
+    fail Failure { message: "can't print the report: {e}" }
+  }
+
   desk.close() catch e {
     fail Failure { message: "can't save this run's warnings: {e}" }
   }

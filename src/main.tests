@@ -46,6 +46,55 @@ test "verdicts last from run to run as lines move" with scenarios {
   })
 }
 
+test "warnings that have disappeared are reported at the end, once" with scenarios {
+  with_project(() => {
+    first = start("list", "0 of 2 judged")
+    press(first, "f", "1 of 2 judged")
+    quit(first)
+    expect screen(first).trim() == "1 to judge, 1 to fix, 0 excused, 0 waiting, 0 gone"
+
+    write_file("list", "")
+    second = start("list", "Gone 2")
+    quit(second)
+    expect screen(second).trim().lines() == [
+      "Gone (to fix): a.py:1: unused",
+      "Gone (not judged): a.py:2: cramped",
+      "0 to judge, 0 to fix, 0 excused, 0 waiting, 2 gone",
+    ]
+
+    quit(start("list", "Gone 0"))
+
+    // The checker had only crashed, and the verdict is still there.
+    write_file("list", "a.py:1: unused\n")
+    quit(start("list", "To fix 1"))
+  })
+}
+
+test "it warns of a list that's out of date, has another format or names a missing file"
+    with scenarios {
+  with_project(() => {
+    _ = tasks.sleep(1m)
+    write_file("a.py", "new\nimport os\nx=1\n")
+    quit(start("list", "a.py is newer than the list"))
+    write_file("list", "a.py(1,1): unused")
+    quit(start("list", "No line of the list has the form"))
+    write_file("list", "b.py:1: unused")
+    quit(start("list", "Skipped 1 warning."))
+  })
+}
+
+test "a message can't send escape sequences to the terminal" with scenarios {
+  with_project(() => {
+    write_file("list", "a.py:1: bad \x1b]0;title\x07")
+    first = start("list", "0 of 1 judged")
+    quit(first)
+    write_file("list", "")
+    second = start("list", "Gone 1")
+    quit(second)
+    expect not (first.terminal_output() + second.terminal_output()).contains("\x1b]0;title")
+  })
+}
+
 test "a wait lasts as long as --wait says" with scenarios {
   with_project(() => {
     first = start("list --wait 2", "wait 2 days")

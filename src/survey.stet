@@ -15,6 +15,7 @@ pub data Survey {
   gone: List<Gone> = [],
   unreadable: List<Skipped> = [],  // one for each warning whose file couldn't be used
   other_lines: List<Text> = [],
+  has_warnings: Bool = false,
   newer_files: List<Text> = [],  // changed since the list was written, so its lines may be wrong
 }
 
@@ -25,7 +26,11 @@ type Unusable { reason: Text }
 pub fn take_survey(list: Path, saved: Map<Text, Dossier>) -> Survey {
   listing = warnings.parse(split_lines(io.read(list)))
   listed_at = io.stat(list)?.modified
-  var survey = Survey { other_lines: listing.other_lines }
+  var survey = Survey {
+    other_lines: listing.other_lines,
+    has_warnings: not listing.warnings.is_empty(),
+  }
+
   var by_path = survey.group_by_path(listing.warnings)
   for path, _ in saved { _ = by_path.get_or_insert(path, []) }
 

@@ -5,6 +5,7 @@ import extra/tui { Style }
 import ./context
 import ./desk { CaseId, Desk }
 import ./findings
+import ./report
 import ./verdicts { Choice, Standing, Verdict }
 import ./wording
 
@@ -45,6 +46,7 @@ const case_columns = [
 // This runs again after every key, so the state changes only inside a handler.
 pub fn show(edit screen: Screen, edit desk: Desk, today: Date) {
   show_progress(desk)
+  for caution in report.cautions(desk.survey) { ui.label(caution, style: Style { color: :yellow }) }
   show_tabs(edit screen, desk)
   ui.column(height: :fill, () => show_tab(edit screen, edit desk, today))
   if desk.can_undo() and ui.is_pressed(:char('u')) { undo(edit screen, edit desk) }

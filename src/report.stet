@@ -1,0 +1,48 @@
+// What's left on the terminal once the screen has closed.
+import printf
+import ./desk { Desk }
+import ./survey { Survey }
+import ./wording
+
+pub fn summary(desk: Desk) -> Text {
+  var lines = List<Text>()
+  for gone in desk.survey.gone {
+    lines.push(
+      "Gone ({wording.describe_past(gone.former)}): {gone.former.warning.listed_as(gone.path)}"
+    )
+  }
+
+  lines.extend(cautions(desk.survey))
+  lines.push(
+    [
+      "{desk.ids(:queued).size} to judge",
+      "{desk.ids(:to_fix).size} to fix",
+      "{desk.ids(:excused).size} excused",
+      "{desk.ids(:waiting).size} waiting",
+      "{desk.survey.gone.size} gone",
+    ].join(", ")
+  )
+
+  // A checker's messages can quote the code, escape sequences and all.
+  lines.map(line => printf.replace_control_chars(line) + "\n").join("")
+}
+
+// Returns the reasons to doubt that the queue is the whole story.
+pub fn cautions(survey: Survey) -> List<Text> {
+  var found = List<Text>()
+  if survey.unreadable.first() is some(first) {
+    found.push(
+      "Skipped {survey.unreadable.size.with_noun("warning", "warnings")}. The first: {first.reason}."
+    )
+  }
+
+  if survey.newer_files.first() is some(path) {
+    found.push("{path} is newer than the list, so its lines may be wrong. Run the checker again.")
+  }
+
+  if not survey.has_warnings and not survey.other_lines.is_empty() {
+    found.push("No line of the list has the form FILE:LINE: MESSAGE.")
+  }
+
+  found
+}
