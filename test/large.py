@@ -1,0 +1,110 @@
+#!/usr/bin/env python3
+"""Judges two thousand warnings in the built program, edits every file, and runs it again."""
+import fcntl
+import glob
+import json
+import os
+import pty
+import random
+import select
+import struct
+import subprocess
+import termios
+import time
+
+FILES, FUNCTIONS = 50, 20  # Each function has two warnings.
+random.seed(1)
+
+
+def function(name):
+    """Returns (line, label) pairs. A flagged line has a label, which the program never sees."""
+    return [
+        (f"def {name}(x):", None),
+        ("    y = eval(x)", f"{name}.eval"),
+        ("    try:", None),
+        (f"        run_{name}(y)", None),
+        ("    except:", f"{name}.except"),
+        ("        pass", None),
+        ("", None),
+    ]
+
+
+def write(project):
+    """Writes the sources and the list, and returns the label of each (path, line number)."""
+    labels, listing = {}, []
+    for path, functions in sorted(project.items()):
+        lines = [line for each in functions for line in each]
+        with open(path, "w") as source:
+            source.writelines(text + "\n" for text, _ in lines)
+        for number, (_, label) in enumerate(lines, 1):
+            if label:
+                labels[path, number] = label
+                listing.append(f"{path}:{number}:5: do not use {label.split('.')[1]}\n")
+    with open("list", "w") as warnings:
+        warnings.writelines(listing)
+    return labels
+
+
+def run(keys):
+    """Types the keys and then q, and returns the lines of the report."""
+    terminal, device = pty.openpty()
+    fcntl.ioctl(terminal, termios.TIOCSWINSZ, struct.pack("HHHH", 24, 80, 0, 0))
+    child = subprocess.Popen([os.environ["PROGRAM"], "list"], stdin=device, stdout=device)
+    os.close(device)
+    output, unsent, started = b"", keys.encode() + b"q", time.monotonic()
+    try:
+        while select.select([terminal], [], [], 120)[0]:
+            try:
+                output += os.read(terminal, 1 << 16)
+            except OSError:  # The program has closed the terminal.
+                break
+            if unsent and b"q quit" in output:
+                unsent = unsent[os.write(terminal, unsent):]
+        assert child.wait(10) == 0
+    finally:
+        child.kill()
+    print(f"{len(keys)} keys took {time.monotonic() - started:.2f} s")
+    after_screen = output.decode().rsplit("\x1b[?1049l", 1)[1]
+    return after_screen.splitlines()
+
+
+def saved_choices(labels):
+    choices = {}
+    for name in glob.glob(".judged/*.json"):
+        with open(name) as saved:
+            dossier = json.load(saved)
+        for case in dossier["cases"]:
+            label = labels[dossier["path"], case["warning"]["line"]]
+            choices[label] = case.get("verdict", {}).get("choice")
+    return choices
+
+
+project = {
+    f"m{file}.py": [function(f"f{file}_{number}") for number in range(FUNCTIONS)]
+    for file in range(FILES)
+}
+labels = write(project)
+keys = "".join(random.choice("fe") for _ in labels)
+expected = {label: {"f": "fix", "e": "excuse"}[key] for label, key in zip(labels.values(), keys)}
+assert len(expected) == 2000
+assert run(keys)[-1].endswith("0 waiting, 0 gone")
+assert saved_choices(labels) == expected
+
+for path, functions in project.items():
+    edited, fixed, *others = functions
+    edited[1] = ("    y = eval(x + z)", edited[1][1])
+    expected[edited[1][1]] = None
+    del expected[fixed[4][1]]
+    fixed[4] = ("    except OSError:", None)
+    for each in others:
+        each[:] = [(text.replace("    ", "\t").replace(" = ", "="), label) for text, label in each]
+        each.insert(random.randrange(len(each)), (f"\tlog({random.random()})", None))
+    functions.append(function(f"new_{path[:-3]}"))
+    expected.update((label, None) for _, label in functions[-1] if label)
+    random.shuffle(functions)
+
+labels = write(project)
+*gone, totals = run("")
+assert saved_choices(labels) == expected
+assert len(gone) == FILES and all(line.endswith("do not use except") for line in gone), gone
+assert totals.startswith(f"{3 * FILES} to judge"), totals
