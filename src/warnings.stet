@@ -81,9 +81,10 @@ fn is_word_for_line(word: Str) -> Bool {
   word.trim_chars(punctuation).lower_ascii() is "line" | "lines"
 }
 
-// Turns "a.c:12:3" into "a.c::".
+// Turns "a.c:12:3" into "a.c::", and "12:3" into ":".
 fn without_position(word: Str) -> Text {
   (name, some(position)) = word.cut(':') else return word
+  if name.trim_chars(punctuation).parse_digits(10) is not none { return without_digits(word) }
   if name.has('.') { "{name}:{without_digits(position)}" } else { word }
 }
 

@@ -30,6 +30,7 @@ test "a compiler's excerpts, notes and totals aren't warnings" {
 test "the gist leaves out line numbers" {
   expect gist("F811 redefinition of 'x' from line 9")
     == gist("F811 redefinition of 'x' from line 10")
+  expect gist("first seen at (9:3)") == gist("first seen at (12:3)")
   expect gist("shadows a.c:9:3") == gist("shadows a.c:120:11")
   expect gist("Lines 3-5 repeat lines 7, 8 and 9") == "Lines - repeat lines ,  and "
 }
