@@ -35,6 +35,8 @@ pub fn Screen.new(wait_days: WaitDays) -> Screen { Screen { wait_days } }
 
 fn Screen.row(self) -> edit Size { @selected[Int(@tab)] }
 
+const message_style = Style { bold: true }
+const explanation_style = Style { color: :cyan }
 const problem_style = Style { color: :red, bold: true }
 
 const case_columns = [
@@ -156,21 +158,15 @@ fn show_case(edit screen: Screen, desk: Desk, id: CaseId) {
   if screen.scrolled_case != id { (screen.scrolled_case, screen.scroll) = (id, 0) }
   dossier = desk.dossier(id)
   shown = desk.case(id)
-  ui.panel(shown.warning.position_in(dossier.path), height: :fill, () => {
-    // However long these are, they leave room for the code.
-    ui.column(height: :at_most(3), () => ui.text(shown.warning.message, style: Style {
-      bold: true,
-    }))
-
-    ui.column(height: :at_most(3), () => {
-      ui.text(wording.explain(shown, dossier.code_of(shown), desk.opened_on), style: Style {
-        color: :cyan,
-      })
-    })
-
+  explanation = wording.explain(shown, dossier.code_of(shown), desk.opened_on)
+  ui.panel(shown.warning.position_in(dossier.path), height: :fill, () => ui.with_size((_, rows) => {
+    // However long these two are, they leave a third of the room for the code.
+    height: ui.Length = :at_most(max(rows / 3, 1))
+    ui.column(height: height, () => ui.text(shown.warning.message, style: message_style))
+    ui.column(height: height, () => ui.text(explanation, style: explanation_style))
     ui.separator()
     context.show(dossier.lines, shown.warning, edit screen.scroll)
-  })
+  }))
 }
 
 fn judge(edit screen: Screen, edit desk: Desk, id: CaseId, choice: Choice, today: Date) {

@@ -48,6 +48,14 @@ test "the first warning is shown in context, with the keys" {
   ])
 }
 
+test "a long message leaves room for the code, and a taller screen shows all of it" {
+  write_project(list: "a.py:1: {"long ".repeat(100)}ending")
+  expect screen_after("").contains("> 1 │ import os")
+
+  var desk = open(day), screen = Screen(30), session = ui.Session.new((80, 50))
+  expect render(edit session, edit screen, edit desk, day).contains("ending")
+}
+
 test "each verdict moves on to the next warning" {
   write_project()
   expect has_all(screen_after("f"), ["a.py:1 is to fix.", "> 2 │"])
