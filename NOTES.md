@@ -13,3 +13,27 @@
 5. I'm asked about every warning that has no verdict or whose wait is over, and about no other.
 6. Every warning that disappears is reported, and none that's still there.
 7. A verdict that the screen has accepted isn't lost to a crash, a second copy of the program or an incomplete warning list.
+
+## Other rules
+**The list**
+- A `note:` isn't a warning, unless it ends in a bracket as ShellCheck's do. Line 0 is read as line 1.
+- An exact repeat of a warning counts once if it has a column, and twice if it doesn't.
+- A warning is skipped if its file can't be read, its path has `..` or leaves the working folder, or the list names a line past that file's end. A skipped file's verdicts are left as they are.
+- The screen and the report warn if a source file is newer than the list, or if the list has text and no warnings.
+- A line that isn't UTF-8 is read as Latin-1.
+
+**Matching**
+- Spacing is any white space, including indentation, except inside quotes that close on the same line, between two words (`a b` isn't `ab`) and between two of the same operator sign (`- -` isn't `--`). How much there is matters only inside quotes.
+- A changed message is asked about again, as when "90 > 79" becomes "94 > 79". Line numbers in it don't count, as in "line 12" or "a.c:12:3", and nor does the warning's column.
+- A repeated line is told from its copies by the unique lines around it, then by order, then by its paragraph. If those don't settle it, it's ambiguous.
+- Repeats of a warning on one line are matched from left to right. If their number changes, all are ambiguous.
+- Verdicts aren't followed from one file to another, so a renamed file's warnings are gone and new.
+- A warning is altered or ambiguous if an unmatched old one was in the same place, and its message differs at most in numbers and quoted names. Otherwise it's new, and the old one is gone.
+
+**Verdicts and runs**
+- Dates are in UTC. A wait is over on the date that it names, and the queue goes by the date on which the run began.
+- A disappearance is reported in the first run that sees it, whether or not the warning had been judged.
+- The verdict on a warning that has disappeared is kept until its line is seen to change, and applies again if the warning returns. So the store keeps the verdicts and the text of a deleted file.
+- A verdict that can't be saved is refused, and the question stays.
+- A damaged file in the store stops the run, and so does another run on the same store. Deleting the damaged file forgets one source file's verdicts.
+- The exit code is 0 after `q`, even with warnings left to judge, 130 after Ctrl-C, 1 for a failure and 2 for a wrong option.
