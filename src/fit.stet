@@ -97,7 +97,6 @@ fn latest_fit(short: [Text], long: [Text]) -> List<Size>? {
 
   var found: List<Size> = List.filled(short.size, 0), unplaced = short.size
   for place in reverse 0..long.size {
-    invariant 0 <= unplaced <= short.size and found.size == short.size
     invariant every at in unplaced..short.size {
       place <= found[at] < long.size and long[found[at]] == short[at]
     }
