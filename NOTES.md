@@ -4,6 +4,7 @@
 - **Which inserted lines are "unrelated"?** Taken to mean any line but a copy of the flagged one. A copy can make the match ambiguous, and the spec then wants the question asked again.
 - **What expires?** Only a wait. An excuse and a "fix" last until their line changes.
 - **Is a line that was deleted in one place and written in another the same line?** Text can't tell that from a move. If the file has the line exactly once, before and after, it counts as moved and keeps its verdict.
+- **Has a warning disappeared if its line can't be followed, and an equal one turns up elsewhere in the file?** Taken to be no: the other is asked about as ambiguous. But if the other is in new code, the old one is gone and that one is new, as when a warning is fixed and a new function has the same fault. So a repeated line that's moved into a new function is reported as gone.
 
 ## Rules that must always hold
 1. Inserting unrelated lines above a warning never loses its verdict.
@@ -28,7 +29,9 @@
 - A repeated line is told from its copies by the unique lines around it, then by order, then by its paragraph. If those don't settle it, it's ambiguous.
 - Repeats of a warning on one line are matched from left to right. If their number changes, all are ambiguous.
 - Verdicts aren't followed from one file to another, so a renamed file's warnings are gone and new.
-- A warning is altered or ambiguous if an unmatched old one was in the same place, and its message differs at most in numbers and quoted names. Otherwise it's new, and the old one is gone.
+- A warning is altered or ambiguous if an unmatched old one was in the same place, and its message differs at most in numbers and quoted names. It's also ambiguous if it isn't in new code, and an unmatched old one had the same line and message, on a line that couldn't be followed. Otherwise it's new, and the old one is gone.
+- New code is a paragraph that has a line which the file didn't have, and no line that was followed there.
+- A new warning stands for one old one at most. An equal one in the same place comes first, then the nearest equal one, then an altered one.
 
 **Verdicts and runs**
 - Dates are in UTC. A wait is over on the date that it names, and the queue goes by the date on which the run began.

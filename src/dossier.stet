@@ -1,7 +1,7 @@
 // All that's known about one source file, and how it's brought up to date at each run.
 import json { Json }
 import ./matching { Matching, Spot, Version }
-import ./successors { Link }
+import ./successors { Link, Succession }
 import ./verdicts { Case, Earlier }
 import ./warnings { Warning }
 
@@ -47,9 +47,7 @@ pub fn Dossier.updated(self, lines: [Text], found: [Warning]) -> Update {
   matched = matching.match_up(before, after)
   carried = Set.of(matched.origins)
   unmatched = List.filled_by(known.size, at => Size(at)).filter(at => not carried.has(at))
-  missing = unmatched.filter(at => at < @cases.size)
-  links = successors.find(before, after, matched, missing)
-  succeeded = Set.of(links.map(link => link?.origin))
+  Succession { links, gone } = successors.find(before, after, matched, @cases.size)
 
   cases = List.filled_by(found.size, at => {
     if matched.origins[at] is some(origin) {
@@ -63,9 +61,7 @@ pub fn Dossier.updated(self, lines: [Text], found: [Warning]) -> Update {
   dormant = unmatched.filter_map(at => as_dormant(known[at], before.spots[at], matched, current))
   Update {
     dossier: Dossier { path: @path, cases, dormant, lines },
-    gone: missing.filter(at => not succeeded.has(at)).map(at => {
-      Gone { path: @path, former: known[at], code: @code_of(known[at]) }
-    }),
+    gone: gone.map(at => Gone { path: @path, former: known[at], code: @code_of(known[at]) }),
   }
 }
 

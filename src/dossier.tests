@@ -47,6 +47,21 @@ test "when one of two copies goes, one is reported and the other is asked about"
   expect update.excused() == [false] and update.gone_code() == ["x"]
 }
 
+test "a repeated line that's swapped with its neighbor is asked about, and isn't gone" {
+  flagged = "x = eval(y) <- bad"
+  judged = all_excused(["def f():", flagged, "a()", "", "def g():", flagged, "b()"])
+  update = judged.next(["def f():", "a()", flagged, "", "def g():", flagged, "b()"])
+  expect update.gone.is_empty() and update.excused() == [false, true]
+  expect update.dossier.cases[0].earlier?.doubt == :ambiguous
+}
+
+test "a warning that's fixed is gone, even if a new function has one like it" {
+  judged = all_excused(["def f():", "x <- bad", "", "def g():", "x <- bad"])
+  update = judged.next(["def f():", "y", "", "def g():", "x <- bad", "", "def h():", "x <- bad"])
+  expect update.gone.map(each => each.former.warning.line) == [2]
+  expect update.excused() == [true, false] and update.dossier.cases[1].earlier is none
+}
+
 test "a verdict survives runs that leave its warning out, while its line stays" {
   quiet = all_excused(["x <- bad", "y <- bad"]).next(["new", "x", "y2"]).dossier.next(["x", "y2"])
   expect quiet.dossier.next(["new", "x <- bad", "y <- bad"]).excused() == [true, false]
@@ -104,4 +119,13 @@ test "every old warning is carried, asked about again or reported" (
   // Several new warnings can be ambiguous matches of one old one.
   ambiguous = cases.count(each => each.earlier?.doubt == :ambiguous)
   expect accounted - max(ambiguous - 1, 0) <= before.cases.size <= accounted
+}
+
+test "no warning is gone or new when lines are only reordered" (ranked: List<(Line, u8)>) {
+  // A checker says the same about equal lines.
+  kept = ranked.filter(((line, _)) => line is :plain_a | :blank | :twice_x | :flagged_y)
+  before = all_excused(marked_lines(kept.map(each => each.0)))
+  update = before.next(marked_lines(kept.sorted_by(each => each.1).map(each => each.0)))
+  expect update.gone.is_empty()
+  expect update.dossier.cases.all(each => each.verdict is not none or each.earlier is not none)
 }

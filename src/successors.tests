@@ -5,9 +5,7 @@ fn links(old_marked: [Str], new_marked: [Str]) -> List<(Size, Doubt)?> {
     (annotated(old_marked), annotated(new_marked))
   (before, after) = (Version(old_lines, old_warnings), Version(new_lines, new_warnings))
   matched = matching.match_up(before, after)
-  unmatched =
-    List.filled_by(old_warnings.size, at => Size(at)).filter(at => not matched.origins.has(at))
-  find(before, after, matched, unmatched)
+  find(before, after, matched, old_warnings.size).links
     .map(link => link.map(found => (found.origin, found.doubt)))
 }
 
@@ -35,4 +33,24 @@ test "an edited line has one successor, and the closest likeness wins" {
   expect links(["x=1 <- bad"], ["x=2 <- bad", "x=3 <- bad"]) == [(0, :line_changed), none]
   expect links(["x=1 <- 'x' is unused"], ["y=1 <- 'y' is unused", "x=2 <- 'x' is unused"])
     == [none, (0, :line_changed)]
+}
+
+const x = "x <- bad"
+
+test "a repeated line that has left its place is ambiguous wherever it turns up" {
+  expect links(["f", x, "a", "", "g", x, "b"], ["f", "new", "a", "new", x, "", "g", x, "b"])
+    == [(0, :ambiguous), none]
+  expect links(["f", x, "a", "", "g", x, "b"], ["f", "a", "", "g", x, "b", "", x])
+    == [none, (0, :ambiguous)]
+}
+
+test "of two lines that could have moved, the one in its place wins, and then the nearer" {
+  before = ["f", x, "a", "g", x, "b", "h", x, "c"]
+  expect links(before, ["f", "a", "g", "b", x, "h", x, "c"]) == [(1, :ambiguous), none]
+  expect links(before, ["f", "a", "g", x, x, "b", "h", x, "c"])
+    == [(1, :ambiguous), (0, :ambiguous), none]
+}
+
+test "a warning hasn't moved if its line has stayed" {
+  expect links(["a", x, "b", "x"], ["a", "x", "b", x]) == [none]
 }
