@@ -3,7 +3,7 @@ import json { Json }
 import ./matching { Matching, Spot, Version }
 import ./successors { Link, Succession }
 import ./verdicts { Case, Earlier }
-import ./warnings { Warning }
+import ./warnings { Warning, gist, rule }
 
 // `cases` are the warnings that the last run found in `lines`. `dormant` keeps the verdicts on
 // warnings that have disappeared while their lines stayed, since a list may just be incomplete.
@@ -29,16 +29,31 @@ pub data Update { dossier: Dossier, gone: List<Gone> }
 
 // Carries the verdicts over to the file's new text and warnings, which are in order of position.
 pub fn Dossier.updated(self, lines: [Text], found: [Warning]) -> Update {
+  spec last_run = @version()
+  spec this_run = Version(lines, found)
+  spec matches = matching.match_up(last_run, this_run)
+  spec vanished = successors.find(last_run, this_run, matches, @cases.size).gone
+  claim result.dossier.path == @path and result.dossier.lines == lines
+
   // Every warning gets one case, with the verdict of the old warning that it matches or else none.
   claim result.dossier.cases.size == found.size
   claim every at in 0..found.size {
     result.dossier.cases[at].warning == found[at]
       and result.dossier.cases[at].verdict
-        == if matching.match_up(@version(), Version(lines, found)).origins[at] is some(origin) {
-          @known()[origin].verdict
-        } else {
-          none
-        }
+        == if matches.origins[at] is some(origin) { @known()[origin].verdict } else { none }
+  }
+
+  // The warnings that have neither a match nor a successor are reported, and no others.
+  claim result.gone.size == vanished.size
+  claim every at, origin in vanished {
+    result.gone[at].path == @path and result.gone[at].former == @cases[origin]
+  }
+
+  // A warning never vanishes in silence when the file has none of its kind left.
+  claim every origin, former in @cases {
+    vanished.has(origin) or any now in found {
+      rule(gist(now.message)) == rule(gist(former.warning.message))
+    }
   }
 
   known = @known()

@@ -14,6 +14,12 @@ pub data Version { code: List<Text>, spots: List<Spot> }
   where every spot in spots { spot.line < code.size }
 
 pub fn Version.new(lines: [Text], found: [Warning]) -> Version {
+  claim result.code.size == lines.size and result.spots.size == found.size
+  claim every at, line in lines { result.code[at] == squeeze(line) }
+  claim every at, warning in found {
+    result.spots[at].line == warning.line - 1 and result.spots[at].gist == gist(warning.message)
+  }
+
   Version {
     code: lines.map(line => squeeze(line)),
     spots: found.map(warning => Spot { line: warning.line - 1, gist: gist(warning.message) }),
