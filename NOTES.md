@@ -5,6 +5,7 @@
 - **What expires?** Only a wait. An excuse and a "fix" last until their line changes.
 - **Is a line that was deleted in one place and written in another the same line?** Text can't tell that from a move. If the file has the line exactly once, before and after, it counts as moved and keeps its verdict.
 - **Has a warning disappeared if its line can't be followed, and an equal one turns up elsewhere in the file?** Taken to be no: the other is asked about as ambiguous. But if the other is in new code, the old one is gone and that one is new, as when a warning is fixed and a new function has the same fault. So a repeated line that's moved into a new function is reported as gone.
+- **What if an incomplete list has only some of the repeats of a warning on one line?** Rules 4 and 7 disagree there, since that looks just like one repeat being fixed. Rule 4 wins: they're all asked about again, with a reminder, even once the list is whole.
 
 ## Rules that must always hold
 1. Inserting unrelated lines above a warning never loses its verdict.

@@ -21,7 +21,18 @@ pub fn follow(before: [Text], after: [Text]) -> List<Size?> {
     }
   }
 
+  // Nothing moves in a text that hasn't changed.
+  claim if before == after {
+    every at in 0..before.size { result[at] == at }
+  }
+
   certain = fit.certain_places(before, after)
+  prove if before == after {
+    every at in 0..before.size { certain[at] == at }
+  } by {
+    fit.fits_itself(before)
+  }
+
   if certain.all(place => place is not none) { return certain }
 
   // The search by landmarks isn't proved, so it only fills the blanks, and its answers are checked.

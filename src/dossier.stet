@@ -1,8 +1,10 @@
 // All that's known about one source file, and how it's brought up to date at each run.
 import json { Json }
-import ./matching { Matching, Spot, Version }
+import ./counting
+import ./matching { Matching, Spot, Version, leads_to }
+import ./spacing { squeeze }
 import ./successors { Link, Succession }
-import ./verdicts { Case, Earlier }
+import ./verdicts { Case, Earlier, Verdict }
 import ./warnings { Warning, gist, rule }
 
 // `cases` are the warnings that the last run found in `lines`. `dormant` keeps the verdicts on
@@ -43,6 +45,35 @@ pub fn Dossier.updated(self, lines: [Text], found: [Warning]) -> Update {
         == if matches.origins[at] is some(origin) { @known()[origin].verdict } else { none }
   }
 
+  // No verdict is multiplied, counting those that are kept for a later run.
+  claim every verdict: Verdict {
+    copies(result.dossier.cases, verdict) + copies(result.dossier.dormant, verdict)
+      <= copies(@cases, verdict) + copies(@dormant, verdict)
+  }
+
+  // A verdict is only kept with its own message, on a line that differs at most in spacing.
+  claim every kept in result.dossier.dormant {
+    any former in @known() {
+      former.verdict == kept.verdict
+        and former.warning.message == kept.warning.message
+        and squeeze(@lines[former.warning.line - 1]) == squeeze(lines[kept.warning.line - 1])
+    }
+  }
+
+  // A list that leaves a warning out doesn't lose its verdict, if its line can be followed.
+  claim every origin, former in @known() {
+    if former.verdict is not none
+        and matches.places[former.warning.line - 1] is some(place)
+        and not this_run.spots.any(spot => leads_to(last_run.spots[origin], spot, place)) {
+      any kept in result.dossier.dormant { is_moved(former, kept, place) }
+    }
+  }
+
+  // In a file that hasn't changed, that's every line.
+  claim if lines == @lines {
+    every at in 0..lines.size { matches.places[at] == at }
+  }
+
   // The warnings that have neither a match nor a successor are reported, and no others.
   claim result.gone.size == vanished.size
   claim every at, origin in vanished {
@@ -59,9 +90,8 @@ pub fn Dossier.updated(self, lines: [Text], found: [Warning]) -> Update {
   known = @known()
   before = @version()
   after = Version(lines, found)
+  prove if lines == @lines { before.code == after.code }
   matched = matching.match_up(before, after)
-  carried = Set.of(matched.origins)
-  unmatched = List.filled_by(known.size, at => Size(at)).filter(at => not carried.has(at))
   Succession { links, gone } = successors.find(before, after, matched, @cases.size)
 
   cases = List.filled_by(found.size, at => {
@@ -72,8 +102,13 @@ pub fn Dossier.updated(self, lines: [Text], found: [Warning]) -> Update {
     }
   })
 
-  current = Set.of(after.spots)
-  dormant = unmatched.filter_map(at => as_dormant(known[at], before.spots[at], matched, current))
+  dormant = still_dormant(known, before, after, matched)
+  prove every verdict: Verdict {
+    copies(cases, verdict) + copies(dormant, verdict) <= copies(known, verdict)
+  } by {
+    carried_once(known, cases, matched.origins, verdict)
+  }
+
   Update {
     dossier: Dossier { path: @path, cases, dormant, lines },
     gone: gone.map(at => Gone { path: @path, former: known[at], code: @code_of(known[at]) }),
@@ -93,10 +128,85 @@ fn Dossier.reminder(self, link: Link?) -> Earlier? {
   Earlier { doubt, code: @code_of(former), message: former.warning.message, verdict }
 }
 
-// Moves a case that has no match to its line's new position, if it's worth keeping. It isn't if
-// that line still has the same warning, because then the match was ambiguous.
-fn as_dormant(former: Case, spot: Spot, matched: Matching, current: Set<Spot>) -> Case? {
-  line = try matched.places[spot.line]
-  if former.verdict is none or current.has(Spot { ..spot, line }) { return none }
-  Case { ..former, warning: Warning { ..former.warning, line: line + 1 } }
+// Moves each verdict that has no match to its line's new position, if it's worth keeping. It isn't
+// if that line still has the same warning, because then the match was ambiguous.
+fn still_dormant(known: [Case], before: Version, after: Version, matched: Matching) -> List<Case> {
+  require known.size == before.spots.size and matched.places.size == before.code.size
+  claim every verdict: Verdict {
+    copies(result, verdict) <= unmatched_copies(known, matched.origins, verdict)
+  }
+
+  claim every kept in result {
+    any origin in 0..known.size {
+      matched.places[before.spots[origin].line] is some(place)
+        and is_moved(known[origin], kept, place)
+    }
+  }
+
+  claim every origin, spot in before.spots {
+    if known[origin].verdict is not none
+        and not matched.origins.has(origin)
+        and matched.places[spot.line] is some(place)
+        and not after.spots.any(now => leads_to(spot, now, place)) {
+      any kept in result { is_moved(known[origin], kept, place) }
+    }
+  }
+
+  (carried, current) = (Set.of(matched.origins), Set.of(after.spots))
+  var dormant = List<Case>()
+  for origin, former in known {
+    invariant every verdict: Verdict {
+      copies(dormant, verdict) <= range_list(0, origin)
+        .count(at => known[at].verdict == verdict and not matched.origins.has(at))
+    }
+
+    spot = before.spots[origin]
+    line = matched.places[spot.line] else continue
+    if former.verdict is none or carried.has(origin) or current.has(Spot { ..spot, line }) {
+      continue
+    }
+
+    dormant.push(Case { ..former, warning: Warning { ..former.warning, line: line + 1 } })
+  }
+
+  dormant
+}
+
+// Says that `kept` has the same verdict and message, on the line at `place`, counting from 0.
+spec fn is_moved(former: Case, kept: Case, place: Size) -> Bool {
+  kept.verdict == former.verdict
+    and kept.warning.message == former.warning.message
+    and kept.warning.line == place + 1
+}
+
+spec fn copies(cases: [Case], verdict: Verdict) -> Int {
+  cases.count(each => each.verdict == verdict)
+}
+
+spec fn unmatched_copies(known: [Case], origins: [Size?], verdict: Verdict) -> Int {
+  range_list(0, known.size).count(at => known[at].verdict == verdict and not origins.has(at))
+}
+
+// The copies of a verdict that were carried over, and those that weren't, are no more than there
+// were.
+proof fn carried_once(known: [Case], cases: [Case], origins: [Size?], verdict: Verdict) {
+  require cases.size == origins.size
+  require every first in 0..origins.size, second in 0..first {
+    origins[first] is none or origins[first] != origins[second]
+  }
+
+  require every at, each in cases {
+    each.verdict is none
+      or (origins[at] is some(origin) and known.get(origin)?.verdict == each.verdict)
+  }
+
+  claim copies(cases, verdict) + unmatched_copies(known, origins, verdict) <= copies(known, verdict)
+
+  counting.each_has_a_source(
+    cases.size,
+    at => cases.get(at)?.verdict == verdict,
+    known.size,
+    at => known.get(at)?.verdict == verdict and origins.has(at),
+    at => (origins.get(at) else none) else 0,
+  )
 }

@@ -67,6 +67,13 @@ test "a verdict survives runs that leave its warning out, while its line stays" 
   expect quiet.dossier.next(["new", "x <- bad", "y <- bad"]).excused() == [true, false]
 }
 
+test "a list with only some of a line's repeats has them all asked about again" {
+  partial = all_excused(["x <- bad <- bad"]).next(["x <- bad"]).dossier
+  whole = partial.next(["x <- bad <- bad"])
+  expect whole.excused() == [false, false]
+  expect whole.dossier.cases.all(each => each.earlier?.verdict == excuse)
+}
+
 test "a list from before an edit loses no verdict" {
   judged = all_excused(["import a <- 'a' is unused", "import b <- 'b' is unused"])
   stale = judged.next(["new <- 'a' is unused", "import a <- 'b' is unused", "import b"]).dossier
@@ -92,13 +99,31 @@ test "a run with nothing changed changes nothing" (first: List<Line>, second: Li
   expect dossier.next(marked_lines(second)) == Update { dossier, gone: [] }
 }
 
-test "no verdict is ever duplicated, over many runs" (first: List<Line>, runs: List<List<Line>>) {
-  // Each verdict has a date of its own.
-  var dossier = all_excused(marked_lines(first))
+// Each verdict has a date of its own.
+fn all_judged_apart(lines: [Line]) -> Dossier {
+  var dossier = all_excused(marked_lines(lines))
   for at, edit each in dossier.cases {
     each.verdict = Verdict { ..excuse, judged_on: Date.from_day_number(at) }
   }
 
+  dossier
+}
+
+test "each verdict returns to its own warning after a list that left some lines out" (
+  lines: List<(Line, Bool)>,
+) {
+  whole = lines.map(each => each.0)
+  partial = lines.map(((line, is_listed)) => {
+    if is_listed { line.text } else { line.text.cut_text(" <- ").0 }
+  })
+
+  judged = all_judged_apart(whole)
+  update = judged.next(partial).dossier.next(marked_lines(whole))
+  expect update == Update { dossier: judged, gone: [] }
+}
+
+test "no verdict is ever duplicated, over many runs" (first: List<Line>, runs: List<List<Line>>) {
+  var dossier = all_judged_apart(first)
   for run in runs {
     dossier = dossier.next(marked_lines(run)).dossier
     dates = (dossier.cases + dossier.dormant).filter_map(each => each.verdict?.judged_on)

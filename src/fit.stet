@@ -144,3 +144,12 @@ proof fn cannot_be_later(places: [Size], other: [Size], short: [Text], long: [Te
     cannot_be_later(places, other, short, long, twin)
   }
 }
+
+pub proof fn fits_itself(lines: [Text]) {
+  claim any places: [Size] {
+    is_fit(places, lines, lines) and every at in 0..lines.size { places[at] == at }
+  }
+
+  spec places = List.filled_by(lines.size, at => Size(at))
+  prove is_fit(places, lines, lines)
+}

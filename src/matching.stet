@@ -33,6 +33,7 @@ pub data Matching {
 
 pub fn match_up(before: Version, after: Version) -> Matching {
   claim result.origins.size == after.spots.size and result.places.size == before.code.size
+  claim result.places == align.follow(before.code, after.code)
 
   // One old warning is never taken for two new ones.
   claim every first in 0..after.spots.size, second in 0..first {
@@ -43,7 +44,11 @@ pub fn match_up(before: Version, after: Version) -> Matching {
   claim every at in 0..after.spots.size {
     if result.origins[at] is some(origin) {
       origin < before.spots.size
-        and before.spots[origin].gist == after.spots[at].gist
+        and leads_to(
+          before.spots[origin],
+          after.spots[at],
+          result.places[before.spots[origin].line],
+        )
         and before.code[before.spots[origin].line] == after.code[after.spots[at].line]
     }
   }
@@ -64,7 +69,7 @@ pub fn match_up(before: Version, after: Version) -> Matching {
 }
 
 // Says that these are the same warning, if the old one's line is now at `place`.
-spec fn leads_to(before: Spot, after: Spot, place: Size?) -> Bool {
+pub spec fn leads_to(before: Spot, after: Spot, place: Size?) -> Bool {
   place == after.line and before.gist == after.gist
 }
 
