@@ -1,5 +1,5 @@
 // Aligns the old and the new text of a file.
-import ./fit { inserts_no_copy, is_fit }
+import ./fit { inserts_no_copy, is_fit, keeps_paragraph }
 import ./landmarks
 
 // Returns where each old line is now. That's none if it was changed or removed, or if its match is
@@ -21,6 +21,17 @@ pub fn follow(before: [Text], after: [Text]) -> List<Size?> {
     }
   }
 
+  // And a line is only followed to where it really went, unless a blank one has split its
+  // paragraph. So if it could have gone to either of two places, as when it's doubled, it isn't
+  // followed.
+  claim every places: [Size], at: Size {
+    if at < before.size
+        and is_fit(places, before, after)
+        and keeps_paragraph(places, before, after, at) {
+      result[at] is none or result[at] == places[at]
+    }
+  }
+
   // Nothing moves in a text that hasn't changed.
   claim if before == after {
     every at in 0..before.size { result[at] == at }
@@ -35,7 +46,8 @@ pub fn follow(before: [Text], after: [Text]) -> List<Size?> {
 
   if certain.all(place => place is not none) { return certain }
 
-  // The search by landmarks isn't proved, so it only fills the blanks, and its answers are checked.
+  // The search by landmarks is only proved for insertions, so it only fills the blanks, and its
+  // answers are checked.
   var followed = copy certain
   for move in landmarks.find_moves(before, after) {
     if before[move.from] != after[move.to] { panic("a line was matched with a different one") }

@@ -1,4 +1,5 @@
 // Finds the lines of a text within a longer one that has all of them, in order.
+import ./paragraphs { are_together }
 
 // Says that `long` is `short` with lines inserted, and `places` is where each of its lines went.
 pub spec fn is_fit(places: [Size], short: [Text], long: [Text]) -> Bool {
@@ -15,6 +16,13 @@ pub spec fn inserts_no_copy(places: [Size], long: [Text], text: Text) -> Bool {
     if long[place] == text {
       any at in 0..places.size { places[at] == place }
     }
+  }
+}
+
+// Says that no blank line was inserted within the paragraph of the line at `at`.
+pub spec fn keeps_paragraph(places: [Size], short: [Text], long: [Text], at: Size) -> Bool {
+  at < places.size and every other in 0..places.size {
+    if are_together(short, at, other) { are_together(long, places[at], places[other]) }
   }
 }
 
