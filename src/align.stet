@@ -1,5 +1,5 @@
 // Aligns the old and the new text of a file.
-import ./fit { inserts_no_copy, is_fit, keeps_paragraph }
+import ./fit { inserts_no_copy, is_doubled, is_fit, keeps_paragraph }
 import ./landmarks
 
 // Returns where each old line is now. That's none if it was changed or removed, or if its match is
@@ -30,6 +30,13 @@ pub fn follow(before: [Text], after: [Text]) -> List<Size?> {
         and keeps_paragraph(places, before, after, at) {
       result[at] is none or result[at] == places[at]
     }
+  }
+
+  // Neither copy of a doubled line is taken for the original, or for any other line.
+  claim every place: Size {
+    if is_doubled(before, after, place) { not result.has(place) }
+  } by {
+    fit.either_is_the_copy(before, after, place)
   }
 
   // Nothing moves in a text that hasn't changed.

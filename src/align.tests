@@ -136,3 +136,28 @@ test "every line stays with its function as functions are reordered, and added o
     if not before[at].is_empty() { expect place == new_identities.find(old_identities[at]) }
   }
 }
+
+test "a line that's doubled is ambiguous whatever else is edited" (
+  old_above: List<Line>,
+  old_below: List<Line>,
+  new_above: List<Line>,
+  new_below: List<Line>,
+) {
+  before = texts(old_above) + ["flagged"] + texts(old_below)
+  after = texts(new_above) + ["flagged", "flagged"] + texts(new_below)
+  expect follow(before, after)[old_above.size] is none
+  expect not follow(after, before).has(old_above.size)
+}
+
+test "after lines are removed, none is followed to another's place" (lines: List<(Line, Bool)>) {
+  var before = List<Text>(), after = List<Text>(), truth = List<Size?>()
+  for (line, is_removed) in lines {
+    // Removing a blank line joins two paragraphs, and those are what settles a repeated line.
+    is_kept = line is :blank or not is_removed
+    before.extend(texts([line]))
+    truth.push(if is_kept { after.size } else { none })
+    if is_kept { after.extend(texts([line])) }
+  }
+
+  for at, place in follow(before, after) { expect place is none or place == truth[at] }
+}

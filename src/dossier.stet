@@ -1,6 +1,7 @@
 // All that's known about one source file, and how it's brought up to date at each run.
 import json { Json }
 import ./counting
+import ./fit { is_doubled }
 import ./matching { Matching, Spot, Version, leads_to }
 import ./spacing { squeeze }
 import ./successors { Link, Succession }
@@ -43,6 +44,13 @@ pub fn Dossier.updated(self, lines: [Text], found: [Warning]) -> Update {
     result.dossier.cases[at].warning == found[at]
       and result.dossier.cases[at].verdict
         == if matches.origins[at] is some(origin) { @known()[origin].verdict } else { none }
+  }
+
+  // So a warning on either copy of a doubled line is asked about.
+  claim every at, warning in found {
+    if is_doubled(last_run.code, this_run.code, warning.line - 1) {
+      result.dossier.cases[at].verdict is none
+    }
   }
 
   // No verdict is multiplied, counting those that are kept for a later run.

@@ -26,6 +26,13 @@ pub spec fn keeps_paragraph(places: [Size], short: [Text], long: [Text], at: Siz
   }
 }
 
+// Says that `long` is `short` with one line doubled, and that one of the two is at `place`.
+pub spec fn is_doubled(short: [Text], long: [Text], place: Size) -> Bool {
+  any at in 0..short.size {
+    long == short[..at + 1] + short[at..] and at <= place <= at + 1
+  }
+}
+
 // Returns the place of each line of `short`, where every way of fitting it into `long` agrees. If
 // it doesn't fit, no line has a place.
 pub fn certain_places(short: [Text], long: [Text]) -> List<Size?> {
@@ -160,4 +167,26 @@ pub proof fn fits_itself(lines: [Text]) {
 
   spec places = List.filled_by(lines.size, at => Size(at))
   prove is_fit(places, lines, lines)
+}
+
+// Either of a doubled line's copies could be the one that was inserted, which splits no paragraph.
+pub proof fn either_is_the_copy(short: [Text], long: [Text], place: Size) {
+  require is_doubled(short, long, place)
+  claim any places: [Size] {
+    is_fit(places, short, long) and every at in 0..short.size {
+      places[at] != place and keeps_paragraph(places, short, long, at)
+    }
+  }
+
+  spec places = List.filled_by(short.size, at => Size(if at < place { at } else { at + 1 }))
+  spec doubled = range_list(0, short.size)
+      .first_where(at => long == short[..at + 1] + short[at..] and at <= place <= at + 1)
+    else 0
+  prove long.size == short.size + 1 and doubled <= place <= doubled + 1
+  prove every at in 0..long.size {
+    long[at] == short[if at <= doubled { at } else { at - 1 }]
+  }
+
+  prove is_fit(places, short, long)
+  prove every at in 0..short.size { keeps_paragraph(places, short, long, at) }
 }

@@ -1,6 +1,6 @@
 // Decides which of today's warnings in a file are the same as the last run's.
 import ./align
-import ./fit { inserts_no_copy, is_fit }
+import ./fit { inserts_no_copy, is_doubled, is_fit, keeps_paragraph }
 import ./spacing { squeeze }
 import ./unique { is_only }
 import ./warnings { Warning, gist }
@@ -64,6 +64,25 @@ pub fn match_up(before: Version, after: Version) -> Matching {
     }
   }
 
+  // And it never gives a warning's match to a copy, unless a blank line has split its paragraph.
+  claim every moved: [Size], at: Size {
+    if is_fit(moved, before.code, after.code)
+        and result.origins.get(at) is some(some(origin))
+        and keeps_paragraph(moved, before.code, after.code, before.spots[origin].line) {
+      after.spots[at].line == moved[before.spots[origin].line]
+    }
+  }
+
+  // No warning on either copy of a doubled line has a match.
+  claim every at, spot in after.spots {
+    if is_doubled(before.code, after.code, spot.line) { result.origins[at] is none }
+  }
+
+  // Repeats on one line are only matched from left to right, and if there are as many as before.
+  claim every at in 0..after.spots.size {
+    if result.origins[at] is some(origin) { have_same_rank(before.spots, origin, after.spots, at) }
+  }
+
   places = align.follow(before.code, after.code)
   Matching { places, origins: find_origins(before.spots, after.spots, places) }
 }
@@ -71,6 +90,13 @@ pub fn match_up(before: Version, after: Version) -> Matching {
 // Says that these are the same warning, if the old one's line is now at `place`.
 pub spec fn leads_to(before: Spot, after: Spot, place: Size?) -> Bool {
   place == after.line and before.gist == after.gist
+}
+
+pub spec fn have_same_rank(before: [Spot], origin: Size, after: [Spot], at: Size) -> Bool {
+  origin < before.size
+    and at < after.size
+    and before.count_of(before[origin]) == after.count_of(after[at])
+    and before[..origin].count_of(before[origin]) == after[..at].count_of(after[at])
 }
 
 // One line can have the same warning several times. Those are matched from left to right, and only
@@ -89,7 +115,8 @@ fn find_origins(before: [Spot], after: [Spot], places: [Size?]) -> List<Size?> {
 
   claim every at in 0..after.size {
     if result[at] is some(origin) {
-      origin < before.size and leads_to(before[origin], after[at], places[before[origin].line])
+      have_same_rank(before, origin, after, at)
+        and leads_to(before[origin], after[at], places[before[origin].line])
     }
   }
 
@@ -123,6 +150,10 @@ fn ranks(keys: [Spot]) -> List<Rank> {
   claim result.size == keys.size
   claim every at in 0..keys.size {
     if is_only(keys, at) { result[at] == Rank { earlier: 0, total: 1 } }
+  }
+
+  claim every at, key in keys {
+    result[at].earlier == keys[..at].count_of(key) and result[at].total == keys.count_of(key)
   }
 
   var counts = Map<Spot, Int>(), earlier = List<Int>()
