@@ -28,14 +28,38 @@ pub fn Desk.case(self, id: CaseId) -> read Case { @survey.dossiers[id.file].case
 
 // Returns the cases that have this standing, in order of file and line.
 pub fn Desk.ids(self, standing: Standing) -> List<CaseId> {
+  claim every id: CaseId { result.has(id) == @stands(id, standing) }
+  claim every first in 0..result.size, second in first + 1..result.size {
+    is_before(result[first], result[second].file, result[second].index)
+  }
+
   var ids = List<CaseId>()
   for file, dossier in @survey.dossiers {
+    invariant every id: CaseId {
+      ids.has(id) == (is_before(id, file, 0) and @stands(id, standing))
+    }
+
     for index, each in dossier.cases {
+      invariant every id: CaseId {
+        ids.has(id) == (is_before(id, file, index) and @stands(id, standing))
+      }
+
       if each.standing(@opened_on) == standing { ids.push(CaseId { file, index }) }
     }
   }
 
   ids
+}
+
+// Says that there is such a case, and that it had this standing on the day that the run began.
+pub spec fn Desk.stands(self, id: CaseId, standing: Standing) -> Bool {
+  @survey.dossiers.get(id.file) is some(dossier)
+    and dossier.cases.get(id.index) is some(found)
+    and found.standing(@opened_on) == standing
+}
+
+spec fn is_before(id: CaseId, file: Int, index: Int) -> Bool {
+  id.file < file or (id.file == file and id.index < index)
 }
 
 // Fails if the verdict can't be saved, and then it doesn't count.

@@ -2,7 +2,7 @@
 import extra/term_ui as ui
 import extra/tui { Style }
 import ./dossier { Gone }
-import ./survey { Skipped, Survey }
+import ./survey { Survey }
 import ./wording
 
 const gone_columns = [
@@ -34,8 +34,14 @@ pub fn show_skipped(survey: Survey, edit selected: Size) {
   show_detail("Skipped", skipped.text, "Why: {skipped.reason}")
 }
 
-fn skipped_at(survey: Survey, row: Size) -> Skipped {
-  survey.unreadable.get(row) else Skipped {
+data SkippedLine { text: Text, reason: Text }
+
+fn skipped_at(survey: Survey, row: Size) -> SkippedLine {
+  if survey.unreadable.get(row) is some(skipped) {
+    return SkippedLine { text: skipped.warning.listed_as(skipped.path), reason: skipped.reason }
+  }
+
+  SkippedLine {
     text: survey.other_lines[row - survey.unreadable.size],
     reason: "it isn't a warning of the form FILE:LINE: MESSAGE",
   }

@@ -27,6 +27,10 @@ pub fn lock(folder: Path) -> io.Lock {
 // Returns the dossiers by their paths. A damaged one stops the run, since carrying on would
 // overwrite it.
 pub fn load(folder: Path) -> Map<Text, Dossier> {
+  claim if succeeds {
+    every path, dossier in result { dossier.path == path }
+  }
+
   var dossiers = Map<Text, Dossier>()
   for name in io.list_names(folder) {
     if not is_file_name(name) { continue }

@@ -42,7 +42,7 @@ test "a file that can't be used is skipped, and its warnings aren't gone" {
   first = survey_of("a.py:3: bad")
   if each(true, false) { io.remove("a.py") } else { io.save("a.py", "x\n") }
   second = survey_of("a.py:3: bad", first)
-  expect second.unreadable.map(each => each.text) == ["a.py:3: bad"]
+  expect second.unreadable.map(each => each.warning.listed_as(each.path)) == ["a.py:3: bad"]
   expect second.dossiers.is_empty() and second.gone.is_empty()
 }
 

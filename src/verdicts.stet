@@ -23,8 +23,9 @@ pub fn Case.standing(self, today: Date) -> Standing {
     == (@verdict is none
       or (@verdict?.choice is some(:wait(until)) and until.day_number() <= today.day_number()))
 
-  // Nothing is excused unless somebody excused it.
+  // Nothing is excused, or marked to fix, unless somebody said so.
   claim (result is :excused) == (@verdict?.choice == :excuse)
+  claim (result is :to_fix) == (@verdict?.choice == :fix)
 
   verdict = @verdict else return :queued
   match verdict.choice {

@@ -18,6 +18,10 @@ pub data Listing { warnings: List<Listed> = [], other_lines: List<Text> = [] }
 
 // Checkers also print excerpts, notes and totals. Those end up in `other_lines`.
 pub fn parse(lines: [Text]) -> Listing {
+  // No line is dropped unless it's blank, and no warning is made up.
+  claim result.warnings == lines.filter_map(line => parse_line(line))
+  claim result.other_lines == lines.filter(line => parse_line(line) is none and not line.is_blank())
+
   var listing = Listing {}
   for line in lines {
     if parse_line(line) is some(listed) {
