@@ -38,6 +38,28 @@ pub fn take_survey(list: Path, saved: Map<Text, Dossier>) -> Survey {
     }
   }
 
+  // Each saved file is brought up to date, or else has a notice, and what has disappeared is kept.
+  claim if succeeds {
+    result.has_one_per_file() and result.continues(saved) and result.has_what_is_gone()
+  }
+
+  claim if succeeds {
+    every path, _ in saved { result.mentions(path) }
+  }
+
+  // No warning is skipped unless a path or a file couldn't be used, and none is made up.
+  claim if succeeds {
+    result.unreadable.is_empty() or Path.relative_path_of failed _ or read_source failed _
+  }
+
+  claim if succeeds {
+    any warnings.parse(_) returned listing {
+      every dossier in result.dossiers, each in dossier.cases {
+        is_listed(each.warning, listing.warnings)
+      }
+    }
+  }
+
   listing = warnings.parse(split_lines(io.read(list)))
   listed_at = io.stat(list)?.modified
   var survey = Survey {
@@ -50,19 +72,15 @@ pub fn take_survey(list: Path, saved: Map<Text, Dossier>) -> Survey {
   survey
 }
 
-pub spec fn Survey.has_notice(self, path: Str, warning: Warning) -> Bool {
-  any skipped in @unreadable { skipped.path == path and skipped.warning == warning }
-}
-
-pub spec fn Survey.accounts_for(self, path: Str, warning: Warning) -> Bool {
-  @has_notice(path, warning) or any dossier in @dossiers {
-    dossier.path == path and any each in dossier.cases { each.warning == warning }
-  }
-}
-
 // Gives each file one spelling, so that a.py, ./a.py and its absolute path share their verdicts.
 fn Survey.group_by_path(edit self, all: [Listed]) -> Map<Text, List<Warning>> {
+  claim Dossier.updated never called
   claim identical(self, Survey { ..old self, unreadable: @unreadable })
+  claim @unreadable == old @unreadable or Path.relative_path_of failed _
+  claim every _, found in result {
+    every warning in found { is_listed(warning, all) }
+  }
+
   claim every listed in all {
     @has_notice(listed.path, listed.warning)
       or any Path.relative_path_of(_, spelled) returned path {
@@ -72,6 +90,11 @@ fn Survey.group_by_path(edit self, all: [Listed]) -> Map<Text, List<Warning>> {
 
   var by_path = Map<Text, List<Warning>>()
   for done, listed in all {
+    invariant @unreadable == old @unreadable or Path.relative_path_of failed _
+    invariant every _, found in by_path {
+      every warning in found { is_listed(warning, all) }
+    }
+
     invariant every earlier in all[..done] {
       @has_notice(earlier.path, earlier.warning)
         or any Path.relative_path_of(_, spelled) returned path {
@@ -100,14 +123,28 @@ fn Survey.add_files(
   listed_at: FileTime?,
 ) {
   proved require every path, dossier in saved { dossier.path == path }
+  proved require @dossiers.is_empty() and @gone.is_empty()
   claim @other_lines == old @other_lines and (old @unreadable).is_prefix_of(@unreadable)
   claim every path, found in by_path {
     every warning in found { @accounts_for(path, warning) }
   }
 
+  claim @unreadable == old @unreadable or read_source failed _
+  claim every dossier in @dossiers { has_only(dossier, by_path.get(dossier.path) else []) }
+  claim @has_one_per_file() and @continues(saved) and @has_what_is_gone()
+  claim every path, _ in saved { @mentions(path) }
+
   paths = Set.of(by_path.keys() + saved.keys()).keys().sorted()
+  prove paths.all_distinct(path => path)
   for done, path in paths {
     invariant @other_lines == old @other_lines and (old @unreadable).is_prefix_of(@unreadable)
+    invariant every dossier in @dossiers { paths[..done].has(dossier.path) }
+    invariant @unreadable == old @unreadable or read_source failed _
+    invariant every dossier in @dossiers { has_only(dossier, by_path.get(dossier.path) else []) }
+    invariant @has_one_per_file()
+    invariant @continues(saved)
+    invariant @has_what_is_gone()
+    invariant every earlier in paths[..done] { not saved.has(earlier) or @mentions(earlier) }
     invariant every earlier in paths[..done] {
       if by_path.get(earlier) is some(found) {
         every warning in found { @accounts_for(earlier, warning) }
@@ -118,14 +155,32 @@ fn Survey.add_files(
   }
 }
 
+// `found` is empty if the list no longer names the file, and then the file isn't read.
 fn Survey.add_file(edit self, former: Dossier, found: [Warning], listed_at: FileTime?) {
   claim @other_lines == old @other_lines
   claim (old @unreadable).is_prefix_of(@unreadable) and (old @dossiers).is_prefix_of(@dossiers)
   claim every warning in found { @accounts_for(former.path, warning) }
+  claim @mentions(former.path)
+  claim @unreadable == old @unreadable or read_source failed _
+  claim @unsaved.has_all(old @unsaved)
+
+  // The file is either skipped, or updated once.
+  claim (@dossiers.size == old @dossiers.size
+      and @gone == old @gone
+      and Dossier.updated never called)
+    or (any Dossier.updated(source, _, _) returned update {
+      source == former
+        and @dossiers == old @dossiers + [update.dossier]
+        and update.dossier.path == former.path
+        and has_only(update.dossier, found)
+        and @gone == old @gone + update.gone
+        and (update.dossier == former or @unsaved.has(old @dossiers.size))
+    } and every Dossier.updated returned update { @gone == old @gone + update.gone })
 
   if found.is_empty() { return @add(former, former.updated(former.lines, [])) }
   (lines, modified) = read_source(former.path, found) catch problem {
     for done, warning in found {
+      invariant identical(self, Survey { ..old self, unreadable: @unreadable })
       invariant (old @unreadable).is_prefix_of(@unreadable)
       invariant every earlier in found[..done] { @has_notice(former.path, earlier) }
 
@@ -213,4 +268,57 @@ fn decode(line: [u8]) -> Text {
   var text = ""
   for byte in line { text.push_char(Char(byte)) }
   text
+}
+
+spec fn is_listed(warning: Warning, all: [Listed]) -> Bool {
+  all.any(listed => listed.warning == warning)
+}
+
+pub spec fn Survey.has_notice(self, path: Str, warning: Warning) -> Bool {
+  any skipped in @unreadable { skipped.path == path and skipped.warning == warning }
+}
+
+pub spec fn Survey.accounts_for(self, path: Str, warning: Warning) -> Bool {
+  @has_notice(path, warning) or any dossier in @dossiers {
+    dossier.path == path and any each in dossier.cases { each.warning == warning }
+  }
+}
+
+pub spec fn Survey.has_one_per_file(self) -> Bool {
+  @dossiers.all_distinct(dossier => dossier.path)
+}
+
+// Says that each dossier is the saved one brought up to date, and is marked if it differs from
+// that.
+pub spec fn Survey.continues(self, saved: Map<Text, Dossier>) -> Bool {
+  every at, dossier in @dossiers {
+    any Dossier.updated(former, _, _) returned update {
+      is_saved_as(former, saved)
+        and update.dossier == dossier
+        and (@unsaved.has(at) or dossier == former)
+    }
+  }
+}
+
+// Says that the warnings that are gone are those that the updates reported.
+pub spec fn Survey.has_what_is_gone(self) -> Bool {
+  (every Dossier.updated returned update {
+    every gone in update.gone { @gone.has(gone) }
+  })
+    and every gone in @gone {
+      any Dossier.updated returned update { update.gone.has(gone) }
+    }
+}
+
+spec fn has_only(dossier: Dossier, found: [Warning]) -> Bool {
+  dossier.cases.all(each => found.has(each.warning))
+}
+
+spec fn is_saved_as(former: Dossier, saved: Map<Text, Dossier>) -> Bool {
+  former == (saved.get(former.path) else Dossier { path: former.path })
+}
+
+// Says that the file has a dossier or a notice.
+pub spec fn Survey.mentions(self, path: Str) -> Bool {
+  @dossiers.any(dossier => dossier.path == path) or @unreadable.any(skipped => skipped.path == path)
 }
