@@ -17,8 +17,13 @@ pub type Desk {
   folder: Path,
   history: List<Judgment> = [],
 }
+  // Two dossiers of one file would be saved over each other.
+  claim @survey.has_one_per_file()
 
 pub fn Desk.new(take survey: Survey, take folder: Path, today: Date) -> Desk {
+  proved require survey.has_one_per_file()
+  claim identical(result.survey, survey) and result.folder == folder and result.opened_on == today
+
   Desk { survey, opened_on: today, folder }
 }
 
@@ -64,14 +69,24 @@ spec fn is_before(id: CaseId, file: Int, index: Int) -> Bool {
 
 // Fails if the verdict can't be saved, and then it doesn't count.
 pub fn Desk.judge(edit self, id: CaseId, verdict: Verdict) {
-  claim if succeeds { store.save returned _ and @case(id).verdict == verdict }
-  claim if fails { @survey.dossiers == old @survey.dossiers }
+  claim if succeeds {
+    @case(id).verdict == verdict
+      and @case(id).warning == (old self).case(id).warning
+      and @is_saved(id)
+  }
+
+  claim if succeeds {
+    @history == old @history + [Judgment { id, replaced: (old self).case(id) }]
+  }
+
+  claim if fails {
+    @survey.dossiers == old @survey.dossiers and @history == old @history
+  }
+
+  claim if fails { store.save failed _ and @survey.unsaved.has(id.file) }
 
   // A verdict goes to one warning only.
-  claim every file in 0..old @survey.dossiers.size, index in 0..(old @survey.dossiers)[file].cases.size {
-    CaseId { file, index } == id
-      or @survey.dossiers[file].cases[index] == (old @survey.dossiers)[file].cases[index]
-  }
+  claim @differs_only_at(id, old self)
 
   replaced = copy @case(id)
   @put(id, Case { warning: replaced.warning, verdict })
@@ -80,14 +95,53 @@ pub fn Desk.judge(edit self, id: CaseId, verdict: Verdict) {
 
 pub fn Desk.can_undo(self) -> Bool { not @history.is_empty() }
 
-// Takes back the last verdict of this run, and returns its case.
+// Takes back the last verdict of this run, and returns its case. If that can't be saved, it fails
+// and the verdict stays.
 pub fn Desk.undo(edit self) -> CaseId {
   require @can_undo()
+  spec latest = (old @history)[old @history.size - 1]
+  claim if succeeds {
+    result == latest.id and @case(result) == latest.replaced and @is_saved(result)
+  }
+
+  claim if succeeds { @history + [latest] == old @history }
+  claim if fails {
+    @survey.dossiers == old @survey.dossiers and @history == old @history
+  }
+
+  claim if fails { store.save failed _ and @survey.unsaved.has(latest.id.file) }
+  claim @differs_only_at(latest.id, old self)
 
   Judgment { id, replaced } = copy @history[@history.size - 1]
   @put(id, replaced)
   _ = @history.pop()
   id
+}
+
+// Says that the last save succeeded, and was of this case's dossier as it is now, in this store.
+pub spec fn Desk.is_saved(self, id: CaseId) -> Bool {
+  last store.save(folder, saved) returned _
+    and folder == @folder
+    and @survey.dossiers.get(id.file) == saved
+}
+
+// Says that no other case has changed, nor any file's text or dormant verdicts, and that every
+// other file that had to be saved still has to be.
+pub spec fn Desk.differs_only_at(self, id: CaseId, earlier: Desk) -> Bool {
+  @folder == earlier.folder
+    and @survey.gone == earlier.survey.gone
+    and (every file in earlier.survey.unsaved { file == id.file or @survey.unsaved.has(file) })
+    and @survey.dossiers.size == earlier.survey.dossiers.size
+    and every file, now in @survey.dossiers {
+      was = earlier.survey.dossiers[file]
+      now.path == was.path
+        and now.lines == was.lines
+        and now.dormant == was.dormant
+        and now.cases.size == was.cases.size
+        and every index, each in now.cases {
+          (file == id.file and index == id.index) or each == was.cases[index]
+        }
+    }
 }
 
 fn Desk.put(edit self, id: CaseId, take replacement: Case) {
@@ -105,5 +159,13 @@ fn Desk.put(edit self, id: CaseId, take replacement: Case) {
 
 // Saves the dossiers that changed without a verdict, so that the next run starts from this one.
 pub fn Desk.close(self) {
+  // Nothing older is written over a verdict.
+  claim before store.save(folder, saved) { folder == @folder and @survey.dossiers.has(saved) }
+  claim if succeeds {
+    every file in @survey.unsaved {
+      any store.save(_, saved) returned _ { @survey.dossiers.get(file) == saved }
+    }
+  }
+
   for file in @survey.unsaved { store.save(@folder, @survey.dossiers[file]) }
 }

@@ -60,6 +60,21 @@ test "a verdict that can't be saved doesn't count, wherever the save fails" {
   expect open().ids(:excused) == [first]
 }
 
+test "an undo that can't be saved leaves the verdict, and can be tried again" {
+  write_project()
+  var desk = open()
+  desk.judge(first, excuse)
+  Fs.failing_changes = [each(0..8)]
+  _ = desk.undo() catch _ {
+    Fs.failing_changes = []
+    desk.close()
+    expect desk.ids(:excused) == [first] and open().ids(:excused) == [first]
+    desk.undo()
+  }
+
+  expect open().ids(:excused).is_empty() and not desk.can_undo()
+}
+
 test "a power cut loses no verdict that was accepted" {
   write_project()
   var desk = open(), accepted = List<CaseId>()

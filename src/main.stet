@@ -13,6 +13,14 @@ import ./store
 import ./survey
 import ./view { Screen, WaitDays }
 
+// The store is only read or written once this run has locked it, and nothing else is ever written.
+claim before store.load(folder) {
+  any store.lock(locked) returned _ { locked == folder }
+}
+
+claim before store.save(_, _) { store.lock returned _ }
+claim never uses files except [files.read, store.lock, store.save]
+
 // Asks about each new, altered or expired warning in a code checker's output. Run it in the folder
 // that the checker ran in.
 data Options {
@@ -61,6 +69,13 @@ fn run_on_screen(edit desk: Desk, wait_days: WaitDays) -> ui.Ending {
 fn today() -> Date { time.date(Clock.now()) }
 
 fn run(options: Options) -> ui.Ending {
+  // The report comes before the save, so that if it's lost, the next run makes it again.
+  claim before Desk.close(closed) {
+    any report.summary(reported) returned text {
+      reported.survey.gone == closed.survey.gone and io.write_stdout(text) returned _
+    }
+  }
+
   folder: Path = if options.store is some(chosen) { chosen.path() } else { ".judged" }
   _lock = store.lock(folder) catch e {
     fail Failure { message: "can't open the verdicts in {folder}: {e}" }
@@ -69,7 +84,6 @@ fn run(options: Options) -> ui.Ending {
   var desk = open_desk(options.warnings.path(), folder)
   ending = run_on_screen(edit desk, options.wait)
 
-  // The report comes before the save, so that if it's lost, the next run makes it again.
   io.write_stdout(report.summary(desk)) catch e {
     fail Failure { message: "can't print the report: {e}" }
   }

@@ -47,9 +47,27 @@ pub fn load(folder: Path) -> Map<Text, Dossier> {
 }
 
 pub fn save(folder: Path, saved: Dossier) {
-  path: Path = "{folder}/{file_name(saved.path)}"
+  // A file is only removed if there's nothing to remember.
+  claim before io.remove(_, _) { saved.cases.is_empty() and saved.dormant.is_empty() }
+
+  // Otherwise the dossier's JSON is written in a way that survives a power cut.
+  claim if succeeds and not (saved.cases.is_empty() and saved.dormant.is_empty()) {
+    any io.save(path, bytes, durable) returned _ {
+      durable and path == path_of(folder, saved.path) and bytes == encode(saved)
+    }
+  }
+
+  path = path_of(folder, saved.path)
   if saved.cases.is_empty() and saved.dormant.is_empty() { return io.remove(path) }
-  io.save(path, json.pretty(json.encode(saved)) + "\n")
+  io.save(path, encode(saved))
+}
+
+fn path_of(folder: Path, source_path: Str) -> Path { "{folder}/{file_name(source_path)}" }
+
+fn encode(saved: Dossier) -> Text {
+  claim json.decode_saved<Dossier>(result) == saved
+
+  json.pretty(json.encode(saved)) + "\n"
 }
 
 const digest_bytes = 16

@@ -39,10 +39,8 @@ pub fn take_survey(list: Path, saved: Map<Text, Dossier>) -> Survey {
   }
 
   // Each saved file is brought up to date, or else has a notice, and what has disappeared is kept.
-  claim if succeeds {
-    result.has_one_per_file() and result.continues(saved) and result.has_what_is_gone()
-  }
-
+  claim if succeeds { result.continues(saved) and result.has_what_is_gone() }
+  claim if succeeds { result.has_one_per_file() }
   claim if succeeds {
     every path, _ in saved { result.mentions(path) }
   }

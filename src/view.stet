@@ -170,6 +170,11 @@ fn show_case(edit screen: Screen, desk: Desk, id: CaseId) {
 }
 
 fn judge(edit screen: Screen, edit desk: Desk, id: CaseId, choice: Choice, today: Date) {
+  // The screen only confirms a verdict that the desk has accepted, and otherwise says that it
+  // hasn't.
+  claim screen.notice is some(notice)
+    and (notice.is_problem or (Desk.judge returned _ and desk.case(id).verdict?.choice == choice))
+
   desk.judge(id, Verdict { choice, judged_on: today }) catch e {
     screen.notice = Notice { text: "Not saved, so not judged: {e.reason}", is_problem: true }
     return

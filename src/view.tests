@@ -140,6 +140,16 @@ test "a verdict that can't be saved leaves the question on the screen" {
   expect has_all(screen_after("e"), ["Not saved", "0 of 3", "> 1 │"])
 }
 
+test "an undo that can't be saved says so, and the verdict stays" {
+  write_project()
+  var desk = open(day), screen = Screen(30), session = ui.Session.new((80, 24))
+  session.send_keys("e")
+  _ = render(edit session, edit screen, edit desk, day)
+  Fs.free_bytes = 0
+  session.send_keys("u")
+  expect has_all(render(edit session, edit screen, edit desk, day), ["not undone", "1 of 3"])
+}
+
 test "a wait can't end after the last date" {
   write_project()
   expect has_all(screen_after("w", wait_days: Int.max_value()), ["after the year 9999", "0 of 3"])
