@@ -3,7 +3,7 @@ import json { Json }
 import ./counting
 import ./fit { is_doubled }
 import ./matching { Matching, Spot, Version, leads_to }
-import ./spacing { squeeze }
+import ./spacing { squeeze, visible }
 import ./successors { Link, Succession }
 import ./verdicts { Case, Earlier, Verdict }
 import ./warnings { Warning, gist, rule }
@@ -46,7 +46,15 @@ pub fn Dossier.updated(self, lines: [Text], found: [Warning]) -> Update {
         == if matches.origins[at] is some(origin) { @known()[origin].verdict } else { none }
   }
 
-  // So a warning on either copy of a doubled line is asked about.
+  // A line that has changed in anything but white space has no verdict.
+  claim every now in result.dossier.cases {
+    now.verdict is none or any former in @known() {
+      former.verdict == now.verdict
+        and visible(@lines[former.warning.line - 1]) == visible(lines[now.warning.line - 1])
+    }
+  }
+
+  // And a warning on either copy of a doubled line is asked about.
   claim every at, warning in found {
     if is_doubled(last_run.code, this_run.code, warning.line - 1) {
       result.dossier.cases[at].verdict is none

@@ -9,8 +9,13 @@ const doubling_signs = ascii_set("+-*/&|<>=")
 // Returns the line without the spaces that don't matter. Two lines differ only in spacing if this
 // gives the same text for both.
 pub fn squeeze(line: Str) -> Text {
+  // Only white space is ever dropped or added.
+  claim visible(result) == visible(line)
+
   var squeezed = List<u8>(), follows_space = false, quoted_until = 0
   for at, byte in line.bytes {
+    invariant visible(squeezed) == visible(line.bytes[..at])
+
     is_quoted = at < quoted_until
     if byte.is_space() and not is_quoted {
       follows_space = true
@@ -28,6 +33,9 @@ pub fn squeeze(line: Str) -> Text {
 
   squeezed.into_text() else panic("only ASCII was added or removed")
 }
+
+// The line without any of its white space.
+pub spec fn visible(line: [u8]) -> [u8] { line.filter(byte => not byte.is_space()) }
 
 fn would_join(left: u8, right: u8) -> Bool {
   (is_in_word(left) and is_in_word(right)) or (left == right and doubling_signs.has(left))
