@@ -154,3 +154,30 @@ test "no warning is gone or new when lines are only reordered" (ranked: List<(Li
   expect update.gone.is_empty()
   expect update.dossier.cases.all(each => each.verdict is not none or each.earlier is not none)
 }
+
+// `rank` orders a function's lines after the edit.
+data Statement { line: Line, rank: u8, is_fixed: Bool, has_new_line_above: Bool }
+
+test "just the fixed warnings are gone, as lines are shuffled and added within functions" (
+  functions: List<List<Statement>>,
+) {
+  var before = List<Text>(), after = List<Text>(), fixed = 0
+  for number, statements in functions {
+    body = statements.filter(each => each.line is :plain_a | :flagged_x | :flagged_y)
+    before.extend(["def f{number}():"] + body.map(each => "{each.line.text}") + [""])
+    after.push("def f{number}():")
+    for each in body.sorted_by(each => each.rank) {
+      if each.has_new_line_above { after.push("log({after.size})") }
+      if each.is_fixed and each.line is :flagged_y {
+        fixed += 1
+      } else {
+        after.push(each.line.text)
+      }
+    }
+
+    after.push("")
+  }
+
+  update = all_excused(before.map(line => line[..])).next(after.map(line => line[..]))
+  expect update.gone_code() == List.filled(fixed, "y")
+}

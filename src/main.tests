@@ -70,6 +70,33 @@ test "warnings that have disappeared are reported at the end, once" with scenari
   })
 }
 
+test "a warning that has only changed places with its neighbor isn't reported" with scenarios {
+  with_project(() => {
+    write_file("a.py", "def f():\n x = eval(y)\n a()\n\ndef g():\n x = eval(y)\n b()\n")
+    write_file("list", "a.py:2: no eval\na.py:6: no eval\n")
+    first = start("list", "0 of 2 judged")
+    press(first, "fe", "2 of 2 judged")
+    quit(first)
+
+    write_file("a.py", "def f():\n a()\n x = eval(y)\n\ndef g():\n x = eval(y)\n b()\n")
+    write_file("list", "a.py:3: no eval\na.py:6: no eval\n")
+    second = start("list", "may be a warning that was to fix")
+    quit(second)
+    expect screen(second).trim() == "1 to judge, 0 to fix, 1 excused, 0 waiting, 0 gone"
+  })
+}
+
+test "a run that's killed before any verdict leaves its report to the next" with scenarios {
+  with_project(() => {
+    quit(start("list", "0 of 2 judged"))
+    write_file("list", "a.py:2: cramped\n")
+    killed = start("list", "Gone 1")
+    killed.signal(:kill)
+    expect killed.wait_for_exit(10s) is not none
+    quit(start("list", "Gone 1"))
+  })
+}
+
 test "it warns of a list that's out of date, has another format or names a missing file"
     with scenarios {
   with_project(() => {
