@@ -243,13 +243,22 @@ spec fn is_paired_off(
     }
 }
 
-// Chooses among the candidates that have this likeness to the new warning.
+// Chooses among the candidates that have this likeness to the new warning. Those in its place are
+// equally near.
 fn nearest(olds: [Suspect], candidates: [Size], current: Suspect, wanted: Likeness) -> Size? {
   require every origin in candidates { origin < olds.size }
   claim if result is some(origin) {
     candidates.has(origin) and likeness(olds[origin], current) == wanted
   } else {
     every origin in candidates { likeness(olds[origin], current) != wanted }
+  }
+
+  // This runs for every pair of unmatched warnings, so the cheapest tests come first.
+  if wanted is not :moved {
+    return candidates.first_where(origin => {
+      is_same_place(olds[origin].whereabouts, current.whereabouts)
+        and likeness(olds[origin], current) == wanted
+    })
   }
 
   alike = candidates.filter(origin => likeness(olds[origin], current) == wanted)
@@ -265,13 +274,13 @@ fn Whereabouts.line(self) -> Size {
 
 // Returns none if the two warnings have nothing to do with each other.
 fn likeness(former: Suspect, current: Suspect) -> Likeness? {
-  if former.rule != current.rule { return none }
   if is_same_place(former.whereabouts, current.whereabouts) {
+    if former.rule != current.rule { return none }
     if former.gist != current.gist { return :message_changed }
     return if former.code != current.code { :line_changed } else { :in_place }
   }
 
-  is_equal = former.gist == current.gist and former.code == current.code
+  is_equal = former.code == current.code and former.gist == current.gist
   if is_equal and former.may_have_moved and current.may_have_moved { :moved } else { none }
 }
 
