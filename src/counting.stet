@@ -25,11 +25,7 @@ pub proof fn each_has_a_source(
   prove every first in 0..taking.size, second in 0..first { taking[second] < taking[first] }
   prove every at in 0..sources {
     if is_source(at) { giving.has(at) }
-  } by {
-    prove range_list(0, sources)[at] == at
   }
 
-  prove taking.all_distinct(source_of)
-  prove every at in taking { giving.has(source_of(at)) }
   pigeonhole(taking, source_of, giving)
 }

@@ -40,10 +40,6 @@ pub fn Desk.ids(self, standing: Standing) -> List<CaseId> {
 
   var ids = List<CaseId>()
   for file, dossier in @survey.dossiers {
-    invariant every id: CaseId {
-      ids.has(id) == (is_before(id, file, 0) and @stands(id, standing))
-    }
-
     for index, each in dossier.cases {
       invariant every id: CaseId {
         ids.has(id) == (is_before(id, file, index) and @stands(id, standing))

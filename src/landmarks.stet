@@ -2,7 +2,6 @@
 // old and the new text each have exactly once. It's followed wherever it moves, and repeated lines
 // are told apart by the landmarks around them.
 import ./fit { is_fit, keeps_paragraph }
-import ./paragraphs { are_together }
 import ./unique
 
 part proofs/landmarks
@@ -59,23 +58,13 @@ fn moves_within(before: [Text], after: [Text], stretch: Stretch, levels: Size) -
     return stretch.placed(ordered)
   }
 
-  prove every move in landmarks { stretch.holds(move) }
+  // A landmark has no copy in the stretch, so a fit can put it nowhere else.
   prove every places: [Size] {
     if is_fit(places, before, after) and stretch.confines(places) { agree(landmarks, places) }
-  } by {
-    prove every move in landmarks { places[move.from] == move.to } by {
-      prove new_lines[places[move.from] - stretch.after.start]
-        == old_lines[move.from - stretch.before.start]
-    }
   }
 
   var moves = copy landmarks
   for gap in stretch.gaps_between(landmarks) {
-    invariant every move in moves { stretch.holds(move) }
-    invariant every places: [Size] {
-      if is_fit(places, before, after) and stretch.confines(places) { agree(moves, places) }
-    }
-
     moves.append(moves_within(before, after, gap, levels - 1))
   }
 
@@ -123,13 +112,6 @@ fn Stretch.gaps_between(self, landmarks: [Move]) -> List<Stretch> {
       } else {
         start.from == landmarks[done - 1].from + 1 and start.to == landmarks[done - 1].to + 1
       }
-
-    invariant every gap in gaps { @encloses(gap) }
-    invariant every places: [Size] {
-      if is_rising(places) and @confines(places) and agree(landmarks, places) {
-        every gap in gaps { gap.confines(places) }
-      }
-    }
 
     next_in_new = new_places.get(new_places.partition_point(place => place < start.to))
     if start.from < end.from and end.to == (next_in_new else @after.end) {
@@ -185,11 +167,6 @@ fn positions_also_in(lines: [Text], others: [Text]) -> List<Size> {
   known = Set.of(others)
   var positions = List<Size>()
   for at, line in lines {
-    invariant is_rising(positions) and every done in positions { done < at }
-    invariant every done in 0..at {
-      if others.has(lines[done]) { positions.has(done) }
-    }
-
     if known.has(line) { positions.push(at) }
   }
 
@@ -228,12 +205,6 @@ fn moves_by_paragraph(before: [Text], after: [Text], settled: [Move]) -> List<Mo
     }
 
     for stretch in [above, below] {
-      invariant every places: [Size] {
-        if is_fit(places, before, after) and agree(settled, places) {
-          agree_unless_split(offers, places, before, after)
-        }
-      }
-
       if stretch.before.start == stretch.before.end { continue }
       prove every places: [Size], at: Size {
         if is_fit(places, before, after)
@@ -258,12 +229,7 @@ fn loose_lines(lines: [Text], matched: [Size]) -> List<Bool> {
   claim are_loose(result, lines, matched)
 
   var is_loose = lines.map(line => not line.is_empty())
-  for done, at in matched {
-    invariant are_loose(is_loose, lines, matched[..done])
-
-    is_loose[at] = false
-  }
-
+  for at in matched { is_loose[at] = false }
   is_loose
 }
 

@@ -185,17 +185,6 @@ fn pair_off(olds: [Suspect], news: [Suspect], origins: [Size?], missing: [Size])
 
   var links: List<Link?> = List.filled(news.size, none), free = copy missing
   for round, wanted in Likeness.all {
-    invariant is_paired_off(olds, news, origins, missing, links, free)
-    invariant every link in links { round > 2 or link is none or link?.doubt == :ambiguous }
-    invariant every origin in free, at in 0..news.size {
-      if origins[at] is none
-          and likeness(olds[origin], news[at]) is some(alike)
-          and alike.doubt == :ambiguous
-          and Int(alike) < round {
-        links[at]?.doubt == :ambiguous
-      }
-    }
-
     for index, current in news {
       invariant is_paired_off(olds, news, origins, missing, links, free)
       invariant every link in links { round >= 2 or link is none or link?.doubt == :ambiguous }
@@ -374,12 +363,7 @@ fn followed_to(places: [Size?], line_count: Size) -> List<Size?> {
   }
 
   var own: List<Size?> = List.filled(line_count, none)
-  for done, place in places {
-    invariant own.size == line_count
-    invariant every at in 0..line_count {
-      if places[..done].has(at) { own[at] == at }
-    }
-
+  for place in places {
     if place is some(at) { own[at] = at }
   }
 

@@ -87,21 +87,7 @@ fn Survey.group_by_path(edit self, all: [Listed]) -> Map<Text, List<Warning>> {
   }
 
   var by_path = Map<Text, List<Warning>>()
-  for done, listed in all {
-    invariant @unreadable == old @unreadable or Path.relative_path_of failed _
-    invariant every _, found in by_path {
-      every warning in found { is_listed(warning, all) }
-    }
-
-    invariant every earlier in all[..done] {
-      @has_notice(earlier.path, earlier.warning)
-        or any Path.relative_path_of(_, spelled) returned path {
-          spelled == earlier.path
-            and by_path.get(path) is some(found)
-            and found.has(earlier.warning)
-        }
-    }
-
+  for listed in all {
     path = project.relative_path_of(listed.path) catch _ {
       @skip(listed.path, listed.warning, "its path doesn't stay within the working folder")
       continue
@@ -177,14 +163,7 @@ fn Survey.add_file(edit self, former: Dossier, found: [Warning], listed_at: File
 
   if found.is_empty() { return @add(former, former.updated(former.lines, [])) }
   (lines, modified) = read_source(former.path, found) catch problem {
-    for done, warning in found {
-      invariant identical(self, Survey { ..old self, unreadable: @unreadable })
-      invariant (old @unreadable).is_prefix_of(@unreadable)
-      invariant every earlier in found[..done] { @has_notice(former.path, earlier) }
-
-      @skip(former.path, warning, problem.reason)
-    }
-
+    for warning in found { @skip(former.path, warning, problem.reason) }
     return
   }
 

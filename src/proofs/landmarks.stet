@@ -90,12 +90,6 @@ proof fn selection_fits(places: [Size], before: [Text], after: [Text], olds: [Si
   }
 
   spec inner = olds.map(at => Size(news.find(places[at]) else 0))
-  prove every at in 0..olds.size {
-    inner[at] < news.size and news[inner[at]] == places[olds[at]]
-  }
-
-  prove is_rising(inner)
-  prove is_fit(inner, olds.map(at => before[at]), news.map(at => after[at]))
   pigeonhole_in_range(inner, place => place, 0, news.size)
 }
 
@@ -126,11 +120,6 @@ proof fn runs_correspond(
   prove every line in stretch.before.start..stretch.before.end {
     stretch.after.start <= places[line] < stretch.after.end
   } by {
-    prove are_together(before, at, anchor.from) and are_together(before, at, line)
-    prove are_together(after, anchor.to, places[line])
     prove every move in settled { not (stretch.before.start <= move.from < stretch.before.end) }
-    prove every place in 0..after.size {
-      if anchor.to < place <= places[line] or places[line] <= place < anchor.to { new_loose[place] }
-    }
   }
 }
