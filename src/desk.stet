@@ -125,6 +125,7 @@ pub spec fn Desk.is_saved(self, id: CaseId) -> Bool {
 // other file that had to be saved still has to be.
 pub spec fn Desk.differs_only_at(self, id: CaseId, earlier: Desk) -> Bool {
   @folder == earlier.folder
+    and @opened_on == earlier.opened_on
     and @survey.gone == earlier.survey.gone
     and (every file in earlier.survey.unsaved { file == id.file or @survey.unsaved.has(file) })
     and @survey.dossiers.size == earlier.survey.dossiers.size

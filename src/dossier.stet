@@ -131,7 +131,14 @@ pub fn Dossier.updated(self, lines: [Text], found: [Warning]) -> Update {
   }
 }
 
-fn Dossier.known(self) -> List<Case> { @cases + @dormant }
+fn Dossier.known(self) -> List<Case> {
+  // A dormant verdict takes part in every match, just as a current one does.
+  claim every each: Case {
+    result.count_of(each) == @cases.count_of(each) + @dormant.count_of(each)
+  }
+
+  @cases + @dormant
+}
 
 fn Dossier.version(self) -> Version { Version(@lines, @known().map(each => each.warning)) }
 

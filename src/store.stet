@@ -47,8 +47,10 @@ pub fn load(folder: Path) -> Map<Text, Dossier> {
 }
 
 pub fn save(folder: Path, saved: Dossier) {
-  // A file is only removed if there's nothing to remember.
-  claim before io.remove(_, _) { saved.cases.is_empty() and saved.dormant.is_empty() }
+  // Only the dossier's own file is removed, and only if there's nothing to remember.
+  claim before io.remove(path, _) {
+    path == path_of(folder, saved.path) and saved.cases.is_empty() and saved.dormant.is_empty()
+  }
 
   // Otherwise the dossier's JSON is written in a way that survives a power cut.
   claim if succeeds and not (saved.cases.is_empty() and saved.dormant.is_empty()) {
