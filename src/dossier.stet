@@ -133,9 +133,7 @@ pub fn Dossier.updated(self, lines: [Text], found: [Warning]) -> Update {
 
 fn Dossier.known(self) -> List<Case> {
   // A dormant verdict takes part in every match, just as a current one does.
-  claim every each: Case {
-    result.count_of(each) == @cases.count_of(each) + @dormant.count_of(each)
-  }
+  claim result == @cases + @dormant
 
   @cases + @dormant
 }

@@ -115,7 +115,8 @@ fn Survey.add_files(
 
   claim @unreadable == old @unreadable or read_source failed _
   claim every dossier in @dossiers { has_only(dossier, by_path.get(dossier.path) else []) }
-  claim @has_one_per_file() and @continues(saved) and @has_what_is_gone()
+  claim @has_one_per_file()
+  claim @continues(saved) and @has_what_is_gone()
   claim every path, _ in saved { @mentions(path) }
 
   paths = Set.of(by_path.keys() + saved.keys()).keys().sorted()
@@ -144,6 +145,11 @@ fn Survey.add_file(edit self, former: Dossier, found: [Warning], listed_at: File
   claim @other_lines == old @other_lines
   claim (old @unreadable).is_prefix_of(@unreadable) and (old @dossiers).is_prefix_of(@dossiers)
   claim every warning in found { @accounts_for(former.path, warning) }
+  claim @dossiers.size <= old @dossiers.size + 1
+  claim every at in old @dossiers.size..@dossiers.size {
+    @dossiers[at].path == former.path and has_only(@dossiers[at], found)
+  }
+
   claim @mentions(former.path)
   claim @unreadable == old @unreadable or read_source failed _
   claim @unsaved.has_all(old @unsaved)
@@ -156,7 +162,6 @@ fn Survey.add_file(edit self, former: Dossier, found: [Warning], listed_at: File
       source == former
         and @dossiers == old @dossiers + [update.dossier]
         and update.dossier.path == former.path
-        and has_only(update.dossier, found)
         and @gone == old @gone + update.gone
         and (update.dossier == former or @unsaved.has(old @dossiers.size))
     } and every Dossier.updated returned update { @gone == old @gone + update.gone })
