@@ -119,7 +119,5 @@ proof fn runs_correspond(
 
   prove every line in stretch.before.start..stretch.before.end {
     stretch.after.start <= places[line] < stretch.after.end
-  } by {
-    prove every move in settled { not (stretch.before.start <= move.from < stretch.before.end) }
   }
 }
