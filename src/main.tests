@@ -194,3 +194,21 @@ test "a damaged store stops the run, and is left alone" with scenarios {
     expect read_file(name) == "<<<<<<< ours"
   })
 }
+
+test "an excuse ends with its line, even if that was the file's last warning" with scenarios {
+  with_project(() => {
+    write_file("a.py", "def f():\n eval(s)\n")
+    write_file("list", "a.py:2: no eval\n")
+    first = start("list", "0 of 1 judged")
+    press(first, "e", "1 of 1 judged")
+    quit(first)
+
+    write_file("a.py", "def f():\n int(s)\n")
+    write_file("list", "")
+    quit(start("list", "Gone 1"))
+
+    write_file("a.py", "def f():\n int(s)\n\ndef serve():\n eval(s)\n")
+    write_file("list", "a.py:5: no eval\n")
+    quit(start("list", "0 of 1 judged"))
+  })
+}
