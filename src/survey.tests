@@ -1,4 +1,6 @@
 import system { FakeDisk }
+import time { Date }
+import ./verdicts { Verdict }
 
 with Fs, Disk, FileInfo, FileControl = FakeDisk.new()
 
@@ -53,4 +55,44 @@ test "a list can't name a file outside the project" {
 
 test "line endings and a byte-order mark are dropped, and Latin-1 is read" {
   expect split_lines(concat(["\u{feff}é\r\n", [u8(0xe8)], "\n"])) == ["é", "è", ""]
+}
+
+fn Survey.all_excused(self) -> Survey {
+  var judged = copy self
+  for edit file in judged.dossiers {
+    for edit each in file.cases {
+      each.verdict = Verdict { choice: :excuse, judged_on: Date { year: 2027, month: 1, day: 6 } }
+    }
+  }
+
+  judged
+}
+
+type Line = a | b | x | y
+
+// Excuses every warning in each version of a file, and returns the line numbers that each run asked
+// about. The Bool says whether a line is flagged. `extra` is added to each list.
+fn questions(versions: [List<(Line, Bool)>], extra: Str) -> List<List<Int>> {
+  var survey = Survey {}, asked = List<List<Int>>()
+  for version in versions {
+    var source = "top\n", list = Text(extra)
+    for at, (line, is_flagged) in version {
+      source.add("{line.name}\n")
+      if is_flagged { list.add("a.py:{at + 2}: bad\n") }
+    }
+
+    io.save("a.py", source)
+    survey = survey_of(list, survey.all_excused())
+    cases = survey.dossiers.flat_map(file => file.cases.filter(each => each.verdict is none))
+    asked.push(cases.map(each => Int(each.warning.line)).filter(line => line > 1))
+  }
+
+  asked
+}
+
+test "what's asked doesn't depend on whether the file has some other warning" (
+  versions: List<List<(Line, Bool)>>,
+) {
+  short = versions.map(version => copy version.first_items(3))
+  expect questions(short, "") == questions(short, "a.py:1: other\n")
 }
