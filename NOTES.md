@@ -37,7 +37,7 @@
 **Verdicts and runs**
 - Dates are in UTC. A wait is over on the date that it names, and the queue goes by the date on which the run began.
 - A disappearance is reported in the first run that sees it, whether or not the warning had been judged. If that run is killed, the next reports it again, unless a verdict was given in the same file.
-- The verdict on a warning that has disappeared is kept until its line is seen to change, and applies again if the warning returns. So the store keeps the verdicts and the text of a deleted file.
+- The verdict on a warning that has disappeared is kept until a run finds that its line has changed, even if the list no longer names the file, and applies again if the warning returns. The store keeps the verdicts and the text of a deleted file.
 - A verdict that can't be saved is refused, and the question stays.
 - A damaged file in the store stops the run, and so does another run on the same store. Deleting the damaged file forgets one source file's verdicts.
 - The exit code is 0 after `q`, even with warnings left to judge, 130 after Ctrl-C, 1 for a failure and 2 for a wrong option.

@@ -140,7 +140,7 @@ fn Survey.add_files(
   }
 }
 
-// `found` is empty if the list no longer names the file, and then the file isn't read.
+// `found` is empty if the list no longer names the file.
 fn Survey.add_file(edit self, former: Dossier, found: [Warning], listed_at: FileTime?) {
   claim @other_lines == old @other_lines
   claim (old @unreadable).is_prefix_of(@unreadable) and (old @dossiers).is_prefix_of(@dossiers)
@@ -166,13 +166,17 @@ fn Survey.add_file(edit self, former: Dossier, found: [Warning], listed_at: File
         and (update.dossier == former or @unsaved.has(old @dossiers.size))
     } and every Dossier.updated returned update { @gone == old @gone + update.gone })
 
-  if found.is_empty() { return @add(former, former.updated(former.lines, [])) }
   (lines, modified) = read_source(former.path, found) catch problem {
+    // A deleted file's warnings are gone. It may come back, so its verdicts stay with the old text.
+    if found.is_empty() { return @add(former, former.updated(former.lines, [])) }
     for warning in found { @skip(former.path, warning, problem.reason) }
     return
   }
 
-  if listed_at is some(time) and modified > time { @newer_files.push(former.path) }
+  if not found.is_empty() and listed_at is some(time) and modified > time {
+    @newer_files.push(former.path)
+  }
+
   @add(former, former.updated(lines, found))
 }
 
