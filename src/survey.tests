@@ -96,3 +96,11 @@ test "what's asked doesn't depend on whether the file has some other warning" (
   short = versions.map(version => copy version.first_items(3))
   expect questions(short, "") == questions(short, "a.py:1: other\n")
 }
+
+test "a header is the same file when gcc names it through .." {
+  io.make_folders("src")
+  io.make_folders("include")
+  io.save("include/a.h", "int u;\n")
+  survey = survey_of("src/../include/a.h:1:5: unused", survey_of("include/a.h:1:5: unused"))
+  expect survey.positions() == ["include/a.h:1:5"] and survey.gone.is_empty()
+}
