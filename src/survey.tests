@@ -1,3 +1,4 @@
+import file_details
 import system { FakeDisk }
 import time { Date }
 import ./verdicts { Verdict }
@@ -103,4 +104,27 @@ test "a header is the same file when gcc names it through .." {
   io.save("include/a.h", "int u;\n")
   survey = survey_of("src/../include/a.h:1:5: unused", survey_of("include/a.h:1:5: unused"))
   expect survey.positions() == ["include/a.h:1:5"] and survey.gone.is_empty()
+}
+
+// Each of these leads back to the folder that it starts from. `link` is a link to src/deep.
+table Detour | text: Str {
+  dot        | "./"
+  slashes    | ".//"
+  one_down   | "src/../"
+  two_down   | "src/deep/../../"
+  linked     | "link/../../"
+}
+
+test "every way to a file within the project finds it, and none leads out" (
+  detours: List<Detour>,
+  is_absolute: Bool,
+) {
+  io.make_folders("src/deep")
+  file_details.make_symlink("src/deep", "link")
+  io.save("a.h", "x\n")
+  io.save("/a.h", "secret\n")
+  top = if is_absolute { "/here/" } else { "" }
+  way = top + detours.first_items(8).map(each => each.text).join("")
+  survey = survey_of("{way}a.h:1:1: bad\n{way}../a.h:1:2: bad")
+  expect survey.positions() == ["a.h:1:1"] and survey.unreadable.size == 1
 }
