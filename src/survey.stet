@@ -1,4 +1,5 @@
 // Reads the warning list and the files that it names, and brings every dossier up to date.
+import file_details
 import io
 import system { FileTime }
 import ./dossier { Dossier, Gone, Update }
@@ -31,7 +32,7 @@ pub fn take_survey(list: Path, saved: Map<Text, Dossier>) -> Survey {
     any warnings.parse(_) returned listing {
       result.other_lines == listing.other_lines and every listed in listing.warnings {
         result.has_notice(listed.path, listed.warning)
-          or any Path.relative_path_of(_, spelled) returned path {
+          or any path_in_project(spelled) returned path {
             spelled == listed.path and result.accounts_for(path, listed.warning)
           }
       }
@@ -47,7 +48,7 @@ pub fn take_survey(list: Path, saved: Map<Text, Dossier>) -> Survey {
 
   // No warning is skipped unless a path or a file couldn't be used, and none is made up.
   claim if succeeds {
-    result.unreadable.is_empty() or Path.relative_path_of failed _ or read_source failed _
+    result.unreadable.is_empty() or path_in_project failed _ or read_source failed _
   }
 
   claim if succeeds {
@@ -74,22 +75,21 @@ pub fn take_survey(list: Path, saved: Map<Text, Dossier>) -> Survey {
 fn Survey.group_by_path(edit self, all: [Listed]) -> Map<Text, List<Warning>> {
   claim Dossier.updated never called
   claim identical(self, Survey { ..old self, unreadable: @unreadable })
-  claim @unreadable == old @unreadable or Path.relative_path_of failed _
+  claim @unreadable == old @unreadable or path_in_project failed _
   claim every _, found in result {
     every warning in found { is_listed(warning, all) }
   }
 
   claim every listed in all {
-    @has_notice(listed.path, listed.warning)
-      or any Path.relative_path_of(_, spelled) returned path {
-        spelled == listed.path and result.get(path) is some(found) and found.has(listed.warning)
-      }
+    @has_notice(listed.path, listed.warning) or any path_in_project(spelled) returned path {
+      spelled == listed.path and result.get(path) is some(found) and found.has(listed.warning)
+    }
   }
 
   var by_path = Map<Text, List<Warning>>()
   for listed in all {
-    path = project.relative_path_of(listed.path) catch _ {
-      @skip(listed.path, listed.warning, "its path doesn't stay within the working folder")
+    path = path_in_project(listed.path) catch _ {
+      @skip(listed.path, listed.warning, "its path can't be followed within the working folder")
       continue
     }
 
@@ -97,6 +97,19 @@ fn Survey.group_by_path(edit self, all: [Listed]) -> Map<Text, List<Warning>> {
   }
 
   by_path
+}
+
+// Only the disk can say where a `..` leads, since the name before it may be a link.
+fn path_in_project(spelled: Str) -> Text {
+  claim Path.relative_path_of failed _
+    or (succeeds
+      and any Path.relative_path_of(_, text) returned path { text == spelled and result == path })
+
+  project.relative_path_of(spelled) catch outside {
+    (start, some(rest)) = spelled.cut_text("/../") else fail outside
+    folder = project.relative_path_of(start)
+    file_details.resolve_inside_text(project, "./{folder}/../{rest}", :keep_link)
+  }
 }
 
 // Takes in each file that has warnings now, or had some before.
