@@ -128,3 +128,17 @@ test "every way to a file within the project finds it, and none leads out" (
   survey = survey_of("{way}a.h:1:1: bad\n{way}../a.h:1:2: bad")
   expect survey.positions() == ["a.h:1:1"] and survey.unreadable.size == 1
 }
+
+test "a file whose name is in Latin-1 is found" {
+  name: List<u8> = [0xe9, '.', 'c']
+  io.save("./{system.decode_file_name(name)}", "x\n")
+  io.save("list", concat([name, ":1: bad"]))
+  expect take_survey("list", Map()).positions().size == 1
+}
+
+test "a message in Latin-1 doesn't garble its file's name" {
+  io.save("é.c", "x\n")
+  io.save("list", concat(["é.c:1: ", [u8(0xe8)]]))
+  survey = take_survey("list", Map())
+  expect survey.positions() == ["é.c:1"] and survey.dossiers[0].cases[0].warning.message == "è"
+}
