@@ -59,7 +59,7 @@ pub fn take_survey(list: Path, saved: Map<Text, Dossier>) -> Survey {
     }
   }
 
-  listing = warnings.parse(split_lines(io.read(list)))
+  listing = warnings.parse(split_lines(io.read(list), decode_listed))
   listed_at = io.stat(list)?.modified
   var survey = Survey {
     other_lines: listing.other_lines,
@@ -241,7 +241,7 @@ fn in_order(found: [Warning]) -> List<Warning> {
 fn read_source(path: Str, found: [Warning]) -> (List<Text>, FileTime) {
   file = project.inside(path) else fail Unusable { reason: "its path doesn't name a file" }
   (bytes, stat) = read_with_stat(file) catch e { fail Unusable { reason: "can't read {e}" } }
-  lines = split_lines(bytes)
+  lines = split_lines(bytes, decode)
   if found.any(warning => warning.line > lines.size) {
     fail Unusable { reason: "the list names a line past the end of its file, so it's out of date" }
   }
@@ -255,9 +255,9 @@ fn read_with_stat(path: Path) -> (List<u8>, system.Stat) {
 }
 
 // What follows the last line break is a line too, even if it's empty, since checkers can flag it.
-fn split_lines(bytes: [u8]) -> List<Text> {
+fn split_lines(bytes: [u8], to_text: fn([u8]) -> Text) -> List<Text> {
   content = bytes.strip_prefix("\u{feff}") else bytes
-  content.split('\n').map(line => decode(line.strip_suffix("\r") else line))
+  content.split('\n').map(line => to_text(line.strip_suffix("\r") else line))
 }
 
 // Old projects have files that aren't UTF-8. Reading those as Latin-1 keeps different bytes
@@ -267,6 +267,12 @@ fn decode(line: [u8]) -> Text {
   var text = ""
   for byte in line { text.push_char(Char(byte)) }
   text
+}
+
+// A line of the list begins with a path, which has to keep its bytes to name the same file.
+fn decode_listed(line: [u8]) -> Text {
+  end_of_path = line.find_or_end(':')
+  system.decode_file_name(line[..end_of_path]) + decode(line[end_of_path..])
 }
 
 spec fn is_listed(warning: Warning, all: [Listed]) -> Bool {

@@ -55,7 +55,7 @@ test "a list can't name a file outside the project" {
 }
 
 test "line endings and a byte-order mark are dropped, and Latin-1 is read" {
-  expect split_lines(concat(["\u{feff}é\r\n", [u8(0xe8)], "\n"])) == ["é", "è", ""]
+  expect split_lines(concat(["\u{feff}é\r\n", [u8(0xe8)], "\n"]), decode) == ["é", "è", ""]
 }
 
 fn Survey.all_excused(self) -> Survey {
