@@ -142,3 +142,10 @@ test "a message in Latin-1 doesn't garble its file's name" {
   survey = take_survey("list", Map())
   expect survey.positions() == ["é.c:1"] and survey.dossiers[0].cases[0].warning.message == "è"
 }
+
+test "a warning below a stray carriage return isn't pinned to the wrong line" {
+  // gcc counts `int u;` as line 4.
+  io.save("a.c", "/* a */\r/* b */\nint f() \{\nint u;\nreturn 1;\n}\n")
+  survey = survey_of("a.c:4:5: warning: unused variable 'u'")
+  expect survey.dossiers.is_empty() and survey.unreadable[0].reason.contains("carriage return")
+}
