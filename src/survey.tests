@@ -149,3 +149,23 @@ test "a warning below a stray carriage return isn't pinned to the wrong line" {
   survey = survey_of("a.c:4:5: warning: unused variable 'u'")
   expect survey.dossiers.is_empty() and survey.unreadable[0].reason.contains("carriage return")
 }
+
+table Ending | text: Str {
+  lf         | "\n"
+  cr_lf      | "\r\n"
+  cr         | "\r"
+  cr_cr_lf   | "\r\r\n"
+}
+
+test "however its checker counts lines, a warning is on the flagged one or is skipped" (
+  endings: List<Ending>,
+  last: Ending,
+) {
+  above = endings.map(ending => "x{ending.text}").join("")
+  by_lf = above.count("\n") + 1
+  by_either = above.replace("\r\n", "\n").replace("\r", "\n").count("\n") + 1
+  io.save("a.c", "{above}flagged{last.text}{"x\n".repeat(2 * endings.size)}")
+  survey = survey_of("a.c:{each(by_lf, by_either)}: bad")
+  expect survey.dossiers.all(file => file.code_of(file.cases[0]).contains("flagged"))
+  if by_lf == by_either { expect survey.unreadable.is_empty() }
+}
