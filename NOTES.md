@@ -20,7 +20,7 @@
 **The list**
 - A `note:` isn't a warning, unless it ends in a bracket as ShellCheck's do. Line 0 is read as line 1.
 - An exact repeat of a warning counts once if it has a column, and twice if it doesn't.
-- A warning is skipped if its file can't be read, its path leaves the working folder at any point, or the list names a line past that file's end. A skipped file's verdicts are left as they are.
+- A warning is skipped if its file can't be read, its path leaves the working folder at any point, or the list names a line past that file's end or below a carriage return with no line feed, which checkers count in different ways. A skipped file's verdicts are left as they are.
 - The screen and the report warn if a source file is newer than the list, or if the list has text and no warnings.
 - A line that isn't UTF-8 is read as Latin-1.
 

@@ -242,6 +242,15 @@ fn read_source(path: Str, found: [Warning]) -> (List<Text>, FileTime) {
   file = project.inside(path) else fail Unusable { reason: "its path doesn't name a file" }
   (bytes, stat) = read_with_stat(file) catch e { fail Unusable { reason: "can't read {e}" } }
   lines = split_lines(bytes, decode)
+
+  // gcc ends a line at a carriage return, and Go doesn't, so a line number below one is unclear.
+  if lines.find_where(line => line.has('\r')) is some(at)
+      and found.any(warning => warning.line > at + 1) {
+    fail Unusable {
+      reason: "{path}:{at + 1} has a stray carriage return, so the line numbers below it are unclear",
+    }
+  }
+
   if found.any(warning => warning.line > lines.size) {
     fail Unusable { reason: "the list names a line past the end of its file, so it's out of date" }
   }
