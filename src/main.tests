@@ -212,3 +212,19 @@ test "an excuse ends with its line, even if that was the file's last warning" wi
     quit(start("list", "0 of 1 judged"))
   })
 }
+
+test "a run that's killed after a verdict leaves its report to the next too" with scenarios {
+  with_project(() => {
+    quit(start("list", "0 of 2 judged"))
+    write_file("list", "a.py:2: cramped\n")
+    killed = start("list", "Gone 1")
+    press(killed, "e", "1 of 1 judged")
+    killed.signal(:kill)
+    expect killed.wait_for_exit(10s) is not none
+
+    next = start("list", "Gone 1")
+    quit(next)
+    expect screen(next).contains("Gone (not judged): a.py:1: unused")
+    quit(start("list", "Gone 0"))
+  })
+}
