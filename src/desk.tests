@@ -95,3 +95,37 @@ test "closing remembers the warnings that weren't judged" {
   io.save("list", "")
   expect open().survey.gone.size == 3
 }
+
+// Which of three warnings a run's list has, and what happens in that run.
+data Run { listed: [Bool; 3], judges: Bool, undoes: Bool, is_killed: Bool }
+
+test "whichever runs are killed, what has gone since the last report is in the next" (
+  runs: List<Run>,
+) {
+  write_project()
+  all: List<Text> = ["a.py:1: bad", "a.py:2: bad", "b.py:1: bad"]
+
+  // A warning that only killed runs saw may be reported or not.
+  var at_last_report = List<Text>(), seen_since = List<Text>()
+  for run in runs.first_items(8) {
+    listed = all.filter(line => all.find(line) is some(at) and run.listed[at])
+    io.save("list", listed.join("\n"))
+    var desk = open()
+    gone = desk.survey.gone.map(each => each.former.warning.listed_as(each.path))
+    expect at_last_report.all(line => listed.has(line) or gone.has(line))
+    expect gone.all(line => seen_since.has(line) and not listed.has(line))
+    expect Set.of(gone).size == gone.size
+
+    if run.judges and (desk.ids(:queued) + desk.ids(:excused)).first() is some(id) {
+      desk.judge(id, excuse)
+      if run.undoes { _ = desk.undo() }
+    }
+
+    if run.is_killed {
+      seen_since.extend(listed)
+    } else {
+      desk.close()
+      (at_last_report, seen_since) = (listed, listed)
+    }
+  }
+}
