@@ -36,7 +36,7 @@
 
 **Verdicts and runs**
 - Dates are in UTC. A wait is over on the date that it names, and the queue goes by the date on which the run began.
-- A disappearance is reported in the first run that sees it, whether or not the warning had been judged. If that run is killed, the next reports it again, unless a verdict was given in the same file.
+- A disappearance is reported in the first run that sees it, whether or not the warning had been judged. If that run is killed or can't print, the next reports it again, unless it has come back.
 - The verdict on a warning that has disappeared is kept until a run finds that its line has changed, even if the list no longer names the file, and applies again if the warning returns. The store keeps the verdicts and the text of a deleted file.
 - A verdict that can't be saved is refused, and the question stays.
 - A damaged file in the store stops the run, and so does another run on the same store. Deleting the damaged file forgets one source file's verdicts.

@@ -115,10 +115,16 @@ pub fn Desk.undo(edit self) -> CaseId {
 }
 
 // Says that the last save succeeded, and was of this case's dossier as it is now, in this store.
+// What has gone from the file was saved with it, in case this run never makes its report.
 pub spec fn Desk.is_saved(self, id: CaseId) -> Bool {
   last store.save(folder, saved) returned _
     and folder == @folder
-    and @survey.dossiers.get(id.file) == saved
+    and @survey.dossiers.get(id.file) is some(now)
+    and saved.path == now.path
+    and saved.cases == now.cases
+    and saved.dormant == now.dormant
+    and saved.lines == now.lines
+    and every gone in @survey.gone { saved.unreported.has(gone) == (gone.path == now.path) }
 }
 
 // Says that no other case has changed, nor any file's text or dormant verdicts, and that every
@@ -149,9 +155,12 @@ fn Desk.put(edit self, id: CaseId, take replacement: Case) {
 
   // A save that fails may still have reached the disk, so it's put right at the end.
   @survey.unsaved.add(id.file)
-  store.save(@folder, changed)
+  unreported = @survey.gone.filter(gone => gone.path == changed.path)
+  store.save(@folder, Dossier { ..changed, unreported })
   @survey.dossiers[id.file] = changed
-  _ = @survey.unsaved.swap_remove(id.file)
+
+  // Once they've been reported, `close` saves the dossier without them.
+  if unreported.is_empty() { _ = @survey.unsaved.swap_remove(id.file) }
 }
 
 // Saves the dossiers that changed without a verdict, so that the next run starts from this one.

@@ -10,10 +10,12 @@ import ./warnings { Warning, gist, rule }
 
 // `cases` are the warnings that the last run found in `lines`. `dormant` keeps the verdicts on
 // warnings that have disappeared while their lines stayed, since a list may just be incomplete.
+// `unreported` has the warnings that were gone in a run which didn't get as far as its report.
 pub data Dossier {
   path: Text,
   cases: List<Case> = [],
   dormant: List<Case> = [],
+  unreported: List<Gone> = [],
   lines: List<Text> = [],
 }
   where is_within(cases, lines.size) and is_within(dormant, lines.size),
@@ -90,10 +92,17 @@ pub fn Dossier.updated(self, lines: [Text], found: [Warning]) -> Update {
     every at in 0..lines.size { matches.places[at] == at }
   }
 
-  // The warnings that have neither a match nor a successor are reported, and no others.
-  claim result.gone.size == vanished.size
+  // The warnings that have neither a match nor a successor are reported.
+  claim vanished.size <= result.gone.size <= vanished.size + @unreported.size
   claim every at, origin in vanished {
     result.gone[at].path == @path and result.gone[at].former == @cases[origin]
+  }
+
+  // The only others are those that an earlier run owed, unless they may have come back.
+  claim every at in vanished.size..result.gone.size { @unreported.has(result.gone[at]) }
+  claim every owed in @unreported {
+    result.gone.has(owed)
+      or any now in found { gist(now.message) == gist(owed.former.warning.message) }
   }
 
   // A warning never vanishes in silence when the file has none of its kind left.
@@ -125,10 +134,36 @@ pub fn Dossier.updated(self, lines: [Text], found: [Warning]) -> Update {
     carried_once(known, cases, matched.origins, verdict)
   }
 
+  arrivals = List.filled_by(found.size, at => Size(at)).filter(at => {
+    links[at] is none and not (matched.origins[at] is some(origin) and origin < @cases.size)
+  })
+
+  just_gone = gone.map(at => Gone { path: @path, former: known[at], code: @code_of(known[at]) })
   Update {
-    dossier: Dossier { path: @path, cases, dormant, lines },
-    gone: gone.map(at => Gone { path: @path, former: known[at], code: @code_of(known[at]) }),
+    dossier: Dossier { path: @path, cases, dormant, unreported: [], lines },
+    gone: just_gone + still_gone(@unreported, after, arrivals),
   }
+}
+
+// Leaves out the warnings that have come back. `arrivals` has the position of each warning that the
+// last run didn't have, and each can stand for one.
+fn still_gone(unreported: [Gone], after: Version, take arrivals: List<Size>) -> List<Gone> {
+  claim result.size <= unreported.size and every gone in result { unreported.has(gone) }
+  claim every gone in unreported {
+    result.has(gone) or any spot in after.spots { spot.gist == gist(gone.former.warning.message) }
+  }
+
+  var missing = List<Gone>()
+  for gone in unreported {
+    (message, code) = (gist(gone.former.warning.message), squeeze(gone.code))
+    back = arrivals.find_where(at => {
+      after.spots[at].gist == message and after.code[after.spots[at].line] == code
+    })
+
+    if back is some(at) { _ = arrivals.swap_remove(at) } else { missing.push(gone) }
+  }
+
+  missing
 }
 
 fn Dossier.known(self) -> List<Case> {

@@ -181,3 +181,11 @@ test "just the fixed warnings are gone, as lines are shuffled and added within f
   update = all_excused(before.map(line => line[..])).next(after.map(line => line[..]))
   expect update.gone_code() == List.filled(fixed, "y")
 }
+
+test "a warning that wasn't reported is still owed, unless it has come back" {
+  update = all_excused(["a", "x <- bad", "b", "x <- bad", "c", "x <- bad"])
+    .next(["a", "x <- bad", "b", "c"])
+  killed = Dossier { ..update.dossier, unreported: update.gone }
+  expect killed.next(["a", "x <- bad", "b", "y <- bad", "c"]).gone_code() == ["x", "x"]
+  expect killed.next(["a", "x <- bad", "b", "x <- bad", "c"]).gone_code() == ["x"]
+}

@@ -69,8 +69,7 @@ fn run_on_screen(edit desk: Desk, wait_days: WaitDays) -> ui.Ending {
 fn today() -> Date { time.date(Clock.now()) }
 
 fn run(options: Options) -> ui.Ending {
-  // The report comes before the save, so that if it's lost, the next run makes it again for the
-  // files that had no verdict in this one.
+  // The report comes before the save, so that if it's lost, the next run makes it again.
   claim before Desk.close(closed) {
     any report.summary(reported) returned text {
       reported.survey.gone == closed.survey.gone and io.write_stdout(text) returned _
