@@ -169,3 +169,12 @@ test "however its checker counts lines, a warning is on the flagged one or is sk
   expect survey.dossiers.all(file => file.code_of(file.cases[0]).contains("flagged"))
   if by_lf == by_either { expect survey.unreadable.is_empty() }
 }
+
+test "verdicts aren't swapped when the list has two warnings on one line the other way round" {
+  io.save("a.py", "a\nb\nc\n")
+  (one, two) = ("a.py:3:1: clashes with line 1\n", "a.py:3:1: clashes with line 2\n")
+  var first = survey_of(one + two).all_excused()
+  first.dossiers[0].cases[1].verdict = none
+  excused = survey_of(two + one, first).dossiers[0].cases.filter(each => each.verdict is not none)
+  expect excused.map(each => each.warning.message) == ["clashes with line 1"]
+}
