@@ -178,3 +178,23 @@ test "verdicts aren't swapped when the list has two warnings on one line the oth
   excused = survey_of(two + one, first).dossiers[0].cases.filter(each => each.verdict is not none)
   expect excused.map(each => each.warning.message) == ["clashes with line 1"]
 }
+
+test "no order of the list moves a verdict, as lines are inserted above" (
+  ranks: [[u8; 4]; 2],
+  inserted: u8,
+) {
+  var survey = Survey {}
+  for run in 0..2 {
+    shift = run * Int(inserted)
+    io.save("a.py", "new\n".repeat(shift) + "x\n")
+    mentioned = [0, 1, 2, 3].sorted_by(at => ranks[run][at]).map(at => shift + 8 + at)
+    survey =
+      survey_of(mentioned.map(line => "a.py:{shift + 1}: see line {line}").join("\n"), survey)
+    for edit each in survey.dossiers[0].cases {
+      line = each.warning.message.words().last()?.to_int() else panic("it ends with a number")
+      own = Verdict { choice: :excuse, judged_on: Date.from_day_number(line - shift) }
+      if run == 1 { expect each.verdict == own }
+      each.verdict = own
+    }
+  }
+}
