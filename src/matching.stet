@@ -9,7 +9,7 @@ import ./warnings { Warning, gist }
 pub data Spot { line: Size, gist: Text }
 
 // A file at one run, without its spacing or the line numbers in its messages. Warnings that share a
-// line are in order of column.
+// line are in the order of `Warning.sort_key`.
 pub data Version { code: List<Text>, spots: List<Spot> }
   where every spot in spots { spot.line < code.size }
 

@@ -40,7 +40,12 @@ pub fn load(folder: Path) -> Map<Text, Dossier> {
       fail Failure.damaged(name, "its name doesn't go with its path")
     }
 
-    dossiers[saved.path] = saved
+    // Repeats on a line are matched by their order, and an older store has the checker's.
+    dossiers[saved.path] = Dossier {
+      ..saved,
+      cases: saved.cases.sorted_by(each => each.warning.sort_key()),
+      dormant: saved.dormant.sorted_by(each => each.warning.sort_key()),
+    }
   }
 
   dossiers

@@ -46,3 +46,14 @@ test "only one run at a time has the folder" {
   _lock = lock("kept")
   expect lock("kept") fails Failure.in_use
 }
+
+test "cases that were saved in the checker's order are sorted, with their verdicts" {
+  _lock = lock("kept")
+  ninth = Case { warning: Warning { line: 1, message: "see line 9" } }
+  tenth = Case { ..waiting("a.py").cases[0], warning: Warning { line: 1, message: "see line 10" } }
+  save("kept", Dossier { ..waiting("a.py"), cases: [tenth, ninth] })
+  save("kept", Dossier { ..waiting("b.py"), dormant: [tenth, ninth] })
+  loaded = load("kept")
+  expect loaded.get("a.py") is some(first) and first.cases == [ninth, tenth]
+  expect loaded.get("b.py") is some(second) and second.dormant == [ninth, tenth]
+}

@@ -234,7 +234,7 @@ fn in_order(found: [Warning]) -> List<Warning> {
     seen.add(warning)
   }
 
-  kept.sorted_by(warning => (warning.line, warning.column else 0))
+  kept.sorted_by(warning => warning.sort_key())
 }
 
 // Returns the file's lines, and when it was last changed.

@@ -11,6 +11,25 @@ pub fn Warning.position_in(self, path: Str) -> Text {
 
 pub fn Warning.listed_as(self, path: Str) -> Text { "{@position_in(path)}: {@message}" }
 
+// Orders a file's warnings in a way that depends neither on the checker's order nor on lines that
+// are inserted.
+pub fn Warning.sort_key(self) -> (Size, Size, Text) {
+  (@line, @column else 0, with_padded_numbers(@message))
+}
+
+const max_line_digits = 17
+
+// So that "line 9" sorts before "line 10".
+fn with_padded_numbers(text: Str) -> Text {
+  var padded = ""
+  for bytes in text.bytes.chunks_by(byte => byte.is_digit()) {
+    run = bytes.utf8() else panic("it was only cut beside ASCII")
+    padded.add(if run[0].is_digit() { run.pad_start(max_line_digits, '0') } else { Text(run) })
+  }
+
+  padded
+}
+
 // A warning, and its file as the checker spelled it.
 pub data Listed { path: Text, warning: Warning }
 
