@@ -198,3 +198,21 @@ test "no order of the list moves a verdict, as lines are inserted above" (
     }
   }
 }
+
+// What gcc prints when the macro on line 1 is used on this line.
+fn use_of_macro(line: Int) -> Text {
+  """
+    a.c: In function ‘f{line}’:
+    a.c:1:24: warning: comparison of integer expressions of different signedness [-Wsign-compare]
+        1 | #define LESS(a,b) ((a) < (b))
+          |                        ^
+    a.c:{line}:34: note: in expansion of macro ‘LESS’
+
+    """
+}
+
+test "a new use of a macro isn't covered by the excuse for an old one" {
+  io.save("a.c", "#define LESS(a,b) ((a) < (b))\nLESS(i,n)\nLESS(k,m)\n")
+  survey = survey_of(use_of_macro(2) + use_of_macro(3), survey_of(use_of_macro(2)).all_excused())
+  expect survey.dossiers[0].cases.any(each => each.verdict is none)
+}
