@@ -216,3 +216,13 @@ test "a new use of a macro isn't covered by the excuse for an old one" {
   survey = survey_of(use_of_macro(2) + use_of_macro(3), survey_of(use_of_macro(2)).all_excused())
   expect survey.dossiers[0].cases.any(each => each.verdict is none)
 }
+
+type UseLine = Int where 2 <= it <= 12
+
+test "there's one question for each use of a macro, however often it's listed" (
+  uses_at: List<UseLine>,
+) {
+  io.save("a.c", "x\n".repeat(12))
+  survey = survey_of(uses_at.map(line => use_of_macro(line)).join(""))
+  expect survey.positions().size == Set.of(uses_at).size
+}
