@@ -19,7 +19,7 @@
 ## Other rules
 **The list**
 - A `note:` isn't a warning, unless it ends in a bracket as ShellCheck's do. Line 0 is read as line 1.
-- An exact repeat of a warning counts once if it has a column, and twice if it doesn't.
+- An exact repeat of a warning counts once if it has a column, and twice if it doesn't. Warnings about different uses of a macro, as gcc's notes name them, count separately, as repeats on the macro's line.
 - A warning is skipped if its file can't be read, its path leaves the working folder at any point, or the list names a line past that file's end or below a carriage return with no line feed, which checkers count in different ways. A skipped file's verdicts are left as they are.
 - The screen and the report warn if a source file is newer than the list, or if the list has text and no warnings.
 - A line that isn't UTF-8 is read as Latin-1.

@@ -24,7 +24,11 @@ pub fn show_gone(all: [Gone], edit selected: Size) {
   })
 
   Gone { path, former, code } = all[selected]
-  show_detail(former.warning.position_in(path), former.warning.message, "Old line: {code.trim()}")
+  show_detail(
+    former.warning.position_in(path),
+    former.warning.description(),
+    "Old line: {code.trim()}",
+  )
 }
 
 pub fn show_skipped(survey: Survey, edit selected: Size) {

@@ -162,7 +162,7 @@ fn show_case(edit screen: Screen, desk: Desk, id: CaseId) {
   ui.panel(shown.warning.position_in(dossier.path), height: :fill, () => ui.with_size((_, rows) => {
     // However long these two are, they leave a third of the room for the code.
     height: ui.Length = :at_most(max(rows / 3, 1))
-    ui.column(height: height, () => ui.text(shown.warning.message, style: message_style))
+    ui.column(height: height, () => ui.text(shown.warning.description(), style: message_style))
     ui.column(height: height, () => ui.text(explanation, style: explanation_style))
     ui.separator()
     context.show(dossier.lines, shown.warning, edit screen.scroll)

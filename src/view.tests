@@ -56,6 +56,11 @@ test "a long message leaves room for the code, and a taller screen shows all of 
   expect render(edit session, edit screen, edit desk, day).contains("ending")
 }
 
+test "a warning in a macro says which use it's about" {
+  write_project(list: "a.py:1:1: bad\na.py:3:5: note: in expansion of macro 'M'")
+  expect screen_after("").contains("bad (used at a.py:3:5)")
+}
+
 test "each verdict moves on to the next warning" {
   write_project()
   expect has_all(screen_after("f"), ["a.py:1 is to fix.", "> 2 │"])

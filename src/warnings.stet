@@ -3,18 +3,23 @@ import ./spacing
 
 pub type LineNumber = Size where it >= 1
 
-pub data Warning { line: LineNumber, column: Size? = none, message: Text }
+// gcc puts the warning for each use of a macro on its definition. `used_at` says which use it is.
+pub data Warning { line: LineNumber, column: Size? = none, message: Text, used_at: List<Text> = [] }
+
+pub fn Warning.description(self) -> Text {
+  if @used_at.is_empty() { @message } else { "{@message} (used at {@used_at.join(", ")})" }
+}
 
 pub fn Warning.position_in(self, path: Str) -> Text {
   if @column is some(column) { "{path}:{@line}:{column}" } else { "{path}:{@line}" }
 }
 
-pub fn Warning.listed_as(self, path: Str) -> Text { "{@position_in(path)}: {@message}" }
+pub fn Warning.listed_as(self, path: Str) -> Text { "{@position_in(path)}: {@description()}" }
 
 // Orders a file's warnings in a way that depends neither on the checker's order nor on lines that
 // are inserted.
 pub fn Warning.sort_key(self) -> (Size, Size, Text) {
-  (@line, @column else 0, with_padded_numbers(@message))
+  (@line, @column else 0, with_padded_numbers(@description()))
 }
 
 const max_line_digits = 17
@@ -38,7 +43,8 @@ pub data Listing { warnings: List<Listed> = [], other_lines: List<Text> = [] }
 // Checkers also print excerpts, notes and totals. Those end up in `other_lines`.
 pub fn parse(lines: [Text]) -> Listing {
   // No line is dropped unless it's blank, and no warning is made up.
-  claim result.warnings == lines.filter_map(line => parse_line(line))
+  claim result.warnings.map(listed => without_uses(listed))
+    == lines.filter_map(line => parse_line(line))
   claim result.other_lines == lines.filter(line => parse_line(line) is none and not line.is_blank())
 
   var listing = Listing {}
@@ -47,10 +53,23 @@ pub fn parse(lines: [Text]) -> Listing {
       listing.warnings.push(listed)
     } else if not line.is_blank() {
       listing.other_lines.push(line)
+      if parse_macro_use(line) is some(place) and edit listing.warnings.last() is some(latest) {
+        latest.warning.used_at.push(place)
+      }
     }
   }
 
   listing
+}
+
+spec fn without_uses(listed: Listed) -> Listed {
+  Listed { ..listed, warning: Warning { ..listed.warning, used_at: [] } }
+}
+
+// Returns the position that a note about a macro's use begins with.
+fn parse_macro_use(text: Str) -> Str? {
+  (place, some(_)) = text.cut_text(": note: in expansion of macro ") else return none
+  place
 }
 
 // Reads `path:line: message` or `path:line:column: message`.
