@@ -40,3 +40,15 @@ test "a copy of a flagged line doesn't share its match" {
   expect origins(["a", "x <- bad", "b"], ["x <- bad", "a", "x <- bad", "b"]) == [none, 0]
   expect origins(["a", "x <- bad", "b"], ["a", "x <- bad", "x <- bad", "b"]) == [none, none]
 }
+
+test "a warning is the same whichever way its message mentions lines" {
+  (was, now) = each(
+    (
+      "`f` is defined at both Rakefile:1 and Rakefile:2.",
+      "`f` is defined at both Rakefile:2 and Rakefile:3.",
+    ),
+    ("2-9 lines are duplicate of `a.go:12-19`", "3-10 lines are duplicate of `a.go:13-20`"),
+  )
+
+  expect origins(["a", "x <- {was}"], ["new", "a", "x <- {now}"]) == [0]
+}
