@@ -53,3 +53,30 @@ test "no line of output makes it panic" (line: Text) {
   expect listing.warnings.size + listing.other_lines.size == if line.is_blank() { 0 } else { 1 }
   expect gist(line).size <= line.size and rule(line).size <= line.size
 }
+
+test "a message's line numbers never count, in any known form, and its other numbers do" (
+  lines: [u16; 4],
+  count: u16,
+) {
+  form = each(
+    "on line A",
+    "(line A)",
+    `"line A"`,
+    "line #A",
+    "(line=A)",
+    "line:A",
+    "lines A-B, A and B",
+    "lines A to B",
+    "line A or B",
+    "A-B lines",
+    "a.c:A:B",
+    "Makefile:A",
+    "bin/run:A",
+    "(A:B)",
+  )
+
+  was = form.replace("A", "{lines[0]}").replace("B", "{lines[1]}")
+  now = form.replace("A", "{lines[2]}").replace("B", "{lines[3]}")
+  expect gist("{was} has {count} lines") == gist("{now} has {count} lines")
+  expect gist("{was} has {count} lines") != gist("{was} has {Int(count) + 1} lines")
+}
