@@ -26,7 +26,7 @@
 
 **Matching**
 - Spacing is any white space, including indentation, except inside quotes that close on the same line, between two words (`a b` isn't `ab`) and between two of the same operator sign (`- -` isn't `--`). How much there is matters only inside quotes.
-- A changed message is asked about again, as when "90 > 79" becomes "94 > 79". Line numbers in it don't count, as in "line 12" or "a.c:12:3", and nor does the warning's column.
+- A changed message is asked about again, as when "90 > 79" becomes "94 > 79". Line numbers in it don't count, as in "line 12", "lines 3 to 5", "a.c:12:3" or "Makefile:12", and nor does the warning's column.
 - A repeated line is told from its copies by the unique lines around it, then by order, then by its paragraph. If those don't settle it, it's ambiguous.
 - Repeats of a warning on one line are matched from left to right. If their number changes, all are ambiguous.
 - Verdicts aren't followed from one file to another, so a renamed file's warnings are gone and new.

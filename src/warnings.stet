@@ -103,31 +103,39 @@ fn is_note(message: Str) -> Bool { message.starts_with("note:") and not message.
 // Returns the message without the line numbers that it mentions, as in "first defined on line 12"
 // or "see a.c:12:3". Those change when unrelated lines are inserted, and the warning doesn't.
 pub fn gist(message: Str) -> Text {
-  var words = List<Text>(), follows_line = false
+  var words = List<Text>(), expects_line = starts_with_lines(message), is_in_list = false
   for word in message.words() {
-    is_line_number = follows_line and word[0].is_digit()
+    is_line_number = expects_line and word.trim_prefix("#").get(0)?.is_digit() == true
     words.push(if is_line_number { without_digits(word) } else { without_position(word) })
 
-    // A list such as "lines 7, 8 and 9" goes on.
-    follows_line = is_word_for_line(word)
-      or (is_line_number and word.trim_chars(",").parse_digits(10) is not none)
-      or (follows_line and word == "and")
+    // A list such as "lines 3-5, 7 and 9" goes on.
+    is_in_list = (is_line_number and word.bytes.all(byte => byte is '0'..='9' | '-' | ','))
+      or (is_in_list and word is "and" | "or" | "to")
+    expects_line = is_in_list or is_word_for_line(word)
   }
 
   words.join(" ")
 }
 
-const punctuation = ascii_set("([:")
+// As in "12-30 lines are duplicate of". One number there would be a count.
+fn starts_with_lines(message: Str) -> Bool {
+  (range, some(_)) = message.cut_text(" lines ") else return false
+  range.has('-') and range.bytes.all(byte => byte is '0'..='9' | '-')
+}
+
+const punctuation = ascii_set("([:\"")
 
 fn is_word_for_line(word: Str) -> Bool {
   word.trim_chars(punctuation).lower_ascii() is "line" | "lines"
 }
 
-// Turns "a.c:12:3" into "a.c::", and "12:3" into ":".
+// Turns "a.c:12:3" into "a.c::", "12:3" into ":", and "line=12" into "line=".
 fn without_position(word: Str) -> Text {
+  if is_word_for_line(word.cut('=').0) { return without_digits(word) }
   (name, some(position)) = word.cut(':') else return word
   if name.trim_chars(punctuation).parse_digits(10) is not none { return without_digits(word) }
-  if name.has('.') { "{name}:{without_digits(position)}" } else { word }
+  is_file = name.has('.') or name.has('/') or name.ends_with("file")
+  if is_file or is_word_for_line(name) { "{name}:{without_digits(position)}" } else { word }
 }
 
 fn without_digits(text: Str) -> Text {
