@@ -30,3 +30,8 @@ test "nothing but spaces is ever removed or added" (line: Text) {
 test "indenting a line never changes it" (line: Text) {
   expect squeeze("\t  {line} \r") == squeeze(line)
 }
+
+test "a long line of escaped quotes doesn't take long" {
+  line = `\"`.repeat(400_000)
+  expect squeeze(line) == line
+}
