@@ -108,3 +108,14 @@ labels = write(project)
 assert saved_choices(labels) == expected
 assert len(gone) == FILES and all(line.endswith("do not use except") for line in gone), gone
 assert totals.startswith(f"{3 * FILES} to judge"), totals
+
+# Work on a line mustn't grow faster than the line, whatever it's made of. If it did, this would take
+# minutes.
+marks = "\\\"'`1 "
+long_lines = [(first + second) * 200_000 for first in marks for second in marks]
+with open("long.sh", "w") as source, open("list", "w") as warnings:
+    source.writelines(line + "\n" for line in ["short"] * 30 + long_lines)
+    warnings.writelines(f"long.sh:1: bad {line}\n" for line in long_lines)
+started = time.monotonic()
+assert run("")[-1].startswith(f"{len(long_lines)} to judge")
+assert time.monotonic() - started < 30
