@@ -12,11 +12,11 @@ pub fn squeeze(line: Str) -> Text {
   // Only white space is ever dropped or added.
   claim visible(result) == visible(line)
 
-  var squeezed = List<u8>(), follows_space = false, quoted_until = 0
+  var squeezed = List<u8>(), follows_space = false, quoting = Quoting()
   for at, byte in line.bytes {
     invariant visible(squeezed) == visible(line.bytes[..at])
 
-    is_quoted = at < quoted_until
+    is_quoted = quoting.step(line, at)
     if byte.is_space() and not is_quoted {
       follows_space = true
       continue
@@ -26,7 +26,6 @@ pub fn squeeze(line: Str) -> Text {
       squeezed.push(' ')
     }
 
-    if not is_quoted and quotes.has(byte) { quoted_until = end_of_quote(line, at) }
     squeezed.push(byte)
     follows_space = false
   }
@@ -45,14 +44,32 @@ pub fn is_in_word(byte: u8) -> Bool {
   byte.is_letter() or byte.is_digit() or byte == '_' or byte >= 0x80
 }
 
-// Returns the position after the quoted text that opens at `start`. A mark that isn't closed on
-// this line, such as an apostrophe, quotes nothing.
-pub fn end_of_quote(line: Str, start: Size) -> Int {
+// Keeps track of the quotes in one line. A mark that isn't closed on that line, such as an
+// apostrophe, quotes nothing.
+pub type Quoting { quoted_until: Int = 0, unclosed: List<u8> = [] }
+
+pub fn Quoting.new() -> Quoting { Quoting {} }
+
+// Takes each position in turn, and says whether a quote that opened before it is still open.
+pub fn Quoting.step(edit self, line: Str, at: Size) -> Bool {
+  if at < @quoted_until { return true }
+
+  // If a mark isn't closed, nor is any like it further on, so those needn't search the line again.
+  mark = line[at]
+  if quotes.has(mark) and not @unclosed.has(mark) {
+    if end_of_quote(line, at) is some(end) { @quoted_until = end } else { @unclosed.push(mark) }
+  }
+
+  false
+}
+
+// Returns the position after the quoted text that opens at `start`.
+fn end_of_quote(line: Str, start: Size) -> Int? {
   var at = start + 1
   while at < line.size {
     if line[at] == line[start] { return at + 1 }
     at += if line[at] == '\\' { 2 } else { 1 }
   }
 
-  start + 1
+  none
 }

@@ -145,11 +145,9 @@ fn without_digits(text: Str) -> Text {
 // Returns the message without its numbers and quoted names, which leaves the rule that was broken.
 pub fn rule(message: Str) -> Text {
   plain = message.replace("‘", "'").replace("’", "'")
-  var kept = List<u8>(), quoted_until = 0
+  var kept = List<u8>(), quoting = spacing.Quoting()
   for at, byte in plain.bytes {
-    if at < quoted_until { continue }
-    if byte is '\'' | '"' | '`' { quoted_until = spacing.end_of_quote(plain, at) }
-    kept.push(byte)
+    if not quoting.step(plain, at) { kept.push(byte) }
   }
 
   without_digits(kept.utf8() else panic("only whole characters were removed"))
