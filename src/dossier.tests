@@ -189,3 +189,10 @@ test "a warning that wasn't reported is still owed, unless it has come back" {
   expect killed.next(["a", "x <- bad", "b", "y <- bad", "c"]).gone_code() == ["x", "x"]
   expect killed.next(["a", "x <- bad", "b", "x <- bad", "c"]).gone_code() == ["x"]
 }
+
+test "a minified line isn't copied whole for each of its warnings" {
+  line = "var a=1;".repeat(20_000)
+  update = all_excused([line + " <- bad".repeat(50)]).next(["{line}x" + " <- bad".repeat(25)])
+  expect update.gone.size == 25 and update.gone.sum(each => each.code.size) < line.size
+  expect json.encode(update.dossier).size < 2 * line.size
+}
