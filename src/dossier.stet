@@ -175,7 +175,16 @@ fn Dossier.known(self) -> List<Case> {
 
 fn Dossier.version(self) -> Version { Version(@lines, @known().map(each => each.warning)) }
 
-pub fn Dossier.code_of(self, flagged: Case) -> Str { @lines[flagged.warning.line - 1] }
+// More than a reminder has room for on the screen.
+const max_excerpt_bytes = 1000
+
+// The flagged line, for a reminder. A minified one can have thousands of warnings, which each keep
+// this.
+pub fn Dossier.code_of(self, flagged: Case) -> Str {
+  claim result.size <= max_excerpt_bytes
+
+  @lines[flagged.warning.line - 1]
+}
 
 fn Dossier.reminder(self, link: Link?) -> Earlier? {
   Link { origin, doubt } = try link
