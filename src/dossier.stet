@@ -141,23 +141,28 @@ pub fn Dossier.updated(self, lines: [Text], found: [Warning]) -> Update {
   just_gone = gone.map(at => Gone { path: @path, former: known[at], code: @code_of(known[at]) })
   Update {
     dossier: Dossier { path: @path, cases, dormant, unreported: [], lines },
-    gone: just_gone + still_gone(@unreported, after, arrivals),
+    gone: just_gone + still_gone(@unreported, lines, after.spots, arrivals),
   }
 }
 
 // Leaves out the warnings that have come back. `arrivals` has the position of each warning that the
 // last run didn't have, and each can stand for one.
-fn still_gone(unreported: [Gone], after: Version, take arrivals: List<Size>) -> List<Gone> {
+fn still_gone(
+  unreported: [Gone],
+  lines: [Text],
+  spots: [Spot],
+  take arrivals: List<Size>,
+) -> List<Gone> {
   claim result.size <= unreported.size and every gone in result { unreported.has(gone) }
   claim every gone in unreported {
-    result.has(gone) or any spot in after.spots { spot.gist == gist(gone.former.warning.message) }
+    result.has(gone) or any spot in spots { spot.gist == gist(gone.former.warning.message) }
   }
 
   var missing = List<Gone>()
   for gone in unreported {
     (message, code) = (gist(gone.former.warning.message), squeeze(gone.code))
     back = arrivals.find_where(at => {
-      after.spots[at].gist == message and after.code[after.spots[at].line] == code
+      spots[at].gist == message and squeeze(excerpt(lines[spots[at].line])) == code
     })
 
     if back is some(at) { _ = arrivals.swap_remove(at) } else { missing.push(gone) }
@@ -175,7 +180,7 @@ fn Dossier.known(self) -> List<Case> {
 
 fn Dossier.version(self) -> Version { Version(@lines, @known().map(each => each.warning)) }
 
-// More than a reminder has room for on the screen.
+// More than a reminder has room for on an ordinary screen.
 const max_excerpt_bytes = 1000
 
 // The flagged line, for a reminder. A minified one can have thousands of warnings, which each keep
@@ -183,8 +188,10 @@ const max_excerpt_bytes = 1000
 pub fn Dossier.code_of(self, flagged: Case) -> Str {
   claim result.size <= max_excerpt_bytes
 
-  @lines[flagged.warning.line - 1]
+  excerpt(@lines[flagged.warning.line - 1])
 }
+
+fn excerpt(line: Str) -> Str { line.first_bytes(max_excerpt_bytes) }
 
 fn Dossier.reminder(self, link: Link?) -> Earlier? {
   Link { origin, doubt } = try link

@@ -32,7 +32,7 @@ type Whereabouts = followed(Size) | between(above: Size?, below: Size?)
 
 data Suspect {
   whereabouts: Whereabouts,
-  code: Text,
+  code: Str,  // borrowed, since a minified line can have thousands of warnings
   gist: Text,
   rule: Text,
   may_have_moved: Bool,  // an old warning away from its place, or a new one to where it is
