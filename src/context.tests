@@ -34,3 +34,9 @@ test "an empty file and a column past the end are shown" {
   expect rows(frame_after("][", "", Warning { line: 1, column: each(0, 1, 9), message: "" }))
     == ["> 1 │"]
 }
+
+test "the flagged part of a line that's too long for the screen is shown" {
+  frame =
+    frame_after("", "a=1; ".repeat(50) + "eval(x)", Warning { line: 1, column: 251, message: "" })
+  expect frame.text().contains("eval(x)")
+}
