@@ -40,3 +40,14 @@ test "the flagged part of a line that's too long for the screen is shown" {
     frame_after("", "a=1; ".repeat(50) + "eval(x)", Warning { line: 1, column: 251, message: "" })
   expect frame.text().contains("eval(x)")
 }
+
+test "the flagged character is on the screen, wherever it is in its line" (
+  before: u8,
+  after: u8,
+  word_size: u8,
+) {
+  filler = ("a".repeat(word_size % 20) + " ").repeat(255)
+  line = "{filler[..before]}X{filler[..after]}"
+  frame = frame_after("", line, Warning { line: 1, column: Int(before) + 1, message: "" })
+  expect ui.highlighted_text(frame) == "X"
+}
