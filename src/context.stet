@@ -6,9 +6,10 @@ import ./warnings { Warning }
 const gutter_style = Style { dim: true }
 const flagged_style = Style { color: :yellow, bold: true }
 const scroll_step = 3
+const ellipsis = "..."  // in ASCII, since `marked` only counts columns in that
 
 // Fills its room with lines. The one in the middle is `scroll` lines below the flagged one, and is
-// wrapped so that all of it can be read.
+// wrapped.
 pub fn show(lines: [Text], warning: Warning, edit scroll: Int) {
   flagged = warning.line - 1
 
@@ -19,15 +20,32 @@ pub fn show(lines: [Text], warning: Warning, edit scroll: Int) {
 
   middle = flagged + scroll
   shown = lines[..last + 1]
-  ui.canvas((edit frame) => draw_lines(edit frame, shown, middle - frame.rows, flagged))
-  ui.row(() => {
-    style = style_of(middle, flagged)
-    ui.label(gutter(shown, middle, flagged), style: style else gutter_style, width: :fit)
-    column = if middle == flagged { warning.column } else { none }
-    ui.styled_text(marked(shown[middle], column, style else Style {}), width: :fill)
-  })
+  ui.with_size((columns, rows) => {
+    ui.canvas((edit frame) => draw_lines(edit frame, shown, middle - frame.rows, flagged))
+    ui.row(() => {
+      style = style_of(middle, flagged)
+      margin = gutter(shown, middle, flagged)
+      ui.label(margin, style: style else gutter_style, width: :fit)
+      room = (columns - margin.char_count()) * rows
+      (text, column) =
+        fitted(shown[middle], if middle == flagged { warning.column } else { none }, room)
+      ui.styled_text(marked(text, column, style else Style {}), width: :fill)
+    })
 
-  ui.canvas((edit frame) => draw_lines(edit frame, shown, middle + 1, flagged))
+    ui.canvas((edit frame) => draw_lines(edit frame, shown, middle + 1, flagged))
+  })
+}
+
+// Drops the start of a line if its column might not fit in `room` cells, and says where that column
+// is then. Wrapping at words can waste half of the cells.
+fn fitted(line: Str, column: Size?, room: Int) -> (Text, Size?) {
+  lead = max(room / 3, 1)
+  if column is some(end) and max(room / 2, lead) < end <= line.size {
+    dropped = line.first_bytes(end - lead).size
+    return (ellipsis + line[dropped..], ellipsis.size + end - dropped)
+  }
+
+  (line, column)
 }
 
 fn draw_lines(edit frame: Frame, lines: [Text], first: Int, flagged: Int) {
