@@ -166,7 +166,7 @@ test "however its checker counts lines, a warning is on the flagged one or is sk
   by_either = above.replace("\r\n", "\n").replace("\r", "\n").count("\n") + 1
   io.save("a.c", "{above}flagged{last.text}{"x\n".repeat(2 * endings.size)}")
   survey = survey_of("a.c:{each(by_lf, by_either)}: bad")
-  expect survey.dossiers.all(file => file.code_of(file.cases[0]).contains("flagged"))
+  expect survey.dossiers.all(file => file.lines[file.cases[0].warning.line - 1].contains("flagged"))
   if by_lf == by_either { expect survey.unreadable.is_empty() }
 }
 
