@@ -1,48 +1,44 @@
 # Notes
 
 ## Open questions about the spec
-- **Which inserted lines are "unrelated"?** Taken to mean any line but a copy of the flagged one. A copy can make the match ambiguous, and the spec then wants the question asked again.
-- **What expires?** Only a wait. An excuse and a "fix" last until their line changes.
 - **Is a line that was deleted in one place and written in another the same line?** Text can't tell that from a move. If the file has the line exactly once, before and after, it counts as moved and keeps its verdict. So if an excused `eval(s)` is edited or removed, and the same edit adds a function with `eval(s)`, that one is excused unasked. The alternative is to ask again about any line that turns up in new code, which would cost some verdicts that rule 1 keeps.
-- **Has a warning disappeared if its line can't be followed, and an equal one turns up elsewhere in the file?** Taken to be no: the other is asked about as ambiguous. But if the other is in new code, the old one is gone and that one is new, as when a warning is fixed and a new function has the same fault. So a repeated line that's moved into a new function is reported as gone.
-- **What if an incomplete list has only some of the repeats of a warning on one line?** Rules 4 and 7 disagree there, since that looks just like one repeat being fixed. Rule 4 wins: they're all asked about again, even once the list is whole. There's a reminder unless they had all disappeared before.
-- **Should a warning's column count if its line is exactly as it was?** It doesn't, since a checker may change how it counts columns. So if "may be null" leaves `a` and appears on `b` in `f(a, b)`, it keeps the verdict. Counting it would ask again there, and would save the verdicts in the question above.
-- **Is a warning in a macro about its definition or its use?** Taken to be about the line that the checker flags, which for gcc is the definition. So a new use has all the uses asked about again, and if uses are replaced or reordered, the verdicts go by their order. The gcc option in README.md avoids both.
-- **Does a carriage return by itself end a line?** For gcc it does, and for Go it doesn't, so a file with a warning below one is skipped. An option could say which way to count.
-- **Should the store be private?** It gets ordinary permissions, so that a team can share it. So its copy of a source file may be readable by people who can't read the original.
 
 ## Rules that must always hold
-1. Inserting unrelated lines above a warning never loses its verdict.
+1. Inserting unrelated lines above a warning never loses its verdict. Any line is unrelated but a copy of the flagged one, which can make the match ambiguous.
 2. One old verdict never excuses two new warnings.
 3. If the flagged line changes beyond spacing, I'm asked again.
 4. If it's unclear which warning a verdict belongs to, I'm asked again.
 5. I'm asked about every warning that has no verdict or whose wait is over, and about no other.
 6. Every warning that disappears is reported, and none that's still there.
-7. A verdict that the screen has accepted isn't lost to a crash, a second copy of the program or an incomplete warning list.
+7. A verdict that the screen has accepted isn't lost to a crash, a second copy of the program or an incomplete warning list. The exception is a list with only some of a warning's repeats on one line, which looks just like one being fixed, so rule 4 applies.
 
 ## Other rules
 **The list**
 - A `note:` isn't a warning, unless it ends in a bracket as ShellCheck's do. Line 0 is read as line 1.
 - An exact repeat of a warning counts once if it has a column, and twice if it doesn't. Warnings about different uses of a macro, as gcc's notes name them, count separately, as repeats on the macro's line.
+- A warning in a macro is about the line that the checker flags, which for gcc is the definition. So a new use has all the uses asked about again, and if uses are replaced or reordered, the verdicts go by their order. The gcc option in README.md avoids both.
 - A warning is skipped if its file can't be read, its path leaves the working folder at any point, or the list names a line past that file's end or below a carriage return with no line feed, which checkers count in different ways. A skipped file's verdicts are left as they are.
 - The screen and the report warn if a source file is newer than the list, or if the list has text and no warnings.
 - A line that isn't UTF-8 is read as Latin-1, except for a path in the list, which keeps its bytes.
 
 **Matching**
 - Spacing is any white space, including indentation, except inside quotes that close on the same line, between two words (`a b` isn't `ab`) and between two of the same operator sign (`- -` isn't `--`). How much there is matters only inside quotes.
-- A changed message is asked about again, as when "90 > 79" becomes "94 > 79". Line numbers in it don't count, as in "line 12", "lines 3 to 5", "a.c:12:3" or "Makefile:12", and nor does the warning's column. One in a form that isn't known, such as "L12", does count.
+- A changed message is asked about again, as when "90 > 79" becomes "94 > 79". Line numbers in it don't count, as in "line 12", "lines 3 to 5", "a.c:12:3" or "Makefile:12". One in a form that isn't known, such as "L12", does count.
+- A warning's column doesn't count, even on a line that's exactly as it was. So if "may be null" leaves `a` and appears on `b` in `f(a, b)`, it keeps the verdict.
 - A repeated line is told from its copies by the unique lines around it, then by order, then by its paragraph. If those don't settle it, it's ambiguous.
-- Repeats of a warning on one line are matched from left to right, and within a column by the lines that they mention. If their number changes, all are ambiguous.
+- Repeats of a warning on one line are matched from left to right, and within a column by the lines that they mention. If their number changes, all are ambiguous, and stay so even once the list is whole again. There's a reminder unless they had all disappeared before.
 - Verdicts aren't followed from one file to another, so a file's warnings are gone and new if it's renamed, or the list starts naming it by a link.
-- A warning is altered or ambiguous if an unmatched old one was in the same place, and its message differs at most in numbers and quoted names. It's also ambiguous if it isn't in new code, and an unmatched old one had the same line and message, on a line that couldn't be followed. Otherwise it's new, and the old one is gone.
+- A warning is altered or ambiguous if an unmatched old one was in the same place, and its message differs at most in numbers and quoted names. It's also ambiguous if it isn't in new code, and an unmatched old one had the same line and message, on a line that couldn't be followed. Otherwise it's new, and the old one is gone, as when a warning is fixed and a new function has the same fault.
 - New code is a paragraph that has a line which the file didn't have, and no line that was followed there.
 - A new warning stands for one old one at most. An equal one in the same place comes first, then the nearest equal one, then an altered one.
 
 **Verdicts and runs**
+- Only a wait expires. An excuse and a "fix" last as long as their warning is matched.
 - Dates are in UTC. A wait is over on the date that it names, and the queue goes by the date on which the run began.
 - A disappearance is reported in the first run that sees it, whether or not the warning had been judged. If that run is killed or can't print, the next reports it again, unless it has come back.
 - The verdict on a warning that has disappeared is kept until a run finds that its line has changed, even if the list no longer names the file, and applies again if the warning returns. The store keeps the verdicts and the text of a deleted file.
 - A reminder has the first 1,000 bytes of the old line. A flagged line is shown without its start if its column wouldn't fit on the screen.
 - A verdict that can't be saved is refused, and the question stays.
+- The store gets ordinary permissions, so that a team can share it. So its copy of a source file may be readable by people who can't read the original.
 - A damaged file in the store stops the run, and so does another run on the same store. Deleting the damaged file forgets one source file's verdicts.
 - The exit code is 0 after `q`, even with warnings left to judge, 130 after Ctrl-C, 1 for a failure and 2 for a wrong option.
