@@ -228,3 +228,119 @@ test "a run that's killed after a verdict leaves its report to the next too" wit
     quit(start("list", "Gone 0"))
   })
 }
+
+// Writes a.py, and a list that flags each `eval(` and each bare `except:` in it.
+fn write_and_check(lines: [Str]) {
+  var list = ""
+  for at, line in lines {
+    if line.contains("eval(") { list.add("a.py:{at + 1}:1: S307 eval\n") }
+    if line.contains("except:") { list.add("a.py:{at + 1}:1: E722 bare except\n") }
+  }
+
+  write_file("a.py", lines.join("\n") + "\n")
+  write_file("list", list)
+}
+
+// Judges the first text's warnings by these keys, and starts a run on the second text.
+fn start_after_edit(before: [Str], keys: Str, after: [Str]) -> HostProcess {
+  write_and_check(before)
+  first = start("list", "0 of {keys.size} judged")
+  press(first, keys, "{keys.size} of {keys.size} judged")
+  quit(first)
+
+  write_and_check(after)
+  start("list", "q quit")
+}
+
+// Returns the status and the place of each row in the tabs Queue, To fix and Excused.
+fn rows(app: HostProcess) -> List<Text> {
+  var found = List<Text>()
+  for _ in 0..3 {
+    for line in screen(app).lines() {
+      if line.words().list() is [status, place, "S307" | "E722", ..] {
+        found.push("{status} {place}")
+      }
+    }
+
+    app.type_text("\x1b[C")
+    _ = tasks.sleep(1s)
+  }
+
+  found
+}
+
+fn final_report(app: HostProcess) -> List<Text> {
+  quit(app)
+  screen(app).trim().lines().map(line => Text(line))
+}
+
+const load: List<Str> = ["def load(s):", "    return eval(s)"]
+const fixed_load: List<Str> = ["def load(s):", "    return int(s)"]
+const size: List<Str> = ["def size(s):", "    return len(s)"]
+const handle: List<Str> = ["def handle(s):", "    return eval(s)"]
+
+// Puts a blank line between each two.
+fn source(functions: [List<Str>]) -> List<Str> { functions.join([""]) }
+
+test "a warning that's fixed is gone, and a new function doesn't get its excuse" with scenarios {
+  with_project(() => {
+    app = start_after_edit(source([load, size]), "e", source([fixed_load, size, handle]))
+    expect rows(app) == ["new a.py:8"]
+    expect final_report(app) == [
+      "Gone (excused): a.py:2:1: S307 eval",
+      "1 to judge, 0 to fix, 0 excused, 0 waiting, 1 gone",
+    ]
+  })
+}
+
+test "a line that turns up alone in another function is ambiguous" with scenarios {
+  with_project(() => {
+    edited_size: List<Str> = ["def size(s):", "    log(s)", "    return eval(s)"]
+    app = start_after_edit(source([load, size]), "e", source([fixed_load, edited_size]))
+    expect screen(app).contains("this may be a warning that was excused")
+    expect rows(app) == ["ambiguous a.py:6"]
+    expect final_report(app) == ["1 to judge, 0 to fix, 0 excused, 0 waiting, 0 gone"]
+  })
+}
+
+test "an excuse stays with its line if the edit could have been an insertion" with scenarios {
+  with_project(() => {
+    app = start_after_edit(source([load, size]), "e", source([fixed_load, handle, size]))
+    expect rows(app) == ["excused a.py:5"]
+    expect final_report(app) == ["0 to judge, 0 to fix, 1 excused, 0 waiting, 0 gone"]
+  })
+}
+
+test "an excuse moves with its function" with scenarios {
+  with_project(() => {
+    app = start_after_edit(source([load, size]), "e", source([size, load]))
+    expect rows(app) == ["excused a.py:5"]
+    expect final_report(app) == ["0 to judge, 0 to fix, 1 excused, 0 waiting, 0 gone"]
+  })
+}
+
+test "verdicts last when a paragraph's lines are sorted" with scenarios {
+  with_project(() => {
+    lines: List<Str> = ["c = eval(z)", "b = 2", "a = eval(x)"]
+    app = start_after_edit(lines, "ef", lines.sorted())
+    expect rows(app) == ["fix a.py:1", "excused a.py:3"]
+    expect final_report(app) == ["0 to judge, 1 to fix, 1 excused, 0 waiting, 0 gone"]
+  })
+}
+
+test "an excuse lasts when its paragraph is split and another line is edited" with scenarios {
+  with_project(() => {
+    app = start_after_edit(source([load, size]), "e", [
+      "def load(s):",
+      "",
+      "    # trusted",
+      "    return eval(s)",
+      "",
+      "def size(s):",
+      "    return len(s) + 1",
+    ])
+
+    expect rows(app) == ["excused a.py:4"]
+    expect final_report(app) == ["0 to judge, 0 to fix, 1 excused, 0 waiting, 0 gone"]
+  })
+}
