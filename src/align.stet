@@ -1,6 +1,7 @@
 // Aligns the old and the new text of a file.
-import ./fit { inserts_no_copy, is_doubled, is_fit, keeps_paragraph }
+import ./fit { inserts_no_copy, is_doubled, is_fit, keeps_paragraph, only_inserts }
 import ./landmarks
+import ./vetoes { moved_alone }
 
 // Returns where each old line is now. That's none if it was changed or removed, or if its match is
 // ambiguous. The lines should have had their spacing squeezed out.
@@ -30,6 +31,11 @@ pub fn follow(before: [Text], after: [Text]) -> List<Size?> {
         and keeps_paragraph(places, before, after, at) {
       result[at] is none or result[at] == places[at]
     }
+  }
+
+  // After any other edit, a line that moved alone isn't followed.
+  claim only_inserts(before, after) or every at in 0..before.size {
+    if result[at] is some(place) { not moved_alone(before, after, at, place) }
   }
 
   // Neither copy of a doubled line is taken for the original, or for any other line.

@@ -1,11 +1,12 @@
 // All that's known about one source file, and how it's brought up to date at each run.
 import json { Json }
 import ./counting
-import ./fit { is_doubled }
+import ./fit { is_doubled, only_inserts }
 import ./matching { Matching, Spot, Version, leads_to }
 import ./spacing { squeeze, visible }
 import ./successors { Link, Succession }
 import ./verdicts { Case, Earlier, Verdict }
+import ./vetoes { moved_alone }
 import ./warnings { Warning, gist, rule }
 
 // `cases` are the warnings that the last run found in `lines`. `dormant` keeps the verdicts on
@@ -60,6 +61,14 @@ pub fn Dossier.updated(self, lines: [Text], found: [Warning]) -> Update {
   claim every at, warning in found {
     if is_doubled(last_run.code, this_run.code, warning.line - 1) {
       result.dossier.cases[at].verdict is none
+    }
+  }
+
+  // Unless lines were only inserted, a verdict never follows a line that moved alone.
+  claim only_inserts(last_run.code, this_run.code) or every at, warning in found {
+    if matches.origins[at] is some(origin) {
+      from = @known()[origin].warning.line - 1
+      not moved_alone(last_run.code, this_run.code, from, warning.line - 1)
     }
   }
 

@@ -196,3 +196,40 @@ test "a minified line isn't copied whole for each of its warnings" {
   expect update.gone.size == 25 and update.gone.sum(each => each.code.size) < line.size
   expect json.encode(update.dossier).size < 2 * line.size
 }
+
+// The lines around a function's one flagged line. Other functions may have them too.
+data Body { above: List<Line>, below: List<Line> }
+
+fn Body.around(self, name: Str, middle: Str) -> List<Text> {
+  ["def {name}():"] + unflagged(@above) + [Text(middle)] + unflagged(@below) + ["return {name}", ""]
+}
+
+fn unflagged(lines: [Line]) -> List<Text> {
+  lines.filter(line => line is :plain_a | :plain_x).map(line => Text(line.text))
+}
+
+test "a new function never gets the excuse of a line that was fixed, wherever it's put" (
+  fixed: Body,
+  added: Body,
+  others: List<(Body, Bool)>,
+  fixed_at: u8,
+  added_at: u8,
+) {
+  flagged = "eval(s) <- bad"
+  var before = List.filled_by(others.size, at => {
+    (body, is_flagged) = others[at]
+    body.around("f{at}", if is_flagged { flagged } else { "pass" })
+  })
+
+  var after = copy before
+  before.insert(fixed_at % (others.size + 1), fixed.around("fixed", flagged))
+  after.insert(fixed_at % (others.size + 1), fixed.around("fixed", "int(s)"))
+  place = added_at % (after.size + 1)
+  after.insert(place, added.around("added", flagged))
+
+  (old_lines, new_lines) = (before.join([]), after.join([]))
+  update = all_excused(old_lines.map(line => line[..])).next(new_lines.map(line => line[..]))
+  var expected = List.filled(others.count(each => each.1), true)
+  expected.insert(after[..place].count(function => function.has(flagged)), false)
+  expect update.excused() == expected
+}

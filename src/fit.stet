@@ -10,6 +10,11 @@ pub spec fn is_fit(places: [Size], short: [Text], long: [Text]) -> Bool {
     })
 }
 
+// Says that `long` is `short` with lines inserted, in some way.
+pub spec fn only_inserts(short: [Text], long: [Text]) -> Bool {
+  any places: [Size] { is_fit(places, short, long) }
+}
+
 // Says that none of the inserted lines is a copy of `text`.
 pub spec fn inserts_no_copy(places: [Size], long: [Text], text: Text) -> Bool {
   every place in 0..long.size {
