@@ -3,6 +3,7 @@
 import json { Json }
 import ./counting
 import ./matching { Matching, Spot, Version }
+import ./neighbors
 import ./paragraphs { are_together }
 import ./warnings
 
@@ -305,7 +306,7 @@ fn new_suspects(before: Version, after: Version, places: [Size?]) -> List<Suspec
       and if places.has(spot.line) { result[at].whereabouts == :followed(spot.line) }
   }
 
-  lines = whereabouts(followed_to(places, after.code.size))
+  lines = whereabouts(neighbors.in_new_text(places, after.code.size))
   is_new = new_code(before.code, after.code, places)
   after.spots.map(spot => suspect(after, spot, lines, not is_new[spot.line]))
 }
@@ -355,36 +356,9 @@ fn new_code(before: [Text], after: [Text], places: [Size?]) -> List<Bool> {
   })
 }
 
-// Returns each new line's own position if an old line was followed to it.
-fn followed_to(places: [Size?], line_count: Size) -> List<Size?> {
-  claim result.size == line_count
-  claim every at in 0..line_count {
-    if places.has(at) { result[at] == at }
-  }
-
-  var own: List<Size?> = List.filled(line_count, none)
-  for place in places {
-    if place is some(at) { own[at] = at }
-  }
-
-  own
-}
-
 fn whereabouts(places: [Size?]) -> List<Whereabouts> {
-  above = latest_places(places)
-  below = latest_places(places.reversed()).reversed()
+  (above, below) = (neighbors.above(places), neighbors.below(places))
   List.filled_by(places.size, at => {
     if places[at] is some(place) { :followed(place) } else { :between(above[at], below[at]) }
   })
-}
-
-// Fills each blank with the last place before it.
-fn latest_places(places: [Size?]) -> List<Size?> {
-  var latest: Size? = none, filled = List<Size?>()
-  for place in places {
-    latest = place else latest
-    filled.push(latest)
-  }
-
-  filled
 }
