@@ -1,8 +1,5 @@
 # Notes
 
-## Open questions about the spec
-- **Is a line that was deleted in one place and written in another the same line?** Text can't tell that from a move. If the file has the line exactly once, before and after, it counts as moved and keeps its verdict. So if an excused `eval(s)` is edited or removed, and the same edit adds a function with `eval(s)`, that one is excused unasked. The alternative is to ask again about any line that turns up in new code, which would cost some verdicts that rule 1 keeps.
-
 ## Rules that must always hold
 1. Inserting unrelated lines above a warning never loses its verdict. Any line is unrelated but a copy of the flagged one, which can make the match ambiguous.
 2. One old verdict never excuses two new warnings.
@@ -11,6 +8,7 @@
 5. I'm asked about every warning that has no verdict or whose wait is over, and about no other.
 6. Every warning that disappears is reported, and none that's still there.
 7. A verdict that the screen has accepted isn't lost to a crash, a second copy of the program or an incomplete warning list. The exception is a list with only some of a warning's repeats on one line, which looks just like one being fixed, so rule 4 applies.
+8. A verdict never follows a line that moved alone, unless lines were only inserted. README.md says what that means.
 
 ## Other rules
 **The list**

@@ -4,7 +4,7 @@ import ./landmarks
 import ./vetoes { moved_alone }
 
 // Returns where each old line is now. That's none if it was changed or removed, or if its match is
-// ambiguous. The lines should have had their spacing squeezed out.
+// ambiguous or vetoed. The lines should have had their spacing squeezed out.
 pub fn follow(before: [Text], after: [Text]) -> List<Size?> {
   claim result.size == before.size
 
@@ -67,5 +67,5 @@ pub fn follow(before: [Text], after: [Text]) -> List<Size?> {
     if followed[move.from] is none { followed[move.from] = move.to }
   }
 
-  followed
+  if fit.fits(before, after) { followed } else { vetoes.apply(before, after, followed) }
 }

@@ -18,9 +18,37 @@ test "a line is followed past insertions, removals and edits" {
   expect follow_x("axb", "cxd") == [1]
 }
 
-test "a line that occurs once is followed wherever it moves" {
+test "a line that occurs once is followed if it moves with a neighbor, or within its paragraph" {
   expect follow_x("axbcd", "cdaxb") == [3]
   expect follow_x("xab", "abx") == [2]
+  expect follow_x("ax bc", "bc a x") == [5]
+  expect follow_x("xa bc", "bc x a") == [3]
+}
+
+test "a line that moved alone isn't followed" {
+  expect follow_x("ax bc", "a bcx") == [none]
+  expect follow_x("axb c d", "ab c nx d") == [none]
+
+  // A blank line isn't a landmark, even if there's only one.
+  expect follow_x("ab xcd", "cda xb") == [none]
+
+  // A blank line has no paragraph to move within.
+  expect follow(as_lines("a bcd"), as_lines("abc d"))[1] is none
+}
+
+test "the start and the end of the file are landmarks" {
+  expect follow_x("x a b", "x b a") == [0]
+  expect follow_x("a b x", "b a x") == [4]
+  expect follow_x("x a", "a x") == [none]
+}
+
+test "a line that's fixed and written again is followed if it has the same landmark on one side" {
+  expect follow_x("ax b", "ay nx c") == [4]
+  expect follow_x("ax b c", "ay c nx b") == [6]
+}
+
+test "lines that are removed and written again together are followed" {
+  expect follow_x("apx b c", "a b npx c") == [6]
 }
 
 test "a line that was changed or removed isn't followed" {
@@ -119,7 +147,26 @@ fn write_out(functions: [(Int, Function)]) -> (List<Text>, List<(Int, Int)>) {
   (lines, identities)
 }
 
-test "every line stays with its function as functions are reordered, and added or removed" (
+// The lines that aren't blank and that each text has once, in the order of `lines`.
+fn landmarks_in(lines: [Text], others: [Text]) -> List<Text> {
+  lines.filter(line => {
+    line != ""
+      and lines.count(each => each == line) == 1
+      and others.count(each => each == line) == 1
+  })
+}
+
+// Says that this line starts a function and is its only landmark, and has new ones on both sides.
+fn is_lone_header(before: [Text], after: [Text], at: Size) -> Bool {
+  (olds, news) = (landmarks_in(before, after), landmarks_in(after, before))
+  (some(was), some(now)) = (olds.find(before[at]), news.find(before[at])) else return false
+  before[at].starts_with("fn")
+    and (olds.get(was + 1)?.starts_with("fn") else true)
+    and olds.get(was - 1) != news.get(now - 1)
+    and olds.get(was + 1) != news.get(now + 1)
+}
+
+test "every line but a lone header stays with its function as those are reordered, added or removed" (
   functions: List<Function>,
   is_undone: Bool,
 ) {
@@ -133,7 +180,13 @@ test "every line stays with its function as functions are reordered, and added o
   }
 
   for at, place in follow(before, after) {
-    if not before[at].is_empty() { expect place == new_identities.find(old_identities[at]) }
+    if before[at].is_empty() { continue }
+    expect place
+      == if is_lone_header(before, after, at) {
+        none
+      } else {
+        new_identities.find(old_identities[at])
+      }
   }
 }
 

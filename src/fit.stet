@@ -83,6 +83,13 @@ pub fn certain_places(short: [Text], long: [Text]) -> List<Size?> {
   List.filled_by(short.size, at => if earliest[at] == latest[at] { earliest[at] } else { none })
 }
 
+// Says whether `long` is `short` with lines inserted.
+pub fn fits(short: [Text], long: [Text]) -> Bool {
+  claim result == only_inserts(short, long)
+
+  earliest_fit(short, long) is not none
+}
+
 fn earliest_fit(short: [Text], long: [Text]) -> List<Size>? {
   claim if result is some(found) { is_fit(found, short, long) }
   claim every places: [Size] {

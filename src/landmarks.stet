@@ -1,6 +1,6 @@
 // Works out where lines went in a file that was edited in any way. A *landmark* is a line that the
-// old and the new text each have exactly once. It's followed wherever it moves, and repeated lines
-// are told apart by the landmarks around them.
+// old and the new text each have exactly once. It's found wherever it moves, and repeated lines are
+// told apart by the landmarks around them. `vetoes` then decides which of those to follow.
 import ./fit { is_fit, keeps_paragraph }
 import ./unique
 

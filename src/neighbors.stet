@@ -26,7 +26,7 @@ pub fn below(places: [Size?]) -> List<Size?> {
   above(places.reversed()).reversed()
 }
 
-spec fn is_above(nearest: Size?, places: [Size?], at: Int) -> Bool {
+pub spec fn is_above(nearest: Size?, places: [Size?], at: Int) -> Bool {
   if nearest is none {
     has_none(places, 0, at)
   } else {
@@ -36,7 +36,7 @@ spec fn is_above(nearest: Size?, places: [Size?], at: Int) -> Bool {
   }
 }
 
-spec fn is_below(nearest: Size?, places: [Size?], at: Int) -> Bool {
+pub spec fn is_below(nearest: Size?, places: [Size?], at: Int) -> Bool {
   if nearest is none {
     has_none(places, at + 1, places.size)
   } else {
@@ -54,7 +54,9 @@ spec fn has_none(places: [Size?], start: Int, end: Int) -> Bool {
 // went there.
 pub fn in_new_text(places: [Size?], line_count: Size) -> List<Size?> {
   claim result.size == line_count
-  claim every at in 0..line_count { result[at] == if places.has(at) { at } else { none } }
+  claim every at in 0..line_count {
+    result[at] == if places.has(at) { at } else { none }
+  }
 
   var own: List<Size?> = List.filled(line_count, none)
   for place in places {

@@ -25,7 +25,7 @@ pub fn partners<K: Key + Copy + Owned>(left: [K], right: [K]) -> List<Size?> {
 }
 
 // Returns the position of each item that occurs exactly once.
-fn only_positions<K: Key + Copy + Owned>(items: [K]) -> Map<K, Size> {
+pub fn only_positions<K: Key + Copy + Owned>(items: [K]) -> Map<K, Size> {
   claim every item, at in result { is_only(items, at) and items[at] == item }
   claim every at in 0..items.size {
     if is_only(items, at) { result.get(items[at]) == at }

@@ -1,8 +1,117 @@
 // The rules for when a line isn't followed, even though an equal one was found for it. They don't
 // apply to a file in which lines were only inserted. `from` is a position in the old text, and `to`
 // is one in the new text.
+import ./neighbors
 import ./paragraphs { are_together }
 import ./unique { is_only }
+
+part proofs/vetoes
+
+// Takes the place that was found for each old line, and returns those that the rules allow.
+pub fn apply(before: [Text], after: [Text], places: [Size?]) -> List<Size?> {
+  require are_places(places, before, after)
+  claim result.size == before.size
+  claim every from in 0..before.size {
+    result[from]
+      == if places[from] is some(to) and not moved_alone(before, after, from, to) {
+        to
+      } else {
+        none
+      }
+  }
+
+  landmarks = find_landmarks(before, after)
+  has_neighbor = keeps_a_neighbor(before, after, landmarks, places)
+  has_company = keeps_company(before, after, landmarks, places)
+  List.filled_by(before.size, at => if has_neighbor[at] or has_company[at] {
+    places[at]
+  } else {
+    none
+  })
+}
+
+fn are_places(places: [Size?], before: [Text], after: [Text]) -> Bool {
+  places.size == before.size and places.all(place => not (place is some(to) and to >= after.size))
+}
+
+// Returns the new position of each old line that's a landmark.
+fn find_landmarks(before: [Text], after: [Text]) -> List<Size?> {
+  claim are_landmarks(result, before, after)
+
+  partners = unique.partners(before, after)
+  List.filled_by(before.size, at => if before[at].is_empty() { none } else { partners[at] })
+}
+
+// Says of each line that has a place whether its nearest landmark above or below is as before.
+fn keeps_a_neighbor(
+  before: [Text],
+  after: [Text],
+  landmarks: [Size?],
+  places: [Size?],
+) -> List<Bool> {
+  proved require are_landmarks(landmarks, before, after) and are_places(places, before, after)
+  claim result.size == before.size
+  claim every from in 0..before.size {
+    if places[from] is some(to) {
+      result[from]
+        == (keeps_landmark_above(before, after, from, to)
+          or keeps_landmark_below(before, after, from, to))
+    }
+  }
+
+  new_landmarks = neighbors.in_new_text(landmarks, after.size)
+  (old_above, new_above) = (neighbors.above(landmarks), neighbors.above(new_landmarks))
+  (old_below, new_below) = (neighbors.below(landmarks), neighbors.below(new_landmarks))
+  prove every from in 0..before.size, to in 0..after.size {
+    (old_above[from] == new_above[to]) == keeps_landmark_above(before, after, from, to)
+  } by {
+    same_above(before, after, landmarks, new_landmarks, from, to, old_above[from], new_above[to])
+  }
+
+  prove every from in 0..before.size, to in 0..after.size {
+    (old_below[from] == new_below[to]) == keeps_landmark_below(before, after, from, to)
+  } by {
+    same_below(before, after, landmarks, new_landmarks, from, to, old_below[from], new_below[to])
+  }
+
+  List.filled_by(before.size, from => {
+    places[from] is some(to)
+      and (old_above[from] == new_above[to] or old_below[from] == new_below[to])
+  })
+}
+
+// A paragraph of the old text and one of the new, by where they start.
+data Route { from: Size, to: Size }
+
+// Says of each line that has a place whether another landmark of its old paragraph is in its new
+// one.
+fn keeps_company(before: [Text], after: [Text], landmarks: [Size?], places: [Size?]) -> List<Bool> {
+  proved require are_landmarks(landmarks, before, after) and are_places(places, before, after)
+  claim result.size == before.size
+  claim every from in 0..before.size {
+    if places[from] is some(to) {
+      result[from] == any other in 0..before.size {
+        other != from and connects(before, after, other, from, to)
+      }
+    }
+  }
+
+  (old_starts, new_starts) = (paragraphs.starts(before), paragraphs.starts(after))
+  taken = routes(old_starts, new_starts, landmarks)
+  (by_any, by_one) = (Set.of(taken), unique.only_positions(taken))
+  own = routes(old_starts, new_starts, places)
+  List.filled_by(before.size, from => {
+    own[from] is not none and by_any.has(own[from]) and by_one.get(own[from]) != from
+  })
+}
+
+// Returns the route that each old line took to its place. A blank line has none.
+fn routes(old_starts: [Size?], new_starts: [Size?], places: [Size?]) -> List<Route?> {
+  List.filled_by(places.size, at => Route {
+    from: try old_starts[at],
+    to: try new_starts[try places[at]],
+  })
+}
 
 // Says that this line isn't blank, and that each text has it exactly once.
 spec fn is_landmark(before: [Text], after: [Text], from: Int, to: Int) -> Bool {
