@@ -230,7 +230,7 @@ test "a run that's killed after a verdict leaves its report to the next too" wit
 }
 
 // Writes a.py, and a list that flags each `eval(` and each bare `except:` in it.
-fn write_and_check(lines: [Str]) {
+fn write_and_check(lines: [Text]) {
   var list = ""
   for at, line in lines {
     if line.contains("eval(") { list.add("a.py:{at + 1}:1: S307 eval\n") }
@@ -242,7 +242,7 @@ fn write_and_check(lines: [Str]) {
 }
 
 // Judges the first text's warnings by these keys, and starts a run on the second text.
-fn start_after_edit(before: [Str], keys: Str, after: [Str]) -> HostProcess {
+fn start_after_edit(before: [Text], keys: Str, after: [Text]) -> HostProcess {
   write_and_check(before)
   first = start("list", "0 of {keys.size} judged")
   press(first, keys, "{keys.size} of {keys.size} judged")
@@ -274,13 +274,13 @@ fn final_report(app: HostProcess) -> List<Text> {
   screen(app).trim().lines().map(line => Text(line))
 }
 
-const load: List<Str> = ["def load(s):", "    return eval(s)"]
-const fixed_load: List<Str> = ["def load(s):", "    return int(s)"]
-const size: List<Str> = ["def size(s):", "    return len(s)"]
-const handle: List<Str> = ["def handle(s):", "    return eval(s)"]
+const load: List<Text> = ["def load(s):", "    return eval(s)"]
+const fixed_load: List<Text> = ["def load(s):", "    return int(s)"]
+const size: List<Text> = ["def size(s):", "    return len(s)"]
+const handle: List<Text> = ["def handle(s):", "    return eval(s)"]
 
 // Puts a blank line between each two.
-fn source(functions: [List<Str>]) -> List<Str> { functions.join([""]) }
+fn source(functions: [List<Text>]) -> List<Text> { functions.join([""]) }
 
 test "a warning that's fixed is gone, and a new function doesn't get its excuse" with scenarios {
   with_project(() => {
@@ -295,7 +295,7 @@ test "a warning that's fixed is gone, and a new function doesn't get its excuse"
 
 test "a line that turns up alone in another function is ambiguous" with scenarios {
   with_project(() => {
-    edited_size: List<Str> = ["def size(s):", "    log(s)", "    return eval(s)"]
+    edited_size: List<Text> = ["def size(s):", "    log(s)", "    return eval(s)"]
     app = start_after_edit(source([load, size]), "e", source([fixed_load, edited_size]))
     expect screen(app).contains("this may be a warning that was excused")
     expect rows(app) == ["ambiguous a.py:6"]
@@ -321,7 +321,7 @@ test "an excuse moves with its function" with scenarios {
 
 test "verdicts last when a paragraph's lines are sorted" with scenarios {
   with_project(() => {
-    lines: List<Str> = ["c = eval(z)", "b = 2", "a = eval(x)"]
+    lines: List<Text> = ["c = eval(z)", "b = 2", "a = eval(x)"]
     app = start_after_edit(lines, "ef", lines.sorted())
     expect rows(app) == ["fix a.py:1", "excused a.py:3"]
     expect final_report(app) == ["0 to judge, 1 to fix, 1 excused, 0 waiting, 0 gone"]
@@ -342,5 +342,41 @@ test "an excuse lasts when its paragraph is split and another line is edited" wi
 
     expect rows(app) == ["excused a.py:4"]
     expect final_report(app) == ["0 to judge, 0 to fix, 1 excused, 0 waiting, 0 gone"]
+  })
+}
+
+fn guarded(name: Str, work: Str, handler: Str = "except:") -> List<Text> {
+  ["def {name}():", "    try:", "        {work}", "    {handler}", "        pass"]
+}
+
+test "a copy of a function doesn't take the excuse when the original is edited" with scenarios {
+  with_project(() => {
+    (a, b) = (guarded("a", "a_work()"), guarded("b", "b_work()"))
+    edited = source([guarded("n", "b_work()"), a, guarded("b", "b_work(1)")])
+    app = start_after_edit(source([a, b]), "fe", edited)
+    expect rows(app) == ["ambiguous a.py:4", "ambiguous a.py:16", "fix a.py:10"]
+    expect final_report(app) == ["2 to judge, 1 to fix, 0 excused, 0 waiting, 0 gone"]
+  })
+}
+
+test "the original keeps its excuse when a copy is only inserted" with scenarios {
+  with_project(() => {
+    (a, b) = (guarded("a", "a_work()"), guarded("b", "b_work()"))
+    app = start_after_edit(source([a, b]), "fe", source([guarded("n", "b_work()"), a, b]))
+    expect rows(app) == ["new a.py:4", "fix a.py:10", "excused a.py:16"]
+    expect final_report(app) == ["1 to judge, 1 to fix, 1 excused, 0 waiting, 0 gone"]
+  })
+}
+
+test "a fixed warning is gone, even if a new function has the lines around it too" with scenarios {
+  with_project(() => {
+    plain: List<Text> = ["def plain():", "    return 1"]
+    edited = source([guarded("a", "a_work()", "except OSError:"), plain, guarded("n", "n_work()")])
+    app = start_after_edit(source([guarded("a", "a_work()"), plain]), "e", edited)
+    expect rows(app) == ["new a.py:13"]
+    expect final_report(app) == [
+      "Gone (excused): a.py:4:1: E722 bare except",
+      "1 to judge, 0 to fix, 0 excused, 0 waiting, 1 gone",
+    ]
   })
 }
