@@ -1,7 +1,7 @@
 // Aligns the old and the new text of a file.
 import ./fit { inserts_no_copy, is_doubled, is_fit, keeps_paragraph, only_inserts }
 import ./landmarks
-import ./vetoes { moved_alone }
+import ./vetoes { moved_alone, points_two_ways }
 
 // Returns where each old line is now. That's none if it was changed or removed, or if its match is
 // ambiguous or vetoed. The lines should have had their spacing squeezed out.
@@ -33,9 +33,11 @@ pub fn follow(before: [Text], after: [Text]) -> List<Size?> {
     }
   }
 
-  // After any other edit, a line that moved alone isn't followed.
+  // After any other edit, a line isn't followed if it moved alone or its paragraph points two ways.
   claim only_inserts(before, after) or every at in 0..before.size {
-    if result[at] is some(place) { not moved_alone(before, after, at, place) }
+    if result[at] is some(place) {
+      not moved_alone(before, after, at, place) and not points_two_ways(before, after, at)
+    }
   }
 
   // Neither copy of a doubled line is taken for the original, or for any other line.

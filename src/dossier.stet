@@ -6,7 +6,7 @@ import ./matching { Matching, Spot, Version, leads_to }
 import ./spacing { squeeze, visible }
 import ./successors { Link, Succession }
 import ./verdicts { Case, Earlier, Verdict }
-import ./vetoes { moved_alone }
+import ./vetoes { moved_alone, points_two_ways }
 import ./warnings { Warning, gist, rule }
 
 // `cases` are the warnings that the last run found in `lines`. `dormant` keeps the verdicts on
@@ -64,11 +64,13 @@ pub fn Dossier.updated(self, lines: [Text], found: [Warning]) -> Update {
     }
   }
 
-  // Unless lines were only inserted, a verdict never follows a line that moved alone.
+  // Unless lines were only inserted, a verdict never follows a line that moved alone, or whose
+  // paragraph points two ways.
   claim only_inserts(last_run.code, this_run.code) or every at, warning in found {
     if matches.origins[at] is some(origin) {
       from = @known()[origin].warning.line - 1
       not moved_alone(last_run.code, this_run.code, from, warning.line - 1)
+        and not points_two_ways(last_run.code, this_run.code, from)
     }
   }
 

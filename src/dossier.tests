@@ -204,6 +204,12 @@ fn Body.around(self, name: Str, middle: Str) -> List<Text> {
   ["def {name}():"] + unflagged(@above) + [Text(middle)] + unflagged(@below) + ["return {name}", ""]
 }
 
+// A function whose only line of its own, besides the first, is `work`.
+fn Body.working(self, name: Str, work: Str, works_first: Bool) -> List<Text> {
+  middle: List<Text> = if works_first { [work, "eval(s) <- bad"] } else { ["eval(s) <- bad", work] }
+  ["def {name}():"] + unflagged(@above) + middle + unflagged(@below) + [""]
+}
+
 fn unflagged(lines: [Line]) -> List<Text> {
   lines.filter(line => line is :plain_a | :plain_x).map(line => Text(line.text))
 }
@@ -232,4 +238,27 @@ test "a new function never gets the excuse of a line that was fixed, wherever it
   var expected = List.filled(others.count(each => each.1), true)
   expected.insert(after[..place].count(function => function.has(flagged)), false)
   expect update.excused() == expected
+  expect update.gone_code() == ["eval(s)"]
+}
+
+test "neither a copy of a function nor its edited original is excused, wherever the copy is put" (
+  body: Body,
+  works_first: Bool,
+  others: List<Body>,
+  original_at: u8,
+  copy_at: u8,
+) {
+  flagged = "eval(s) <- bad"
+  var before = List.filled_by(others.size, at => others[at].around("f{at}", flagged))
+  var after = copy before
+  (place, copy_place) = (original_at % (others.size + 1), copy_at % (others.size + 2))
+  before.insert(place, body.working("original", "work()", works_first))
+  after.insert(place, body.working("original", "work(1)", works_first))
+  after.insert(copy_place, body.working("copy", "work()", works_first))
+
+  // Without another edit, a copy just below its original would look like inserted lines.
+  (old_lines, new_lines) = (before.join([]) + ["version = 1"], after.join([]) + ["version = 2"])
+  update = all_excused(old_lines.map(line => line[..])).next(new_lines.map(line => line[..]))
+  expect update.excused() == after.map(function => function[0].starts_with("def f"))
+  expect update.gone.is_empty()
 }

@@ -131,6 +131,24 @@ pub spec fn moved_alone(before: [Text], after: [Text], from: Int, to: Int) -> Bo
     }
 }
 
+// Says that the file has more copies of the line than before, and that two or more paragraphs now
+// each have both a copy and a landmark of its old paragraph.
+pub spec fn points_two_ways(before: [Text], after: [Text], from: Size) -> Bool {
+  from < before.size
+    and after.count_of(before[from]) > before.count_of(before[from])
+    and any one in 0..after.size, other in 0..after.size {
+      points_to(before, after, from, one)
+        and points_to(before, after, from, other)
+        and not are_together(after, one, other)
+    }
+}
+
+// Says that there's a copy of the line at `to`, in a paragraph with a landmark of its old one.
+spec fn points_to(before: [Text], after: [Text], from: Int, to: Int) -> Bool {
+  after.get(to) == before.get(from)
+    and any landmark in 0..before.size { connects(before, after, landmark, from, to) }
+}
+
 // The file's start counts as a landmark.
 spec fn keeps_landmark_above(before: [Text], after: [Text], from: Int, to: Int) -> Bool {
   has_none_between(before, after, (-1, -1), (from, to)) or any was in 0..from, now in 0..to {
