@@ -8,7 +8,7 @@
 5. I'm asked about every warning that has no verdict or whose wait is over, and about no other.
 6. Every warning that disappears is reported, and none that's still there.
 7. A verdict that the screen has accepted isn't lost to a crash, a second copy of the program or an incomplete warning list. The exception is a list with only some of a warning's repeats on one line, which looks just like one being fixed, so rule 4 applies.
-8. A verdict never follows a line that moved alone, unless lines were only inserted. README.md says what that means.
+8. A verdict never follows a line that moved alone, or whose paragraph points two ways, unless lines were only inserted. README.md says what those mean.
 
 ## Other rules
 **The list**

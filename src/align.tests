@@ -97,6 +97,22 @@ test "a match is ambiguous when the lines above and below disagree" {
   expect follow_x("ax b", "ax ax b") == [none]
 }
 
+test "a line whose paragraph points two ways isn't followed" {
+  expect follow_x("fwx y", "nwx fvx z") == [none]
+  expect follow_x("bxcea", "bx cexx") == [none]
+}
+
+test "a paragraph only points two ways if the line has more copies, beside its own landmarks" {
+  expect follow_x("axbxc y", "ax bxc z") == [1, 4]
+  expect follow_x("ax b y", "ax bx z") == [1]
+  expect follow_x("axb y", "axbx z") == [1]
+}
+
+test "a paragraph doesn't point two ways if lines were only inserted" {
+  expect follow_x("axbc", "axb cx") == [1]
+  expect follow_x("axbc y", "axb cx z") == [none]
+}
+
 // So few different lines make repeats common.
 type Line = a | b | c | d | x | blank
 
@@ -109,7 +125,35 @@ test "no two lines are followed to the same place" (before: List<Line>, after: L
   expect Set.of(places).size == places.size
 }
 
-test "insertions above a line don't lose it when the end of the file changes too" (
+fn copies(lines: [Text], line: Str) -> Int { lines.count(each => each == line) }
+
+// The lines that aren't blank and that each text has once, in the order of `lines`.
+fn landmarks_in(lines: [Text], others: [Text]) -> List<Text> {
+  lines.filter(line => line != "" and copies(lines, line) == 1 and copies(others, line) == 1)
+}
+
+// A slow model of the rule for a paragraph that points two ways, and of its exception.
+fn is_forked(before: [Text], after: [Text], landmarks: [Text], at: Size) -> Bool {
+  line = before[at]
+  old_paragraph = before[..at].split_where(each => each == "").last() else []
+  rest = before[at..].split_where(each => each == "").first() else []
+  own = landmarks.filter(each => old_paragraph.has(each) or rest.has(each))
+  ways = after
+    .split_where(each => each == "")
+    .count(now => now.has(line) and own.any(each => now.has(each)))
+  copies(after, line) > copies(before, line) and ways >= 2 and not is_subsequence(before, after)
+}
+
+fn is_subsequence(short: [Text], long: [Text]) -> Bool {
+  var found = 0
+  for line in long {
+    if short.get(found) == line { found += 1 }
+  }
+
+  found == short.size
+}
+
+test "insertions above a line don't lose it when the end changes too, unless that forks it" (
   lines: List<(Line, Line?)>,
   old_end: List<Line>,
   new_end: List<Line>,
@@ -126,7 +170,10 @@ test "insertions above a line don't lose it when the end of the file changes too
   before.extend(["end"] + texts(old_end) + texts(old_end))
   after.extend(["end"] + texts(new_end) + texts(new_end))
   followed = follow(before, after)
-  for (from, to) in flagged { expect followed[from] == to }
+  landmarks = landmarks_in(before, after)
+  for (from, to) in flagged {
+    expect followed[from] == if is_forked(before, after, landmarks, from) { none } else { to }
+  }
 }
 
 // Only its first line is its own. Its body is made of the same few lines as all the others.
@@ -147,23 +194,16 @@ fn write_out(functions: [(Int, Function)]) -> (List<Text>, List<(Int, Int)>) {
   (lines, identities)
 }
 
-// The lines that aren't blank and that each text has once, in the order of `lines`.
-fn landmarks_in(lines: [Text], others: [Text]) -> List<Text> {
-  lines.filter(line => {
-    line != ""
-      and lines.count(each => each == line) == 1
-      and others.count(each => each == line) == 1
-  })
-}
-
-// Says that this line starts a function and is its only landmark, and has new ones on both sides.
-fn is_lone_header(before: [Text], after: [Text], at: Size) -> Bool {
+// Returns each function's first line, if that's its only landmark and has new ones on both sides.
+fn lone_headers(before: [Text], after: [Text]) -> List<Text> {
   (olds, news) = (landmarks_in(before, after), landmarks_in(after, before))
-  (some(was), some(now)) = (olds.find(before[at]), news.find(before[at])) else return false
-  before[at].starts_with("fn")
-    and (olds.get(was + 1)?.starts_with("fn") else true)
-    and olds.get(was - 1) != news.get(now - 1)
-    and olds.get(was + 1) != news.get(now + 1)
+  olds.filter(line => {
+    (some(was), some(now)) = (olds.find(line), news.find(line)) else panic("both texts have it")
+    line.starts_with("fn")
+      and (olds.get(was + 1)?.starts_with("fn") else true)
+      and olds.get(was - 1) != news.get(now - 1)
+      and olds.get(was + 1) != news.get(now + 1)
+  })
 }
 
 test "every line but a lone header stays with its function as those are reordered, added or removed" (
@@ -179,14 +219,11 @@ test "every line but a lone header stays with its function as those are reordere
     (fewer, more)
   }
 
+  alone = lone_headers(before, after)
   for at, place in follow(before, after) {
     if before[at].is_empty() { continue }
     expect place
-      == if is_lone_header(before, after, at) {
-        none
-      } else {
-        new_identities.find(old_identities[at])
-      }
+      == if alone.has(before[at]) { none } else { new_identities.find(old_identities[at]) }
   }
 }
 

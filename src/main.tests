@@ -354,7 +354,7 @@ test "a copy of a function doesn't take the excuse when the original is edited" 
     (a, b) = (guarded("a", "a_work()"), guarded("b", "b_work()"))
     edited = source([guarded("n", "b_work()"), a, guarded("b", "b_work(1)")])
     app = start_after_edit(source([a, b]), "fe", edited)
-    expect rows(app) == ["ambiguous a.py:4", "ambiguous a.py:16", "fix a.py:10"]
+    expect rows(app) == ["new a.py:4", "ambiguous a.py:16", "fix a.py:10"]
     expect final_report(app) == ["2 to judge, 1 to fix, 0 excused, 0 waiting, 0 gone"]
   })
 }

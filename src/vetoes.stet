@@ -12,21 +12,18 @@ pub fn apply(before: [Text], after: [Text], places: [Size?]) -> List<Size?> {
   require are_places(places, before, after)
   claim result.size == before.size
   claim every from in 0..before.size {
-    result[from]
-      == if places[from] is some(to) and not moved_alone(before, after, from, to) {
-        to
-      } else {
-        none
-      }
+    is_allowed = places[from] is some(to)
+      and not moved_alone(before, after, from, to)
+      and not points_two_ways(before, after, from)
+    result[from] == if is_allowed { places[from] } else { none }
   }
 
   landmarks = find_landmarks(before, after)
   has_neighbor = keeps_a_neighbor(before, after, landmarks, places)
   has_company = keeps_company(before, after, landmarks, places)
-  List.filled_by(before.size, at => if has_neighbor[at] or has_company[at] {
-    places[at]
-  } else {
-    none
+  is_forked = forks(before, after, landmarks)
+  List.filled_by(before.size, at => {
+    if (has_neighbor[at] or has_company[at]) and not is_forked[at] { places[at] } else { none }
   })
 }
 
@@ -111,6 +108,102 @@ fn routes(old_starts: [Size?], new_starts: [Size?], places: [Size?]) -> List<Rou
     from: try old_starts[at],
     to: try new_starts[try places[at]],
   })
+}
+
+// Says of each old line whether its paragraph points two ways.
+fn forks(before: [Text], after: [Text], landmarks: [Size?]) -> List<Bool> {
+  proved require are_landmarks(landmarks, before, after)
+  claim result.size == before.size
+  claim every from in 0..before.size { result[from] == points_two_ways(before, after, from) }
+
+  (old_starts, new_starts) = (paragraphs.starts(before), paragraphs.starts(after))
+  copied = copied_lines(before, after)
+  copy_starts =
+    List.filled_by(after.size, to => if copied.has(after[to]) { new_starts[to] } else { none })
+  ways = Ways {
+    by_line: paragraphs_by(after, copy_starts),
+    by_paragraph: paragraphs_by(old_starts, landmarks.map(place => new_starts[try place])),
+  }
+
+  prove every from in 0..before.size, to in 0..after.size {
+    (new_starts[to] is some(start) and has_paragraph(ways.by_paragraph, old_starts[from], start))
+      == any landmark in 0..before.size { connects(before, after, landmark, from, to) }
+  }
+
+  prove every from in 0..before.size {
+    ways.are_several(old_starts[from], before[from]) == points_two_ways(before, after, from)
+  } by {
+    prove every start: Size {
+      ways.has(old_starts[from], before[from], start)
+        == (copied.has(before[from]) and any to in 0..after.size {
+          new_starts[to] == start and points_to(before, after, from, to)
+        })
+    }
+  }
+
+  // A paragraph may have a line thousands of times, so the answer is only worked out once.
+  lines = List.filled_by(before.size, from => (old_starts[from], before[from][..]))
+  forked = Set.of(lines).filter(((start, line)) => ways.are_several(start, line))
+  lines.map(line => forked.has(line))
+}
+
+// Sets of the new text's paragraphs.
+data Ways {
+  by_line: Map<Text, Set<Size>>,        // those that have this line, if it has more copies now
+  by_paragraph: Map<Size?, Set<Size>>,  // those that have a landmark of this old paragraph
+}
+
+fn Ways.are_several(self, paragraph: Size?, line: Str) -> Bool {
+  claim result == any first: Size, second: Size {
+    first != second and @has(paragraph, line, first) and @has(paragraph, line, second)
+  }
+
+  one = @by_paragraph.get(paragraph) else return false
+  other = @by_line.get(line) else return false
+
+  // Either set may have most of the file's paragraphs, so this goes through the smaller.
+  shared = if one.size <= other.size {
+    one.filter(each => other.has(each))
+  } else {
+    other.filter(each => one.has(each))
+  }
+
+  prove every start: Size { shared.has(start) == @has(paragraph, line, start) }
+  shared.size >= 2
+}
+
+// Returns the old lines that now have more copies.
+fn copied_lines(before: [Text], after: [Text]) -> Set<Text> {
+  claim every line: Text {
+    result.has(line) == (0 < before.count_of(line) < after.count_of(line))
+  }
+
+  (old_counts, new_counts) = (count_copies(before), count_copies(after))
+  Set.of(before.filter(line => (old_counts.get(line) else 0) < (new_counts.get(line) else 0)))
+}
+
+fn count_copies(lines: [Text]) -> Map<Text, Int> {
+  claim every line: Text { (result.get(line) else 0) == lines.count_of(line) }
+
+  var counts = Map<Text, Int>()
+  for line in lines { counts.increment(line) }
+  counts
+}
+
+// Collects the paragraphs that go with each key. The two lists have an item for each line.
+fn paragraphs_by<K: Key + Copy + Owned>(keys: [K], starts: [Size?]) -> Map<K, Set<Size>> {
+  require keys.size == starts.size
+  claim every key: K, start: Size {
+    has_paragraph(result, key, start)
+      == any at in 0..keys.size { keys[at] == key and starts[at] == start }
+  }
+
+  var found = Map<K, Set<Size>>()
+  for at, key in keys {
+    if starts[at] is some(start) { found.get_or_insert(key, Set()).add(start) }
+  }
+
+  found
 }
 
 // Says that this line isn't blank, and that each text has it exactly once.

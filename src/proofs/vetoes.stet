@@ -62,3 +62,11 @@ proof fn same_below(
     prove has_none_between(before, after, (from, to), (was, now))
   }
 }
+
+spec fn has_paragraph<K: Key>(by_key: Map<K, Set<Size>>, key: K, start: Size) -> Bool {
+  by_key.get(key) is some(found) and found.has(start)
+}
+
+spec fn Ways.has(self, paragraph: Size?, line: Text, start: Size) -> Bool {
+  has_paragraph(@by_paragraph, paragraph, start) and has_paragraph(@by_line, line, start)
+}
