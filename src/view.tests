@@ -176,3 +176,17 @@ test "whatever is pressed, at any size, the disk agrees with the screen" (
 
   expect open(day).survey.dossiers == desk.survey.dossiers
 }
+
+test "the second file's warning is shown with its own place and code, and is the one judged" {
+  write_project("x = eval(first)\n", "a.py:1:1: S307 eval\nb.py:1:1: S307 eval")
+  io.save("b.py", "y = eval(second)\n")
+  expect has_all(screen_after(""), ["a.py:1 ", "b.py:1 "])
+
+  picked = screen_after(down)
+  expect has_all(picked, ["╭ b.py:1:1 ", "> 1 │ y = eval(second)"])
+  expect not picked.contains("eval(first)")
+
+  expect screen_after("{down}e").contains("b.py:1:1 is excused.")
+  standings = open(day).survey.dossiers.map(each => (each.path, each.cases[0].standing(day)))
+  expect standings == [("a.py", :queued), ("b.py", :excused)]
+}
