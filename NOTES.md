@@ -9,6 +9,7 @@
 6. Every warning that disappears is reported, and none that's still there.
 7. A verdict that the screen has accepted isn't lost to a crash, a second copy of the program or an incomplete warning list. The exception is a list with only some of a warning's repeats on one line, which looks just like one being fixed, so rule 4 applies.
 8. A verdict never follows a line that moved alone, or whose paragraph points two ways, unless lines were only inserted. README.md says what those mean.
+9. The code that I'm shown is the code that I judge, and so is the place.
 
 ## Other rules
 **The list**

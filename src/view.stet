@@ -47,6 +47,9 @@ const case_columns = [
 
 // This runs again after every key, so the state changes only inside a handler.
 pub fn show(edit screen: Screen, edit desk: Desk, today: Date) {
+  // A key only judges the case that has just been shown.
+  claim before Desk.judge(id: judged) { last show_case(id: shown) returned _ and shown == judged }
+
   show_progress(desk)
   for caution in report.cautions(desk.survey) { ui.label(caution, style: Style { color: :yellow }) }
   show_tabs(edit screen, desk)
@@ -155,6 +158,14 @@ fn case_cell(desk: Desk, id: CaseId, column: Size) -> Text {
 }
 
 fn show_case(edit screen: Screen, desk: Desk, id: CaseId) {
+  // The code is that of this case's file, at its warning.
+  claim before context.show(lines, warning, _) {
+    lines == desk.dossier(id).lines and warning == desk.case(id).warning
+  }
+
+  // And the title is that warning's position in that file.
+  claim before ui.panel(title) { title == position(desk, id) }
+
   if screen.scrolled_case != id { (screen.scrolled_case, screen.scroll) = (id, 0) }
   dossier = desk.dossier(id)
   shown = desk.case(id)

@@ -1,6 +1,7 @@
 // A Session runs the view with no terminal.
 import io
 import system { FakeDisk }
+import extra/tui { Frame }
 import ./store
 import ./survey
 
@@ -24,12 +25,14 @@ fn open(today: Date) -> Desk {
   Desk(survey.take_survey("list", store.load("kept")), "kept", today)
 }
 
-fn render(edit session: ui.Session, edit screen: Screen, edit desk: Desk, today: Date) -> Text {
-  frame = session.render((edit provider) => with ui.View = edit provider {
+fn draw(edit session: ui.Session, edit screen: Screen, edit desk: Desk, today: Date) -> Frame {
+  session.render((edit provider) => with ui.View = edit provider {
     show(edit screen, edit desk, today)
   })
+}
 
-  frame.text()
+fn render(edit session: ui.Session, edit screen: Screen, edit desk: Desk, today: Date) -> Text {
+  draw(edit session, edit screen, edit desk, today).text()
 }
 
 // Starts a run, and returns the text on the screen after these keys are typed.
@@ -189,4 +192,70 @@ test "the second file's warning is shown with its own place and code, and is the
   expect screen_after("{down}e").contains("b.py:1:1 is excused.")
   standings = open(day).survey.dossiers.map(each => (each.path, each.cases[0].standing(day)))
   expect standings == [("a.py", :queued), ("b.py", :excused)]
+}
+
+table Key     | typed: Str {
+  up          | "\x1b[A"
+  down        | "\x1b[B"
+  left        | "\x1b[D"
+  right       | "\x1b[C"
+  fix         | "f"
+  excuse      | "e"
+  wait        | "w"
+  undo        | "u"
+  scroll_up   | "["
+  scroll_down | "]"
+}
+
+type Keys = List<Key> where it.size <= 25
+
+// Each line of code and each message names its own place.
+fn write_three_files() {
+  io.make_folders("kept")
+  var list = ""
+  for (path, flagged) in [("a.py", [1, 3]), ("b.py", [2, 3]), ("c.py", [1, 2])] {
+    io.save("./{path}", [1, 2, 3].map(line => "code of {path}:{line}\n").join(""))
+    for line in flagged { list.add("{path}:{line}:1: about {path}:{line}\n") }
+  }
+
+  io.save("list", list)
+}
+
+// Returns the path and the line of each warning whose saved verdict was given on this date.
+fn saved_on(date: Date) -> List<(Text, Size)> {
+  store.load("kept").values().flat_map(dossier => {
+    judged = dossier.cases.filter(each => each.verdict?.judged_on == date)
+    judged.map(each => (dossier.path, Size(each.warning.line)))
+  })
+}
+
+fn expect_shown_is_judged(keys: [Key]) {
+  write_three_files()
+  var desk = open(day), screen = Screen(30), session = ui.Session.new((80, 30))
+  var shown = draw(edit session, edit screen, edit desk, day)
+  for step, key in keys {
+    // Each key is pressed on a date of its own, which tells its verdict from the others.
+    today = day.plus_days(step) else panic("there are few steps")
+    (text, selected) = (shown.text(), ui.highlighted_text(shown))
+    session.send_keys(key.typed)
+    shown = draw(edit session, edit screen, edit desk, today)
+
+    judged = saved_on(today)
+    expect judged.size == Int(key is :fix | :excuse | :wait and text.contains("f fix"))
+    for (path, line) in judged {
+      place = "{path}:{line}"
+      expect selected.contains("{place} about {place}")
+      expect has_all(text, ["╭ {place}:1 ", "│about {place} ", "> {line} │ code of {place}"])
+      expect text.count("code of") == text.count("code of {path}")
+      expect shown.text().contains("{place}:1 is ")
+    }
+  }
+}
+
+test "on any row, a key judges the warning whose row, place and code were shown" {
+  expect_shown_is_judged(List.filled(each(0..6), Key.down) + [each(Key.fix, Key.excuse, Key.wait)])
+}
+
+test "whatever was pressed before, a key judges the warning that was shown" (keys: Keys) {
+  expect_shown_is_judged(keys)
 }
