@@ -1,5 +1,8 @@
 # Notes
 
+## Open questions about the spec
+- **Should a copy just below its edited original be asked about?** If a function is copied there and renamed, the original's body is edited and nothing else changes, the file still has all its old lines in order. That's taken to be an insertion, which rule 8 exempts, so a verdict below the edited line goes to the copy. Asking would need another rule.
+
 ## Rules that must always hold
 1. Inserting unrelated lines above a warning never loses its verdict. Any line is unrelated but a copy of the flagged one, which can make the match ambiguous.
 2. One old verdict never excuses two new warnings.
@@ -24,6 +27,8 @@
 - Spacing is any white space, including indentation, except inside quotes that close on the same line, between two words (`a b` isn't `ab`) and between two of the same operator sign (`- -` isn't `--`). How much there is matters only inside quotes.
 - A changed message is asked about again, as when "90 > 79" becomes "94 > 79". Line numbers in it don't count, as in "line 12", "lines 3 to 5", "a.c:12:3" or "Makefile:12". One in a form that isn't known, such as "L12", does count.
 - A warning's column doesn't count, even on a line that's exactly as it was. So if "may be null" leaves `a` and appears on `b` in `f(a, b)`, it keeps the verdict.
+- Rule 8 covers every line, flagged or not, so it can make a paragraph new code. A blank line is in no paragraph, so it has moved alone if both its nearest landmarks differ. So has a moved function's only landmark, while its other lines are followed.
+- Rule 1 is about an edit that only inserts lines. If the same edit does more, rule 8 applies, even to a line that hasn't moved.
 - A repeated line is told from its copies by the unique lines around it, then by order, then by its paragraph. If those don't settle it, it's ambiguous.
 - Repeats of a warning on one line are matched from left to right, and within a column by the lines that they mention. If their number changes, all are ambiguous, and stay so even once the list is whole again. There's a reminder unless they had all disappeared before.
 - Verdicts aren't followed from one file to another, so a file's warnings are gone and new if it's renamed, or the list starts naming it by a link.

@@ -40,6 +40,13 @@ pub fn follow(before: [Text], after: [Text]) -> List<Size?> {
     }
   }
 
+  // Neither of those rules applies to insertions.
+  claim if only_inserts(before, after) {
+    every move in landmarks.find_moves(before, after) {
+      if move.from < before.size { result[move.from] is not none }
+    }
+  }
+
   // Neither copy of a doubled line is taken for the original, or for any other line.
   claim every place: Size {
     if is_doubled(before, after, place) { not result.has(place) }

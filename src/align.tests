@@ -113,6 +113,10 @@ test "a paragraph doesn't point two ways if lines were only inserted" {
   expect follow_x("axbc y", "axb cx z") == [none]
 }
 
+test "a copy just below its edited original looks like inserted lines, and gets its line" {
+  expect follow_x("fwx", "fvx nwx") == [6]
+}
+
 // So few different lines make repeats common.
 type Line = a | b | c | d | x | blank
 
