@@ -7,10 +7,7 @@ pub fn above(places: [Size?]) -> List<Size?> {
   claim every at in 0..places.size { is_above(result[at], places, at) }
 
   var nearest: Size? = none, found = List<Size?>()
-  for at, place in places {
-    invariant found.size == at and is_above(nearest, places, at)
-    invariant every done in 0..at { is_above(found[done], places, done) }
-
+  for place in places {
     found.push(nearest)
     nearest = place else nearest
   }

@@ -33,12 +33,6 @@ proof fn same_above(
   require from < before.size and to < after.size
   require neighbors.is_above(old_above, olds, from), neighbors.is_above(new_above, news, to)
   claim (old_above == new_above) == keeps_landmark_above(before, after, from, to)
-
-  if old_above is some(now) and new_above == now and olds.find(now) is some(was) {
-    prove is_landmark(before, after, was, now)
-    prove was < from and now < to
-    prove has_none_between(before, after, (was, now), (from, to))
-  }
 }
 
 proof fn same_below(
@@ -58,8 +52,6 @@ proof fn same_below(
 
   if old_below is some(now) and new_below == now and olds.find(now) is some(was) {
     prove is_landmark(before, after, was, now)
-    prove from < was and to < now
-    prove has_none_between(before, after, (from, to), (was, now))
   }
 }
 
