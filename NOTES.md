@@ -1,7 +1,7 @@
 # Notes
 
 ## Open questions about the spec
-- **Should a copy just below its edited original be asked about?** If a function is copied there and renamed, the original's body is edited and nothing else changes, the file still has all its old lines in order. That's taken to be an insertion, which rule 8 exempts, so a verdict below the edited line goes to the copy. Asking would need another rule.
+None.
 
 ## Rules that must always hold
 1. Inserting unrelated lines above a warning never loses its verdict. Any line is unrelated but a copy of the flagged one, which can make the match ambiguous.
@@ -13,6 +13,9 @@
 7. A verdict that the screen has accepted isn't lost to a crash, a second copy of the program or an incomplete warning list. The exception is a list with only some of a warning's repeats on one line, which looks just like one being fixed, so rule 4 applies.
 8. A verdict never follows a line that moved alone, or whose paragraph points two ways, unless lines were only inserted. README.md says what those mean.
 9. The code that I'm shown is the code that I judge, and so is the place.
+10. Judging a set changes only the warnings that its question counted, never one that's hidden, altered or ambiguous, and undoing it puts each back as it was.
+11. A filter only hides: it never loses a verdict, or changes the closing report.
+12. With no filter, `--print queue` exits 0 only if every warning in the list has a verdict that still stands.
 
 ## Other rules
 **The list**
@@ -39,10 +42,19 @@
 **Verdicts and runs**
 - Only a wait expires. An excuse and a "fix" last as long as their warning is matched.
 - Dates are in UTC. A wait is over on the date that it names, and the queue goes by the date on which the run began.
-- A disappearance is reported in the first run that sees it, whether or not the warning had been judged. If that run is killed or can't print, the next reports it again, unless it has come back.
+- A disappearance is reported in the first run on the screen that sees it, whether or not the warning had been judged. If that run is killed or can't print, the next reports it again, unless it has come back.
 - The verdict on a warning that has disappeared is kept until a run finds that its line has changed, even if the list no longer names the file, and applies again if the warning returns. The store keeps the verdicts and the text of a deleted file.
 - A reminder has the first 1,000 bytes of the old line. A flagged line is shown without its start if its column wouldn't fit on the screen.
 - A verdict that can't be saved is refused, and the question stays.
 - The store gets ordinary permissions, so that a team can share it. So its copy of a source file may be readable by people who can't read the original.
 - A damaged file in the store stops the run, and so does another run on the same store. Deleting the damaged file forgets one source file's verdicts.
-- The exit code is 0 after `q`, even with warnings left to judge, 130 after Ctrl-C, 1 for a failure and 2 for a wrong option.
+- The exit code is 0 after `q`, even with warnings left to judge, 130 after Ctrl-C, 1 for a failure and 2 for a wrong option. README.md has those of `--print`.
+
+**Filters, sets and printing**
+- A word is looked for in the message alone, without the place or a macro's uses. Case counts in `in:` and its path, which is compared with the one that the screen shows. `in:./` and `in:/` are every file.
+- `!!x` holds if the message doesn't contain `!x`, and `!in:` if it doesn't contain `in:`.
+- Changing the filter picks the first row of each tab.
+- A set leaves out the rows whose status is altered or ambiguous. One that changed before it was ever judged is new, so it's included.
+- A set's verdicts are dated when `y` is pressed. While its question is open, a paste cancels it, and a click can't change the tab.
+- An undo saves files in the rows' order too, and goes to the first warning that it restored. If it fails partway, only what it has restored can clear the filter.
+- `--print` takes a missing store to have no verdicts. It keeps other runs out, even those that print, but only while it reads the store.
