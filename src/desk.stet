@@ -1,6 +1,7 @@
 // The warnings of one run, and the verdicts as they're given. It knows nothing about the screen.
 import time { Date }
 import ./dossier { Dossier }
+import ./filters { Filter }
 import ./store
 import ./survey { Survey }
 import ./verdicts { Case, Standing, Verdict }
@@ -50,6 +51,31 @@ pub fn Desk.ids(self, standing: Standing) -> List<CaseId> {
   }
 
   ids
+}
+
+pub fn Desk.matches(self, id: CaseId, filter: Filter) -> Bool {
+  filter.matches(@dossier(id).path, @case(id).warning.message)
+}
+
+// Returns the cases that have this standing and match the filter, in order of file and line.
+pub fn Desk.rows(self, standing: Standing, filter: Filter) -> List<CaseId> {
+  claim every id: CaseId {
+    result.has(id) == (@stands(id, standing) and @matches(id, filter))
+  }
+
+  var ids = @ids(standing)
+  if not filter.is_empty() { ids.retain(id => @matches(id, filter)) }
+  ids
+}
+
+// Returns the positions in `survey.gone` of the warnings that match the filter.
+pub fn Desk.gone_rows(self, filter: Filter) -> List<Size> {
+  var rows = List<Size>()
+  for at, gone in @survey.gone {
+    if filter.matches(gone.path, gone.former.warning.message) { rows.push(at) }
+  }
+
+  rows
 }
 
 // Says that there is such a case, and that it had this standing on the day that the run began.

@@ -11,11 +11,12 @@ const gone_columns = [
   ui.TableColumn { title: "Warning" },
 ]
 
-pub fn show_gone(all: [Gone], edit selected: Size) {
-  require not all.is_empty()
+// `rows` has the positions of those to list.
+pub fn show_gone(all: [Gone], rows: [Size], edit selected: Size) {
+  require not rows.is_empty()
 
-  selected = ui.table_list("gone", gone_columns, all.size, selected, (row, column) => {
-    gone = all[row]
+  selected = ui.table_list("gone", gone_columns, rows.size, selected, (row, column) => {
+    gone = all[rows[row]]
     ui.label(match column {
       0 => wording.describe_past(gone.former)
       1 => "{gone.path}:{gone.former.warning.line}"
@@ -23,7 +24,7 @@ pub fn show_gone(all: [Gone], edit selected: Size) {
     })
   })
 
-  Gone { path, former, code } = all[selected]
+  Gone { path, former, code } = all[rows[selected]]
   show_detail(
     former.warning.position_in(path),
     former.warning.description(),

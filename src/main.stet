@@ -8,6 +8,7 @@ import terminal
 import time { Date }
 import extra/term_ui as ui
 import ./desk { Desk }
+import ./filters { Filter }
 import ./report
 import ./store
 import ./survey
@@ -27,10 +28,11 @@ data Options {
   warnings: cli.File,
   store: cli.File?,     // the folder for the verdicts, in place of .judged
   wait: WaitDays = 30,  // how many days a wait lasts
+  only: Text = "",      // a filter, such as "unused in:src !in:src/old"
 }
 
 Options is cli.Cli {
-  warnings as "WARNINGS", store as "--store FOLDER", wait as "--wait DAYS"
+  warnings as "WARNINGS", store as "--store FOLDER", wait as "--wait DAYS", only as "--only TEXT"
 }
 
 // How long the program has to finish after a signal such as SIGTERM.
@@ -51,8 +53,7 @@ fn open_desk(list: Path, folder: Path) -> Desk {
 }
 
 // Each verdict is saved as it's given, so a panic has nothing to undo.
-fn run_on_screen(edit desk: Desk, wait_days: WaitDays) -> ui.Ending {
-  var screen = Screen(wait_days)
+fn run_on_screen(edit desk: Desk, take screen: Screen) -> ui.Ending {
   (ending, received) = terminal.full_screen(time_to_stop, device => with ScreenIo = device.io() {
     ui.run_without_undo((edit provider) => with ui.View = edit provider {
       view.show(edit screen, edit desk, today())
@@ -82,7 +83,7 @@ fn run(options: Options) -> ui.Ending {
   }
 
   var desk = open_desk(options.warnings.path(), folder)
-  ending = run_on_screen(edit desk, options.wait)
+  ending = run_on_screen(edit desk, Screen(options.wait, Filter(options.only)))
 
   io.write_stdout(report.summary(desk)) catch e {
     fail Failure { message: "can't print the report: {e}" }

@@ -380,3 +380,12 @@ test "a fixed warning is gone, even if a new function has the lines around it to
     ]
   })
 }
+
+test "--only hides warnings for one run, and leaves the report whole" with scenarios {
+  with_project(() => {
+    first = start("list --only cramped", "Filter: cramped")
+    press(first, "e", "The filter hides 1 warning.")
+    expect final_report(first) == ["1 to judge, 0 to fix, 1 excused, 0 waiting, 0 gone"]
+    expect not screen(start("list", "Queue 1")).contains("Filter")
+  })
+}

@@ -4,6 +4,7 @@ import extra/term_ui as ui
 import extra/tui { Style }
 import ./context
 import ./desk { CaseId, Desk }
+import ./filters { Filter }
 import ./findings
 import ./report
 import ./verdicts { Choice, Standing, Verdict }
@@ -24,6 +25,7 @@ data Notice { text: Text, is_problem: Bool = false }
 
 pub type Screen {
   wait_days: WaitDays,
+  filter: Filter,
   tab: Tab = :queue,
   selected: List<Size> = List.filled(Tab.all.size, 0),  // the row in each tab
   scroll: Int = 0,                                      // of the source text, from the flagged line
@@ -31,12 +33,20 @@ pub type Screen {
   notice: Notice? = none,
 }
 
-pub fn Screen.new(wait_days: WaitDays) -> Screen { Screen { wait_days } }
+pub fn Screen.new(wait_days: WaitDays, take filter: Filter = Filter("")) -> Screen {
+  Screen { wait_days, filter }
+}
+
+fn Screen.apply_filter(edit self, text: Str) {
+  @filter = Filter(text)
+  @selected = List.filled(Tab.all.size, 0)
+}
 
 fn Screen.row(self) -> edit Size { @selected[Int(@tab)] }
 
 const message_style = Style { bold: true }
 const explanation_style = Style { color: :cyan }
+const filter_style = Style { color: :magenta }
 const problem_style = Style { color: :red, bold: true }
 
 const case_columns = [
@@ -53,6 +63,7 @@ pub fn show(edit screen: Screen, edit desk: Desk, today: Date) {
   show_progress(desk)
   for caution in report.cautions(desk.survey) { ui.label(caution, style: Style { color: :yellow }) }
   show_tabs(edit screen, desk)
+  show_filter(screen)
   ui.column(height: :fill, () => show_tab(edit screen, edit desk, today))
   if desk.can_undo() and ui.is_pressed(:char('u')) { undo(edit screen, edit desk) }
   if ui.is_pressed(:char('q')) { ui.quit() }
@@ -75,28 +86,37 @@ fn show_progress(desk: Desk) {
 }
 
 fn show_tabs(edit screen: Screen, desk: Desk) {
-  titles = Tab.all.map(tab => "{tab.title} {row_count(desk, tab)}")
+  titles = Tab.all.map(tab => "{tab.title} {row_count(desk, tab, screen.filter)}")
   var chosen = Size(Int(screen.tab))
   ui.tabs("tabs", titles.map(title => title[..]), edit chosen, takes_focus: false)
   screen.tab = Tab.all[chosen]
 }
 
-fn row_count(desk: Desk, tab: Tab) -> Size {
-  if tab.standing is some(standing) { return desk.ids(standing).size }
+fn show_filter(screen: Screen) {
+  if not screen.filter.is_empty() {
+    ui.label("Filter: {screen.filter.text}", style: filter_style)
+  }
+}
+
+fn row_count(desk: Desk, tab: Tab, filter: Filter) -> Size {
+  if tab.standing is some(standing) { return desk.rows(standing, filter).size }
   if tab is :gone {
-    desk.survey.gone.size
+    desk.gone_rows(filter).size
   } else {
     desk.survey.unreadable.size + desk.survey.other_lines.size
   }
 }
 
 fn show_tab(edit screen: Screen, edit desk: Desk, today: Date) {
-  if row_count(desk, screen.tab) == 0 {
-    show_empty(screen.tab.when_empty)
+  if row_count(desk, screen.tab, screen.filter) == 0 {
+    show_empty(match row_count(desk, screen.tab, Filter("")) {
+      0 => screen.tab.when_empty
+      hidden => "The filter hides {hidden.with_noun("warning")}."
+    })
   } else if screen.tab.standing is some(standing) {
     show_cases(edit screen, edit desk, standing, today)
   } else if screen.tab is :gone {
-    findings.show_gone(desk.survey.gone, edit screen.row())
+    findings.show_gone(desk.survey.gone, desk.gone_rows(screen.filter), edit screen.row())
   } else {
     findings.show_skipped(desk.survey, edit screen.row())
   }
@@ -105,7 +125,7 @@ fn show_tab(edit screen: Screen, edit desk: Desk, today: Date) {
 // The widgets' own keys belong here too, so `ui.key_help` won't do.
 fn key_help(screen: Screen, desk: Desk) -> Text {
   var keys = List<Text>()
-  if screen.tab.standing is some(standing) and not desk.ids(standing).is_empty() {
+  if screen.tab.standing is some(standing) and not desk.rows(standing, screen.filter).is_empty() {
     keys.extend([
       "f fix",
       "e excuse",
@@ -119,7 +139,7 @@ fn key_help(screen: Screen, desk: Desk) -> Text {
 }
 
 fn show_cases(edit screen: Screen, edit desk: Desk, standing: Standing, today: Date) {
-  ids = desk.ids(standing)
+  ids = desk.rows(standing, screen.filter)
   screen.row() = ui.table_list(
     "cases",
     case_columns,
@@ -200,10 +220,12 @@ fn undo(edit screen: Screen, edit desk: Desk) {
     return
   }
 
+  if not desk.matches(id, screen.filter) { screen.apply_filter("") }
   standing = desk.case(id).standing(desk.opened_on)
   screen.tab =
     Tab.all.first_where(tab => tab.standing == standing) else panic("each standing has a tab")
-  screen.row() = desk.ids(standing).find(id) else panic("each case is listed under its standing")
+  screen.row() =
+    desk.rows(standing, screen.filter).find(id) else panic("each case is listed under its standing")
   screen.notice = Notice { text: "Took back the verdict on {position(desk, id)}." }
 }
 

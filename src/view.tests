@@ -36,8 +36,9 @@ fn render(edit session: ui.Session, edit screen: Screen, edit desk: Desk, today:
 }
 
 // Starts a run, and returns the text on the screen after these keys are typed.
-fn screen_after(keys: Str, today: Date = day, wait_days: WaitDays = 30) -> Text {
-  var desk = open(today), screen = Screen(wait_days), session = ui.Session.new((80, 24))
+fn screen_after(keys: Str, today: Date = day, wait_days: WaitDays = 30, only: Str = "") -> Text {
+  var desk = open(today), screen = Screen(wait_days, Filter(only))
+  var session = ui.Session.new((80, 24))
   session.send_keys(keys)
   render(edit session, edit screen, edit desk, today)
 }
@@ -258,4 +259,40 @@ test "on any row, a key judges the warning whose row, place and code were shown"
 
 test "whatever was pressed before, a key judges the warning that was shown" (keys: Keys) {
   expect_shown_is_judged(keys)
+}
+
+test "a filter hides rows and their counts, but not the progress" {
+  write_project()
+  shown = screen_after("", only: "CRAMP")
+  expect has_all(shown, ["Filter: CRAMP", "Queue 2", "0 of 3 judged", "> 2 │"])
+  expect not shown.contains("unused")
+  expect has_all(screen_after("{down}e", only: "cramp"), ["a.py:3 is excused.", "Excused 1"])
+  expect not screen_after("").contains("Filter:")
+}
+
+test "a tab that the filter empties says how many of its warnings are hidden" {
+  write_project()
+  _ = screen_after("f")
+  hidden = screen_after("e", only: "nothing")
+  expect has_all(hidden, ["The filter hides 2 warnings.", "Queue 0", "To fix 0", "1 of 3 judged"])
+  expect not hidden.contains("f fix")
+  expect screen_after(right, only: "nothing").contains("The filter hides 1 warning.")
+  expect screen_after(right.repeat(2), only: "nothing").contains("No warning is excused.")
+}
+
+test "a filter applies to Gone, and not to Skipped or the cautions" {
+  write_project()
+  _ = screen_after("f")
+  write_project(list: "b.py:1: bad")
+  gone = screen_after(right.repeat(4), only: "cramped in:a.py")
+  expect has_all(gone, ["Gone 2", "╭ a.py:2 ", "Old line: x=1"]) and not gone.contains("unused")
+  expect screen_after(right.repeat(4), only: "in:b.py").contains("The filter hides 3 warnings.")
+  expect has_all(screen_after(right.repeat(5), only: "nothing"), [
+    "Skipped 1 warning.", "b.py:1: bad", "Filter: nothing",
+  ])
+}
+
+test "an undo returns to its warning among the filter's rows" {
+  write_project()
+  expect has_all(screen_after("eu", only: "cramped"), ["Filter: cramped", "Queue 2", "> 2 │"])
 }
