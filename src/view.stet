@@ -23,9 +23,13 @@ table Tab | title: Str | when_empty: Str                                  | stan
 
 data Notice { text: Text, is_problem: Bool = false }
 
+// What the keys are for. `draft` is a filter that hasn't been applied.
+type Mode = browsing | filtering(draft: Text)
+
 pub type Screen {
   wait_days: WaitDays,
   filter: Filter,
+  mode: Mode = :browsing,
   tab: Tab = :queue,
   selected: List<Size> = List.filled(Tab.all.size, 0),  // the row in each tab
   scroll: Int = 0,                                      // of the source text, from the flagged line
@@ -63,17 +67,20 @@ pub fn show(edit screen: Screen, edit desk: Desk, today: Date) {
   show_progress(desk)
   for caution in report.cautions(desk.survey) { ui.label(caution, style: Style { color: :yellow }) }
   show_tabs(edit screen, desk)
-  show_filter(screen)
+  show_filter(edit screen)
   ui.column(height: :fill, () => show_tab(edit screen, edit desk, today))
-  if desk.can_undo() and ui.is_pressed(:char('u')) { undo(edit screen, edit desk) }
-  if ui.is_pressed(:char('q')) { ui.quit() }
+  if screen.mode is :browsing {
+    if desk.can_undo() and ui.is_pressed(:char('u')) { undo(edit screen, edit desk) }
+    if ui.is_pressed(:char('/')) { screen.mode = :filtering(screen.filter.text) }
+    if ui.is_pressed(:char('q')) { ui.quit() }
+  }
 
   notice = screen.notice else Notice { text: "" }
   ui.label(
     notice.text,
     style: if notice.is_problem { problem_style } else { Style { color: :green } },
   )
-  ui.label(key_help(screen, desk), style: Style { dim: true })
+  for keys in key_help(screen, desk) { ui.label(keys, style: Style { dim: true }) }
 }
 
 fn show_progress(desk: Desk) {
@@ -92,8 +99,19 @@ fn show_tabs(edit screen: Screen, desk: Desk) {
   screen.tab = Tab.all[chosen]
 }
 
-fn show_filter(screen: Screen) {
-  if not screen.filter.is_empty() {
+fn show_filter(edit screen: Screen) {
+  if edit screen.mode is :filtering(draft) {
+    var is_entered = false
+    ui.row(gap: 1, () => {
+      ui.label("Filter:", style: filter_style, width: :fit)
+      is_entered = ui.text_input("filter", edit draft)
+    })
+
+    // In every pass, so that neither Tab nor a click can take the keys away from it.
+    ui.focus("filter")
+    if is_entered { screen.apply_filter(draft) }
+    if is_entered or ui.is_pressed(:escape) { screen.mode = :browsing }
+  } else if not screen.filter.is_empty() {
     ui.label("Filter: {screen.filter.text}", style: filter_style)
   }
 }
@@ -122,20 +140,19 @@ fn show_tab(edit screen: Screen, edit desk: Desk, today: Date) {
   }
 }
 
-// The widgets' own keys belong here too, so `ui.key_help` won't do.
-fn key_help(screen: Screen, desk: Desk) -> Text {
-  var keys = List<Text>()
-  if screen.tab.standing is some(standing) and not desk.rows(standing, screen.filter).is_empty() {
-    keys.extend([
-      "f fix",
-      "e excuse",
-      "w wait {screen.wait_days.with_noun("day", "days")}",
-      "[] scroll",
-    ])
+// Returns two lines. The widgets' own keys belong here too, so `ui.key_help` won't do.
+fn key_help(screen: Screen, desk: Desk) -> List<Text> {
+  if screen.mode is :filtering(_) {
+    return ["WORD in the message  in:PATH a file or a folder  !WORD not", "Enter apply  Esc cancel"]
   }
 
-  if desk.can_undo() { keys.push("u undo") }
-  (keys + ["↑↓ pick", "←→ tab", "q quit"]).join("  ")
+  var row_keys = ""
+  if screen.tab.standing is not none and row_count(desk, screen.tab, screen.filter) > 0 {
+    row_keys = "f fix  e excuse  w wait {screen.wait_days.with_noun("day")}  [] scroll"
+  }
+
+  undo_key = if desk.can_undo() { "u undo  " } else { "" }
+  [row_keys, "{undo_key}/ filter  ↑↓ pick  ←→ tab  q quit"]
 }
 
 fn show_cases(edit screen: Screen, edit desk: Desk, standing: Standing, today: Date) {
@@ -151,6 +168,7 @@ fn show_cases(edit screen: Screen, edit desk: Desk, standing: Standing, today: D
 
   id = ids[screen.row()]
   show_case(edit screen, desk, id)
+  if screen.mode is not :browsing { return }
   if ui.is_pressed(:char('f')) { judge(edit screen, edit desk, id, :fix, today) }
   if ui.is_pressed(:char('e')) { judge(edit screen, edit desk, id, :excuse, today) }
   if ui.is_pressed(:char('w')) {

@@ -296,3 +296,54 @@ test "an undo returns to its warning among the filter's rows" {
   write_project()
   expect has_all(screen_after("eu", only: "cramped"), ["Filter: cramped", "Queue 2", "> 2 │"])
 }
+
+const escape = "\x1b"
+const backspace = "\x7f"
+
+// A run that a test can type into more than once.
+data App { desk: Desk, screen: Screen, session: ui.Session }
+
+fn App.new(today: Date = day, size: (Int, Int) = (80, 24)) -> App {
+  App { desk: open(today), screen: Screen(30), session: ui.Session.new(size) }
+}
+
+// Types the keys, and returns the text on the screen.
+fn App.press(edit self, keys: Str, today: Date = day) -> Text {
+  @session.send_keys(keys, uses_alt: false)
+  render(edit @session, edit @screen, edit @desk, today)
+}
+
+test "the filter's line holds the current filter, which only Enter changes" {
+  write_project()
+  var app = App()
+  expect has_all(app.press("/crampx{backspace}"), ["Filter: cramp", "Queue 3", "Esc cancel"])
+  expect has_all(app.press("\r"), ["Filter: cramp", "Queue 2", "/ filter"])
+  expect app.press("/ more").contains("Filter: cramp more")
+
+  kept = app.press(escape)
+  expect has_all(kept, ["Filter: cramp", "Queue 2"]) and not kept.contains("more")
+
+  cleared = app.press("/{backspace.repeat(5)}\r")
+  expect cleared.contains("Queue 3") and not cleared.contains("Filter:")
+}
+
+test "on the filter's line, at any size, characters are only text" {
+  write_project()
+  var app = App(size: each((80, 24), (10, 2), (0, 0)))
+  _ = app.press("e/few\tu q/[]FEWyé\r")
+  expect app.screen.filter.text == "fewu q/[]FEWyé"
+  expect app.desk.ids(:queued).size == 2 and not app.session.has_quit()
+}
+
+test "a new filter starts at the first row, and the arrows work again" {
+  write_project()
+  expect screen_after("{down}{down}/cramp\r").contains("> 2 │")
+  expect screen_after("/cramp\r{down}").contains("> 3 │")
+  expect screen_after("/nothing\r/{backspace.repeat(7)}\r{down}").contains("> 2 │")
+}
+
+test "an undo clears a filter that would hide its warning" {
+  write_project()
+  shown = screen_after("e/cramp\ru")
+  expect has_all(shown, ["Queue 3", "> 1 │"]) and not shown.contains("Filter:")
+}
