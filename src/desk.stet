@@ -1,4 +1,5 @@
 // The warnings of one run, and the verdicts as they're given. It knows nothing about the screen.
+import io
 import time { Date }
 import ./dossier { Dossier }
 import ./filters { Filter }
@@ -9,17 +10,22 @@ import ./verdicts { Case, Standing, Verdict }
 // The position of a dossier in the survey, and of a case in that dossier.
 pub data CaseId { file: Size, index: Size }
 
-data Judgment { id: CaseId, replaced: Case }
+// A case, and the place to put it.
+data Entry { id: CaseId, case: Case }
+
+// The cases whose change has been saved, and why the others' hasn't, if there are others.
+pub data Outcome { changed: List<CaseId>, problem: io.Error? }
 
 pub type Desk {
   pub readonly survey: Survey,
   // waits are measured against this, so the queue never grows by itself
   pub readonly opened_on: Date,
   folder: Path,
-  history: List<Judgment> = [],
+  history: List<List<Entry>> = [],  // what each judgment replaced
 }
   // Two dossiers of one file would be saved over each other.
   claim @survey.has_one_per_file()
+  claim every replaced in @history { not replaced.is_empty() and is_in_order(ids_of(replaced)) }
 
 pub fn Desk.new(take survey: Survey, take folder: Path, today: Date) -> Desk {
   proved require survey.has_one_per_file()
@@ -63,6 +69,8 @@ pub fn Desk.rows(self, standing: Standing, filter: Filter) -> List<CaseId> {
     result.has(id) == (@stands(id, standing) and @matches(id, filter))
   }
 
+  claim is_in_order(result)
+
   var ids = @ids(standing)
   if not filter.is_empty() { ids.retain(id => @matches(id, filter)) }
   ids
@@ -89,77 +97,107 @@ spec fn is_before(id: CaseId, file: Int, index: Int) -> Bool {
   id.file < file or (id.file == file and id.index < index)
 }
 
-// Fails if the verdict can't be saved, and then it doesn't count.
-pub fn Desk.judge(edit self, id: CaseId, verdict: Verdict) {
-  claim if succeeds {
+pub spec fn is_in_order(ids: [CaseId]) -> Bool {
+  every first in 0..ids.size, second in first + 1..ids.size {
+    is_before(ids[first], ids[second].file, ids[second].index)
+  }
+}
+
+fn ids_of(entries: [Entry]) -> List<CaseId> { entries.map(entry => entry.id) }
+
+// Gives each of these cases the verdict, as one step to undo. It stops at a file that can't be
+// saved, and from there on the verdict doesn't count.
+pub fn Desk.judge(edit self, ids: [CaseId], verdict: Verdict) -> Outcome {
+  proved require is_in_order(ids)
+  claim @stopped_only_at_failure(ids, result)
+  claim every id in result.changed {
     @case(id).verdict == verdict
       and @case(id).warning == (old self).case(id).warning
-      and @is_saved(id)
+      and @is_saved(id.file)
   }
 
-  claim if succeeds {
-    @history == old @history + [Judgment { id, replaced: (old self).case(id) }]
-  }
-
-  claim if fails {
+  claim if result.changed.is_empty() {
     @survey.dossiers == old @survey.dossiers and @history == old @history
+  } else {
+    @history == old @history + [result.changed.map(id => Entry { id, case: (old self).case(id) })]
   }
 
-  claim if fails { store.save failed _ and @survey.unsaved.has(id.file) }
+  // The verdict goes to no other warning.
+  claim @differs_only_at(result.changed, old self)
 
-  // A verdict goes to one warning only.
-  claim @differs_only_at(id, old self)
-
-  replaced = copy @case(id)
-  @put(id, Case { warning: replaced.warning, verdict })
-  @history.push(Judgment { id, replaced })
+  var replaced = ids.map(id => Entry { id, case: @case(id) })
+  outcome = @put(ids.map(id => Entry { id, case: Case { warning: @case(id).warning, verdict } }))
+  replaced.truncate(outcome.changed.size)
+  if not replaced.is_empty() { @history.push(replaced) }
+  outcome
 }
 
 pub fn Desk.can_undo(self) -> Bool { not @history.is_empty() }
 
-// Takes back the last verdict of this run, and returns its case. If that can't be saved, it fails
-// and the verdict stays.
-pub fn Desk.undo(edit self) -> CaseId {
+// Takes back the last judgment of this run. It stops at a file that can't be saved, and the
+// verdicts from there on stay, for the next undo.
+pub fn Desk.undo(edit self) -> Outcome {
   require @can_undo()
+  spec earlier = (old @history)[..old @history.size - 1]
   spec latest = (old @history)[old @history.size - 1]
-  claim if succeeds {
-    result == latest.id and @case(result) == latest.replaced and @is_saved(result)
+  claim @stopped_only_at_failure(ids_of(latest), result)
+  claim every entry in latest[..result.changed.size] {
+    @case(entry.id) == entry.case and @is_saved(entry.id.file)
   }
 
-  claim if succeeds { @history + [latest] == old @history }
-  claim if fails {
-    @survey.dossiers == old @survey.dossiers and @history == old @history
+  claim if result.problem is none {
+    @history == earlier
+  } else {
+    @history == earlier + [latest[result.changed.size..]]
   }
 
-  claim if fails { store.save failed _ and @survey.unsaved.has(latest.id.file) }
-  claim @differs_only_at(latest.id, old self)
+  claim if result.changed.is_empty() { @survey.dossiers == old @survey.dossiers }
+  claim @differs_only_at(result.changed, old self)
 
-  Judgment { id, replaced } = copy @history[@history.size - 1]
-  @put(id, replaced)
-  _ = @history.pop()
-  id
+  replaced = @history.pop() else panic("there's a judgment to undo")
+  outcome = @put(replaced)
+  if outcome.problem is not none { @history.push(replaced[outcome.changed.size..]) }
+  outcome
 }
 
-// Says that the last save succeeded, and was of this case's dossier as it is now, in this store.
-// What has gone from the file was saved with it, in case this run never makes its report.
-pub spec fn Desk.is_saved(self, id: CaseId) -> Bool {
-  last store.save(folder, saved) returned _
-    and folder == @folder
-    and @survey.dossiers.get(id.file) is some(now)
-    and saved.path == now.path
-    and saved.cases == now.cases
-    and saved.dormant == now.dormant
-    and saved.lines == now.lines
-    and every gone in @survey.gone { saved.unreported.has(gone) == (gone.path == now.path) }
+// Says that all of `ids` were changed, or else those before a file whose save failed, and which
+// is marked to be put right.
+pub spec fn Desk.stopped_only_at_failure(self, ids: [CaseId], outcome: Outcome) -> Bool {
+  outcome.changed.is_prefix_of(ids)
+    and if ids.get(outcome.changed.size) is some(next) {
+      outcome.problem is not none and store.save failed _ and @survey.unsaved.has(next.file)
+    } else {
+      outcome.problem is none
+    }
+}
+
+// Says that this dossier was saved, and that each save of it succeeded and was of the dossier as it
+// is now, in this store. What has gone from the file was saved with it, in case this run never
+// makes its report.
+pub spec fn Desk.is_saved(self, file: Size) -> Bool {
+  @survey.dossiers.get(file) is some(now)
+    and (any store.save(_, saved) returned _ { saved.path == now.path })
+    and (every store.save(_, saved) failed _ { saved.path != now.path })
+    and every store.save(folder, saved) returned _ {
+      if saved.path == now.path {
+        folder == @folder
+          and saved.cases == now.cases
+          and saved.dormant == now.dormant
+          and saved.lines == now.lines
+          and every gone in @survey.gone { saved.unreported.has(gone) == (gone.path == now.path) }
+      }
+    }
 }
 
 // Says that no other case has changed, nor any file's text or dormant verdicts, and that every
 // other file that had to be saved still has to be.
-pub spec fn Desk.differs_only_at(self, id: CaseId, earlier: Desk) -> Bool {
+pub spec fn Desk.differs_only_at(self, ids: [CaseId], earlier: Desk) -> Bool {
   @folder == earlier.folder
     and @opened_on == earlier.opened_on
     and @survey.gone == earlier.survey.gone
-    and (every file in earlier.survey.unsaved { file == id.file or @survey.unsaved.has(file) })
+    and (every file in earlier.survey.unsaved {
+      @survey.unsaved.has(file) or any id in ids { id.file == file }
+    })
     and @survey.dossiers.size == earlier.survey.dossiers.size
     and every file, now in @survey.dossiers {
       was = earlier.survey.dossiers[file]
@@ -168,25 +206,40 @@ pub spec fn Desk.differs_only_at(self, id: CaseId, earlier: Desk) -> Bool {
         and now.dormant == was.dormant
         and now.cases.size == was.cases.size
         and every index, each in now.cases {
-          (file == id.file and index == id.index) or each == was.cases[index]
+          ids.has(CaseId { file, index }) or each == was.cases[index]
         }
     }
 }
 
-fn Desk.put(edit self, id: CaseId, take replacement: Case) {
-  var changed = copy @dossier(id)
+// Saves each file once, with all of its entries.
+fn Desk.put(edit self, entries: [Entry]) -> Outcome {
+  var done: Size = 0
+  while done < entries.size {
+    file = entries[done].id.file
+    count = entries[done..].find_where(entry => entry.id.file != file) else (entries.size - done)
+    @put_in_file(file, entries[done..done + count]) catch problem {
+      return Outcome { changed: ids_of(entries[..done]), problem }
+    }
 
-  // allow(slow-guard): saving the dossier takes much longer than checking it.
-  changed.cases[id.index] = replacement
+    done += count
+  }
+
+  Outcome { changed: ids_of(entries), problem: none }
+}
+
+fn Desk.put_in_file(edit self, file: Size, entries: [Entry]) {
+  var cases = copy @survey.dossiers[file].cases
+  for entry in entries { cases[entry.id.index] = entry.case }
+  changed = Dossier { ..@survey.dossiers[file], cases }
 
   // A save that fails may still have reached the disk, so it's put right at the end.
-  @survey.unsaved.add(id.file)
+  @survey.unsaved.add(file)
   unreported = @survey.gone.filter(gone => gone.path == changed.path)
   store.save(@folder, Dossier { ..changed, unreported })
-  @survey.dossiers[id.file] = changed
+  @survey.dossiers[file] = changed
 
   // Once they've been reported, `close` saves the dossier without them.
-  if unreported.is_empty() { _ = @survey.unsaved.swap_remove(id.file) }
+  if unreported.is_empty() { _ = @survey.unsaved.swap_remove(file) }
 }
 
 // Saves the dossiers that changed without a verdict, so that the next run starts from this one.

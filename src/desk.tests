@@ -20,10 +20,12 @@ fn open(today: Date = day) -> Desk {
   Desk(survey.take_survey("list", store.load("kept")), "kept", today)
 }
 
+fn all_of(ids: [CaseId]) -> Outcome { Outcome { changed: ids, problem: none } }
+
 test "a verdict takes its warning out of the queue, and is saved at once" {
   write_project()
   var desk = open()
-  desk.judge(second, excuse)
+  expect desk.judge([second], excuse) == all_of([second])
   expect desk.ids(:queued) == [first, other] and desk.ids(:excused) == [second]
   expect open().ids(:excused) == [second]
 }
@@ -31,7 +33,7 @@ test "a verdict takes its warning out of the queue, and is saved at once" {
 test "a warning returns to the queue when its wait is over" {
   write_project()
   var desk = open()
-  desk.judge(first, Verdict { choice: :wait(Date { ..day, day: 9 }), judged_on: day })
+  _ = desk.judge([first], Verdict { choice: :wait(Date { ..day, day: 9 }), judged_on: day })
   expect open(Date { ..day, day: 8 }).ids(:waiting) == [first]
   expect open(Date { ..day, day: 9 }).ids(:queued) == [first, second, other]
 }
@@ -39,10 +41,10 @@ test "a warning returns to the queue when its wait is over" {
 test "undo takes verdicts back one at a time, on the disk too" {
   write_project()
   var desk = open()
-  desk.judge(first, excuse)
-  desk.judge(first, Verdict { ..excuse, choice: :fix })
-  expect desk.undo() == first and open().ids(:excused) == [first]
-  expect desk.undo() == first and open().ids(:queued).size == 3 and not desk.can_undo()
+  _ = desk.judge([first], excuse)
+  _ = desk.judge([first], Verdict { ..excuse, choice: :fix })
+  expect desk.undo() == all_of([first]) and open().ids(:excused) == [first]
+  expect desk.undo() == all_of([first]) and open().ids(:queued).size == 3 and not desk.can_undo()
 }
 
 test "a verdict that can't be saved doesn't count, wherever the save fails" {
@@ -50,7 +52,7 @@ test "a verdict that can't be saved doesn't count, wherever the save fails" {
   open().close()
   var desk = open()
   Fs.failing_changes = [each(0..8)]
-  desk.judge(first, excuse) catch _ {
+  if desk.judge([first], excuse).problem is not none {
     Fs.failing_changes = []
     desk.close()
     expect desk.ids(:excused).is_empty() and open().ids(:excused).is_empty()
@@ -63,13 +65,13 @@ test "a verdict that can't be saved doesn't count, wherever the save fails" {
 test "an undo that can't be saved leaves the verdict, and can be tried again" {
   write_project()
   var desk = open()
-  desk.judge(first, excuse)
+  _ = desk.judge([first], excuse)
   Fs.failing_changes = [each(0..8)]
-  _ = desk.undo() catch _ {
+  if desk.undo().problem is not none {
     Fs.failing_changes = []
     desk.close()
     expect desk.ids(:excused) == [first] and open().ids(:excused) == [first]
-    desk.undo()
+    expect desk.undo() == all_of([first])
   }
 
   expect open().ids(:excused).is_empty() and not desk.can_undo()
@@ -80,7 +82,7 @@ test "a power cut loses no verdict that was accepted" {
   var desk = open(), accepted = List<CaseId>()
   Disk.power_loss_after = each(0..20)
   for id in [first, second, other] {
-    desk.judge(id, excuse) catch _ { break }
+    if desk.judge([id], excuse).problem is not none { break }
     accepted.push(id)
   }
 
@@ -117,8 +119,8 @@ test "whichever runs are killed, what has gone since the last report is in the n
     expect Set.of(gone).size == gone.size
 
     if run.judges and (desk.ids(:queued) + desk.ids(:excused)).first() is some(id) {
-      desk.judge(id, excuse)
-      if run.undoes { _ = desk.undo() }
+      expect desk.judge([id], excuse) == all_of([id])
+      if run.undoes { expect desk.undo() == all_of([id]) }
     }
 
     if run.is_killed {
@@ -128,4 +130,58 @@ test "whichever runs are killed, what has gone since the last report is in the n
       (at_last_report, seen_since) = (listed, listed)
     }
   }
+}
+
+const all_three: List<CaseId> = [first, second, other]
+
+test "one undo takes back a set, and restores each earlier verdict with its date" {
+  write_project()
+  var desk = open()
+  _ = desk.judge([second], Verdict { choice: :fix, judged_on: Date { ..day, day: 1 } })
+  before = copy desk.survey.dossiers
+  expect desk.judge(all_three, excuse) == all_of(all_three) and open().ids(:excused) == all_three
+  expect desk.undo() == all_of(all_three)
+  expect desk.survey.dossiers == before and open().survey.dossiers == before
+}
+
+test "wherever a set's save fails, the files before it stand, and are what undo takes back" {
+  write_project()
+  var desk = open()
+  Fs.failing_changes = [each(0..14)]
+  Outcome { changed, problem } = desk.judge(all_three, excuse)
+  Fs.failing_changes = []
+  expect changed == all_three.first_items(changed.size) and changed.size != 1
+  expect (problem is none) == (changed.size == 3)
+
+  desk.close()
+  expect desk.ids(:excused) == changed and open().ids(:excused) == changed
+  if not changed.is_empty() { expect desk.undo() == all_of(changed) }
+  expect open().ids(:queued).size == 3 and not desk.can_undo()
+}
+
+test "wherever a set's undo fails, the rest is left for the next" {
+  write_project()
+  var desk = open()
+  _ = desk.judge(all_three, excuse)
+  Fs.failing_changes = [each(0..14)]
+  Outcome { changed, problem } = desk.undo()
+  Fs.failing_changes = []
+  rest = all_three[changed.size..]
+  expect changed + rest == all_three and (problem is none) == rest.is_empty()
+
+  desk.close()
+  expect desk.ids(:excused) == rest and open().ids(:excused) == rest
+  if not rest.is_empty() { expect desk.undo() == all_of(rest) }
+  expect open().ids(:queued) == all_three and not desk.can_undo()
+}
+
+test "a power cut loses none of a set's verdicts that were accepted, and splits no file's" {
+  write_project()
+  var desk = open()
+  Disk.power_loss_after = each(0..14)
+  accepted = desk.judge(all_three, excuse).changed
+  Disk.restart(each(0..10))
+  excused = open().ids(:excused)
+  expect excused == all_three.first_items(excused.size)
+  expect accepted.size <= excused.size and excused.size != 1
 }

@@ -62,7 +62,9 @@ const case_columns = [
 // This runs again after every key, so the state changes only inside a handler.
 pub fn show(edit screen: Screen, edit desk: Desk, today: Date) {
   // A key only judges the case that has just been shown.
-  claim before Desk.judge(id: judged) { last show_case(id: shown) returned _ and shown == judged }
+  claim before Desk.judge(ids: judged) {
+    last show_case(id: shown) returned _ and judged == [shown]
+  }
 
   show_progress(desk)
   for caution in report.cautions(desk.survey) { ui.label(caution, style: Style { color: :yellow }) }
@@ -222,9 +224,12 @@ fn judge(edit screen: Screen, edit desk: Desk, id: CaseId, choice: Choice, today
   // The screen only confirms a verdict that the desk has accepted, and otherwise says that it
   // hasn't.
   claim screen.notice is some(notice)
-    and (notice.is_problem or (Desk.judge returned _ and desk.case(id).verdict?.choice == choice))
+    and (notice.is_problem
+      or (last Desk.judge returned outcome
+        and outcome.problem is none
+        and desk.case(id).verdict?.choice == choice))
 
-  desk.judge(id, Verdict { choice, judged_on: today }) catch e {
+  if desk.judge([id], Verdict { choice, judged_on: today }).problem is some(e) {
     screen.notice = Notice { text: "Not saved, so not judged: {e.reason}", is_problem: true }
     return
   }
@@ -233,11 +238,13 @@ fn judge(edit screen: Screen, edit desk: Desk, id: CaseId, choice: Choice, today
 }
 
 fn undo(edit screen: Screen, edit desk: Desk) {
-  id = desk.undo() catch e {
+  outcome = desk.undo()
+  if outcome.problem is some(e) {
     screen.notice = Notice { text: "Not saved, so not undone: {e.reason}", is_problem: true }
     return
   }
 
+  id = outcome.changed[0]
   if not desk.matches(id, screen.filter) { screen.apply_filter("") }
   standing = desk.case(id).standing(desk.opened_on)
   screen.tab =
