@@ -10,6 +10,12 @@ import ./verdicts { Case, Standing, Verdict }
 // The position of a dossier in the survey, and of a case in that dossier.
 pub data CaseId { file: Size, index: Size }
 
+// The rows of a tab that can be judged together, and the number of those that can't.
+pub type Batch { pub readonly ids: List<CaseId>, pub readonly left_out: Size }
+  claim is_in_order(@ids)
+
+pub fn Batch.file_count(self) -> Size { Set.of(@ids.map(id => id.file)).size }
+
 // A case, and the place to put it.
 data Entry { id: CaseId, case: Case }
 
@@ -74,6 +80,12 @@ pub fn Desk.rows(self, standing: Standing, filter: Filter) -> List<CaseId> {
   var ids = @ids(standing)
   if not filter.is_empty() { ids.retain(id => @matches(id, filter)) }
   ids
+}
+
+pub fn Desk.batch(self, standing: Standing, filter: Filter) -> Batch {
+  rows = @rows(standing, filter)
+  ids = rows.filter(id => not @case(id).needs_a_look())
+  Batch { ids, left_out: rows.size - ids.size }
 }
 
 // Returns the positions in `survey.gone` of the warnings that match the filter.

@@ -13,3 +13,22 @@ pub fn annotated(marked: [Str]) -> (List<Text>, List<Warning>) {
 
   (lines, found)
 }
+
+pub const sample_sources: List<(Text, Text)> = [
+  ("src/a.py", "print(1)\nx = eval(s)\nprint(2)\n"),
+  ("src/b.py", "print(3)\n"),
+  ("src2/c.py", "print(4)\ny = eval(t)\n"),
+]
+
+// Returns a list that flags each `print(` and each `eval(` in these files.
+pub fn sample_list(sources: [(Text, Text)]) -> Text {
+  var list = ""
+  for (path, source) in sources {
+    for at, line in source.lines() {
+      if line.contains("print(") { list.add("{path}:{at + 1}:1: T201 print found\n") }
+      if line.contains("eval(") { list.add("{path}:{at + 1}:5: S307 eval\n") }
+    }
+  }
+
+  list
+}

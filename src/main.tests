@@ -148,7 +148,7 @@ test "a verdict survives a signal" with scenarios {
 test "Ctrl-C isn't a success" with scenarios {
   with_project(() => {
     app = start("list", "0 of 2 judged")
-    app.type_text("\x03")
+    app.type_text(each("", "/a", "E") + "\x03")
     expect app.wait_for_exit(5s) == 130
   })
 }

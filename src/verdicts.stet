@@ -35,6 +35,9 @@ pub fn Case.standing(self, today: Date) -> Standing {
   }
 }
 
+// Says that the warning is altered or ambiguous.
+pub fn Case.needs_a_look(self) -> Bool { @verdict is none and @earlier is not none }
+
 test "a wait is over on its last date, and other verdicts never expire" {
   day = Date { year: 2027, month: 1, day: 6 }
   until = Date { year: 2027, month: 2, day: 5 }

@@ -3,7 +3,7 @@ import time { Date }
 import extra/term_ui as ui
 import extra/tui { Style }
 import ./context
-import ./desk { CaseId, Desk }
+import ./desk { Batch, CaseId, Desk, is_in_order }
 import ./filters { Filter }
 import ./findings
 import ./report
@@ -23,8 +23,25 @@ table Tab | title: Str | when_empty: Str                                  | stan
 
 data Notice { text: Text, is_problem: Bool = false }
 
+fn problem(take text: Text) -> Notice { Notice { text, is_problem: true } }
+
+table Action | key: Char | set_key: Char | verb: Str {
+  fix        | 'f'       | 'F'           | "Fix"
+  excuse     | 'e'       | 'E'           | "Excuse"
+  wait       | 'w'       | 'W'           | "Wait on"
+}
+
+// Returns none for a wait that would end after the last date.
+fn Action.choice(self, today: Date, wait_days: WaitDays) -> Choice? {
+  match self {
+    :fix => :fix
+    :excuse => :excuse
+    :wait => :wait(try today.plus_days(wait_days))
+  }
+}
+
 // What the keys are for. `draft` is a filter that hasn't been applied.
-type Mode = browsing | filtering(draft: Text)
+type Mode = browsing | filtering(draft: Text) | asking(Action, Batch)
 
 pub type Screen {
   wait_days: WaitDays,
@@ -51,6 +68,7 @@ fn Screen.row(self) -> edit Size { @selected[Int(@tab)] }
 const message_style = Style { bold: true }
 const explanation_style = Style { color: :cyan }
 const filter_style = Style { color: :magenta }
+const question_style = Style { color: :yellow, bold: true }
 const problem_style = Style { color: :red, bold: true }
 
 const case_columns = [
@@ -61,9 +79,17 @@ const case_columns = [
 
 // This runs again after every key, so the state changes only inside a handler.
 pub fn show(edit screen: Screen, edit desk: Desk, today: Date) {
-  // A key only judges the case that has just been shown.
+  // A key only judges the case that has just been shown, or the set that was asked about.
   claim before Desk.judge(ids: judged) {
-    last show_case(id: shown) returned _ and judged == [shown]
+    (last show_case(id: shown) returned _ and judged == [shown])
+      or ((old screen).mode is :asking(_, batch) and judged == batch.ids)
+  }
+
+  if screen.mode is :asking(action, batch) {
+    if read_answer() is some(is_yes) {
+      if is_yes { judge(edit screen, edit desk, batch.ids, action, today) }
+      screen.mode = :browsing
+    }
   }
 
   show_progress(desk)
@@ -77,12 +103,42 @@ pub fn show(edit screen: Screen, edit desk: Desk, today: Date) {
     if ui.is_pressed(:char('q')) { ui.quit() }
   }
 
+  show_notice(screen)
+  for keys in key_help(screen, desk) { ui.label(keys, style: Style { dim: true }) }
+}
+
+// Takes every key but Ctrl-C, and says whether it was `y`.
+fn read_answer() -> Bool? {
+  var answer: Bool? = none
+  ui.intercept_keys(event => {
+    if event is :key(:char('c'), :ctrl) { return false }
+    answer = event is :key(:char('y'), :plain)
+    true
+  })
+
+  answer
+}
+
+fn show_notice(screen: Screen) {
+  if screen.mode is :asking(action, batch) {
+    return ui.text(question(action, batch), style: question_style)
+  }
+
   notice = screen.notice else Notice { text: "" }
   ui.label(
     notice.text,
     style: if notice.is_problem { problem_style } else { Style { color: :green } },
   )
-  for keys in key_help(screen, desk) { ui.label(keys, style: Style { dim: true }) }
+}
+
+fn question(action: Action, batch: Batch) -> Text {
+  (warnings, files) = (batch.ids.size.with_noun("warning"), batch.file_count().with_noun("file"))
+  aside = if batch.left_out > 0 { "  ({describe_left_out(batch)})" } else { "" }
+  "{action.verb} {warnings} in {files}? y/n{aside}"
+}
+
+fn describe_left_out(batch: Batch) -> Text {
+  "{batch.left_out.with_commas()} left out as altered or ambiguous"
 }
 
 fn show_progress(desk: Desk) {
@@ -98,7 +154,7 @@ fn show_tabs(edit screen: Screen, desk: Desk) {
   titles = Tab.all.map(tab => "{tab.title} {row_count(desk, tab, screen.filter)}")
   var chosen = Size(Int(screen.tab))
   ui.tabs("tabs", titles.map(title => title[..]), edit chosen, takes_focus: false)
-  screen.tab = Tab.all[chosen]
+  if screen.mode is not :asking(_, _) { screen.tab = Tab.all[chosen] }
 }
 
 fn show_filter(edit screen: Screen) {
@@ -148,9 +204,12 @@ fn key_help(screen: Screen, desk: Desk) -> List<Text> {
     return ["WORD in the message  in:PATH a file or a folder  !WORD not", "Enter apply  Esc cancel"]
   }
 
+  if screen.mode is :asking(_, _) { return ["", "y accept  any other key cancels"] }
+
   var row_keys = ""
   if screen.tab.standing is not none and row_count(desk, screen.tab, screen.filter) > 0 {
-    row_keys = "f fix  e excuse  w wait {screen.wait_days.with_noun("day")}  [] scroll"
+    wait = screen.wait_days.with_noun("day")
+    row_keys = "f fix  e excuse  w wait {wait}  F E W every row  [] scroll"
   }
 
   undo_key = if desk.can_undo() { "u undo  " } else { "" }
@@ -170,15 +229,21 @@ fn show_cases(edit screen: Screen, edit desk: Desk, standing: Standing, today: D
 
   id = ids[screen.row()]
   show_case(edit screen, desk, id)
-  if screen.mode is not :browsing { return }
-  if ui.is_pressed(:char('f')) { judge(edit screen, edit desk, id, :fix, today) }
-  if ui.is_pressed(:char('e')) { judge(edit screen, edit desk, id, :excuse, today) }
-  if ui.is_pressed(:char('w')) {
-    if today.plus_days(screen.wait_days) is some(until) {
-      judge(edit screen, edit desk, id, :wait(until), today)
-    } else {
-      screen.notice = Notice { text: "That wait would end after the year 9999.", is_problem: true }
+  for action in Action.all {
+    if screen.mode is not :browsing { return }
+    if ui.is_pressed(:char(action.key)) { judge(edit screen, edit desk, [id], action, today) }
+    if ui.is_pressed(:char(action.set_key)) {
+      ask(edit screen, action, desk.batch(standing, screen.filter))
     }
+  }
+}
+
+fn ask(edit screen: Screen, action: Action, take batch: Batch) {
+  if batch.ids.is_empty() {
+    screen.notice = problem("Nothing to judge as a set: {describe_left_out(batch)}.")
+  } else {
+    screen.mode = :asking(action, batch)
+    screen.notice = none
   }
 }
 
@@ -220,38 +285,52 @@ fn show_case(edit screen: Screen, desk: Desk, id: CaseId) {
   }))
 }
 
-fn judge(edit screen: Screen, edit desk: Desk, id: CaseId, choice: Choice, today: Date) {
-  // The screen only confirms a verdict that the desk has accepted, and otherwise says that it
+fn judge(edit screen: Screen, edit desk: Desk, ids: [CaseId], action: Action, today: Date) {
+  proved require is_in_order(ids)
+
+  // The screen only confirms verdicts that the desk has accepted, and otherwise says that it
   // hasn't.
   claim screen.notice is some(notice)
     and (notice.is_problem
-      or (last Desk.judge returned outcome
-        and outcome.problem is none
-        and desk.case(id).verdict?.choice == choice))
+      or (last Desk.judge returned outcome and outcome.changed == ids and every id in ids {
+        desk.case(id).verdict?.choice == action.choice(today, screen.wait_days)
+      }))
 
-  if desk.judge([id], Verdict { choice, judged_on: today }).problem is some(e) {
-    screen.notice = Notice { text: "Not saved, so not judged: {e.reason}", is_problem: true }
+  choice = action.choice(today, screen.wait_days) else {
+    screen.notice = problem("That wait would end after the year 9999.")
     return
   }
 
-  screen.notice = Notice { text: "{position(desk, id)} is {wording.describe_choice(choice)}." }
+  outcome = desk.judge(ids, Verdict { choice, judged_on: today })
+  (count, state) = (outcome.changed.size.with_noun("warning"), wording.describe_choice(choice))
+  screen.notice = match (outcome.problem, ids) {
+    (none, [id]) => Notice { text: "{position(desk, id)} is {state}." }
+    (none, _) => Notice { text: "{count} are {state}." }
+    (some(e), [_]) => problem("Not saved, so not judged: {e.reason}")
+    (some(e), _) => problem("Judged {count}, then stopped. Not saved: {e.reason}")
+  }
 }
 
 fn undo(edit screen: Screen, edit desk: Desk) {
   outcome = desk.undo()
-  if outcome.problem is some(e) {
-    screen.notice = Notice { text: "Not saved, so not undone: {e.reason}", is_problem: true }
-    return
+  count = outcome.changed.size.with_noun("verdict")
+  screen.notice = match (outcome.problem, outcome.changed[..]) {
+    (none, [id]) => Notice { text: "Took back the verdict on {position(desk, id)}." }
+    (none, _) => Notice { text: "Took back {count}." }
+    (some(e), []) => problem("Not saved, so not undone: {e.reason}")
+    (some(e), _) => problem("Took back {count}. The rest not saved, so not undone: {e.reason}")
   }
 
-  id = outcome.changed[0]
-  if not desk.matches(id, screen.filter) { screen.apply_filter("") }
+  if outcome.changed.any(id => not desk.matches(id, screen.filter)) { screen.apply_filter("") }
+  if outcome.changed.first() is some(id) { go_to(edit screen, desk, id) }
+}
+
+fn go_to(edit screen: Screen, desk: Desk, id: CaseId) {
   standing = desk.case(id).standing(desk.opened_on)
   screen.tab =
     Tab.all.first_where(tab => tab.standing == standing) else panic("each standing has a tab")
   screen.row() =
     desk.rows(standing, screen.filter).find(id) else panic("each case is listed under its standing")
-  screen.notice = Notice { text: "Took back the verdict on {position(desk, id)}." }
 }
 
 fn position(desk: Desk, id: CaseId) -> Text {

@@ -1,7 +1,10 @@
 // A Session runs the view with no terminal.
+import codec
 import io
+import sha256
 import system { FakeDisk }
 import extra/tui { Frame }
+import ./helpers { sample_list, sample_sources }
 import ./store
 import ./survey
 
@@ -346,4 +349,165 @@ test "an undo clears a filter that would hide its warning" {
   write_project()
   shown = screen_after("e/cramp\ru")
   expect has_all(shown, ["Queue 3", "> 1 │"]) and not shown.contains("Filter:")
+}
+
+fn write_sample(sources: [(Text, Text)] = sample_sources) {
+  for folder in ["kept", "src", "src2"] { io.make_folders("./{folder}") }
+  for (path, source) in sources { Fs.files[path] = copy source.bytes }
+  io.save("list", sample_list(sources))
+}
+
+// Returns the status and the place of each row on the screen.
+fn listed(screen: Str) -> List<Text> {
+  screen.lines().filter_map(line => {
+    [status, place, "T201" | "S307", ..] = line.words().list() else return none
+    "{status} {place}"
+  })
+}
+
+fn App.totals(self) -> Text { report.summary(@desk).trim() }
+
+test "a set is asked about, and y judges each of its rows" {
+  write_sample()
+  var app = App()
+  expect listed(app.press("/t201 in:src\r"))
+    == ["new src/a.py:1", "new src/a.py:3", "new src/b.py:1"]
+  expect app.press("E").lines().any(line => line.trim() == "Excuse 3 warnings in 2 files? y/n")
+  expect has_all(app.press("y"), [
+    "3 of 6 judged",
+    "The filter hides 3 warnings.",
+    "3 warnings are excused.",
+  ])
+  expect App().totals() == "3 to judge, 0 to fix, 3 excused, 0 waiting, 0 gone"
+}
+
+test "any other key only cancels the question" {
+  write_sample()
+  var app = App()
+  before = app.press("f/t201\rE{escape}")
+  key = each(
+    "n",
+    "e",
+    "q",
+    "u",
+    "Y",
+    "E",
+    "/",
+    "]",
+    "\r",
+    "\t",
+    "\x19",
+    escape,
+    down,
+    right,
+    "\x1b[200~y\x1b[201~",
+  )
+  expect app.press("E{key}") == before and app.press("y") == before
+  expect before.contains("1 of 6 judged") and not app.session.has_quit()
+}
+
+test "one undo takes back a set, and clears a filter that hides any of it" {
+  write_sample()
+  var app = App()
+  expect has_all(app.press("/queue few{escape}"), ["0 of 6 judged", "Queue 6"])
+  expect app.press("fW").contains("Wait on 5 warnings in 3 files? y/n")
+  expect has_all(app.press("y"), ["To fix 1", "Waiting 5", "waiting until 2027-02-05"])
+
+  waiting = open(day).survey.dossiers
+  expect has_all(app.press("{right.repeat(3)}Ey", Date { ..day, day: 7 }), [
+    "Excused 5", "Waiting 0",
+  ])
+
+  restored = app.press("/eval\ru")
+  expect has_all(restored, ["Took back 5 verdicts.", "Waiting 5", "╭ src/a.py:2:5 "])
+  expect not restored.contains("Filter:") and open(day).survey.dossiers == waiting
+  expect has_all(app.press("u"), ["Queue 5", "To fix 1", "Waiting 0"])
+  expect has_all(app.press("u"), ["Queue 6", "Took back the verdict on src/a.py:1:1."])
+}
+
+test "a set leaves out what's altered, and doesn't cover a warning that turns up later" {
+  write_sample()
+  _ = screen_after("Ey", only: "t201 in:src")
+  write_sample([
+    ("src/a.py", "print(1)\nx = eval(s)\nprint(22)\n"),
+    ("src/b.py", "print(3)\nprint(5)\n"),
+    sample_sources[2],
+  ])
+
+  var app = App()
+  expect listed(app.press("/t201\r")) == ["altered src/a.py:3", "new src/b.py:2", "new src2/c.py:1"]
+  expect app.press("F")
+    .contains("Fix 2 warnings in 2 files? y/n  (1 left out as altered or ambiguous)")
+
+  refused = app.press("yF")
+  expect refused.contains("Nothing to judge as a set: 1 left out") and not refused.contains("y/n")
+  expect listed(app.press("y")) == ["altered src/a.py:3"]
+  expect app.totals() == "3 to judge, 2 to fix, 2 excused, 0 waiting, 0 gone"
+}
+
+test "a set leaves out what's ambiguous, and includes what has expired" {
+  write_project()
+  _ = screen_after("wef")
+  write_project("import os\nx=1\ny=2\ny=2\n", "a.py:1: unused\na.py:3: cramped\na.py:4: cramped")
+  later = Date { ..day, month: 3 }
+  expect screen_after("E", later).contains("Excuse 1 warning in 1 file? y/n  (2 left out")
+  expect has_all(screen_after("Ey", later), ["a.py:1 is excused.", "Queue 2", "ambiguous"])
+}
+
+test "a set's keys do nothing in a tab that has no warnings to judge" {
+  write_project(list: "a.py:1: unused\nChecking...")
+  expect screen_after("{right.repeat(each(1..6))}Ey").contains("0 of 1 judged")
+}
+
+test "a set's wait can't end after the last date either" {
+  write_project()
+  expect has_all(screen_after("Wy", wait_days: Int.max_value()), ["after the year 9999", "0 of 3"])
+}
+
+// Puts a folder where the store would save this source file's verdicts.
+fn block_saves_of(path: Str) -> Path {
+  blocked: Path = "kept/{codec.hex(sha256.sha256(path)[..16])}.json"
+  io.remove(blocked)
+  io.make_folders(blocked)
+  blocked
+}
+
+test "a set stops at a file that can't be saved, and undo takes back what was judged" {
+  write_sample()
+  var app = App()
+  blocked = block_saves_of("src/b.py")
+  expect app.press("E").contains("Excuse 6 warnings in 3 files? y/n")
+
+  stopped = app.press("y")
+  expect stopped.contains("Judged 3 warnings, then stopped. Not saved: it's a folder")
+  expect listed(stopped) == ["new src/b.py:1", "new src2/c.py:1", "new src2/c.py:2"]
+
+  io.remove(blocked)
+  expect open(day).ids(:excused) == [0, 1, 2].map(index => CaseId { file: 0, index })
+  expect has_all(app.press("u"), ["Took back 3 verdicts.", "Queue 6"]) and not app.desk.can_undo()
+}
+
+test "an undo that fails partway says so, and leaves the rest for the next" {
+  write_sample()
+  var app = App()
+  _ = app.press("Ey")
+  blocked = block_saves_of("src/b.py")
+  expect has_all(app.press("u"), ["Took back 3 verdicts.", "not undone: it's a folder", "Queue 3"])
+
+  io.remove(blocked)
+  expect has_all(app.press("u"), ["Took back 3 verdicts.", "Queue 6"]) and not app.desk.can_undo()
+}
+
+test "the help has every key, and fits 80 by 24 with two cautions and a filter" {
+  write_project(list: "a.py:1: unused\na.py:2: unused\nb.py:1: unused")
+  Fs.time += 60_000_000_000
+  io.save("a.py", "import os\nimport re\n")
+  expect has_all(screen_after("e", only: "unused"), [
+    "Skipped 1 warning.",
+    "a.py is newer",
+    "Filter: unused",
+    "> 2 │ import re",
+    "f fix  e excuse  w wait 30 days  F E W every row  [] scroll",
+    "u undo  / filter  ↑↓ pick  ←→ tab  q quit",
+  ])
 }
