@@ -57,4 +57,4 @@ None.
 - A set leaves out the rows whose status is altered or ambiguous. One that changed before it was ever judged is new, so it's included.
 - A set's verdicts are dated when `y` is pressed. While its question is open, a paste cancels it, and a click can't change the tab.
 - An undo saves files in the rows' order too, and goes to the first warning that it restored. If it fails partway, only what it has restored can clear the filter.
-- `--print` takes a missing store to have no verdicts. It keeps other runs out, even those that print, but only while it reads the store.
+- `--print` takes a missing store to have no verdicts. While it reads the store, it keeps out a run on the screen, but not another that prints.

@@ -3,11 +3,13 @@
 // Asks for a verdict on each of a code checker's warnings, and remembers it from run to run.
 import cli
 import io
+import printf
 import screen_io { ScreenIo }
 import terminal
 import time { Date }
 import extra/term_ui as ui
 import ./desk { Desk }
+import ./dossier { Dossier }
 import ./filters { Filter }
 import ./report
 import ./store
@@ -16,34 +18,59 @@ import ./view { Screen, WaitDays }
 
 // The store is only read or written once this run has locked it, and nothing else is ever written.
 claim before store.load(folder) {
-  any store.lock(locked) returned _ { locked == folder }
+  (any store.lock(locked) returned _ { locked == folder })
+    or any store.lock_to_read(locked) returned held { locked == folder and held is not none }
 }
 
 claim before store.save(_, _) { store.lock returned _ }
-claim never uses files except [files.read, store.lock, store.save]
+claim never uses files except [files.read, store.lock, store.lock_to_read, store.save]
 
 // Asks about each new, altered or expired warning in a code checker's output. Run it in the folder
 // that the checker ran in.
 data Options {
   warnings: cli.File,
-  store: cli.File?,     // the folder for the verdicts, in place of .judged
-  wait: WaitDays = 30,  // how many days a wait lasts
-  only: Text = "",      // a filter, such as "unused in:src !in:src/old"
+  store: cli.File?,        // the folder for the verdicts, in place of .judged
+  wait: WaitDays = 30,     // how many days a wait lasts
+  only: cli.AnyText?,      // a filter, such as "unused in:src !in:src/old"
+  print: report.TabName?,  // print this tab's rows, and exit with 3 if there are any
 }
 
 Options is cli.Cli {
-  warnings as "WARNINGS", store as "--store FOLDER", wait as "--wait DAYS", only as "--only TEXT"
+  warnings as "WARNINGS",
+  store as "--store FOLDER",
+  wait as "--wait DAYS",
+  only as "--only TEXT",
+  print as "--print TAB"
 }
+
+fn Options.folder(self) -> Path {
+  if @store is some(chosen) { chosen.path() } else { ".judged" }
+}
+
+fn Options.filter(self) -> Filter { Filter(@only?.text() else "") }
 
 // How long the program has to finish after a signal such as SIGTERM.
 const time_to_stop = 5s
 
 type Failure { message: LogLine }
 
-fn open_desk(list: Path, folder: Path) -> Desk {
-  saved = store.load(folder) catch e {
+fn load_verdicts(folder: Path) -> Map<Text, Dossier> {
+  store.load(folder) catch e {
     fail Failure { message: "can't read the verdicts in {folder}: {e}" }
   }
+}
+
+// Holds the store only while it reads it, so that a slow reader of the output keeps nobody out.
+fn load_to_print(folder: Path) -> Map<Text, Dossier> {
+  lock = store.lock_to_read(folder) catch e {
+    fail Failure { message: "can't open the verdicts in {folder}: {e}" }
+  }
+
+  if lock is none { Map() } else { load_verdicts(folder) }
+}
+
+fn open_desk(list: Path, folder: Path, saved: Map<Text, Dossier>) -> Desk {
+  proved require every path, dossier in saved { dossier.path == path }
 
   found = survey.take_survey(list, saved) catch e {
     fail Failure { message: "can't read the warnings: {e}" }
@@ -69,7 +96,8 @@ fn run_on_screen(edit desk: Desk, take screen: Screen) -> ui.Ending {
 
 fn today() -> Date { time.date(Clock.now()) }
 
-fn run(options: Options) -> ui.Ending {
+// Returns the exit code.
+fn run(options: Options) -> u8 {
   // The report comes before the save, so that if it's lost, the next run makes it again.
   claim before Desk.close(closed) {
     any report.summary(reported) returned text {
@@ -77,13 +105,13 @@ fn run(options: Options) -> ui.Ending {
     }
   }
 
-  folder: Path = if options.store is some(chosen) { chosen.path() } else { ".judged" }
+  folder = options.folder()
   _lock = store.lock(folder) catch e {
     fail Failure { message: "can't open the verdicts in {folder}: {e}" }
   }
 
-  var desk = open_desk(options.warnings.path(), folder)
-  ending = run_on_screen(edit desk, Screen(options.wait, Filter(options.only)))
+  var desk = open_desk(options.warnings.path(), folder, load_verdicts(folder))
+  ending = run_on_screen(edit desk, Screen(options.wait, options.filter()))
 
   io.write_stdout(report.summary(desk)) catch e {
     fail Failure { message: "can't print the report: {e}" }
@@ -93,14 +121,32 @@ fn run(options: Options) -> ui.Ending {
     fail Failure { message: "can't save this run's warnings: {e}" }
   }
 
-  ending
+  match ending {
+    :quit => 0
+    :interrupted => 130  // as a shell reports Ctrl-C
+  }
+}
+
+// Returns the exit code.
+fn print_tab(options: Options, tab: report.TabName) -> u8 {
+  // The store is neither created nor changed.
+  claim never uses files except [files.read, store.lock_to_read]
+
+  folder = options.folder()
+  desk = open_desk(options.warnings.path(), folder, load_to_print(folder))
+  rows = report.rows(desk, tab, options.filter())
+  io.write_stdout(report.printable(rows)) catch e {
+    fail Failure { message: "can't print the warnings: {e}" }
+  }
+
+  cautions = report.cautions(desk.survey)
+  for caution in cautions { io.print_error(printf.replace_control_chars(caution)) }
+  if not cautions.is_empty() { 1 } else if rows.is_empty() { 0 } else { 3 }
 }
 
 fn main() -> u8 {
   options = cli.read<Options>("judged") catch e { return cli.report(e) }
-  ending = run(options) catch failure { return io.report(1, "judged: {failure.message}") }
-  match ending {
-    :quit => 0
-    :interrupted => 130  // as a shell reports Ctrl-C
+  (if options.print is some(tab) { print_tab(options, tab) } else { run(options) }) catch failure {
+    io.report(1, "judged: {failure.message}")
   }
 }

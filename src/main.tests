@@ -3,8 +3,10 @@
 import tasks
 import extra/tui
 import server/scenarios {
-  HostProcess, becomes_true, read_file, run_command, start_command, write_file,
+  CommandResult, HostProcess, becomes_true, main_host, read_file, run_command, start_command,
+  write_file,
 }
+import ./helpers { sample_list, sample_sources }
 
 fn with_project(scene: fn()) {
   files = [("a.py", "import os\nx=1\n"), ("list", "a.py:1: unused\na.py:2: cramped\n")]
@@ -387,5 +389,162 @@ test "--only hides warnings for one run, and leaves the report whole" with scena
     press(first, "e", "The filter hides 1 warning.")
     expect final_report(first) == ["1 to judge, 0 to fix, 1 excused, 0 waiting, 0 gone"]
     expect not screen(start("list", "Queue 1")).contains("Filter")
+  })
+}
+
+fn write_sample(sources: [(Text, Text)]) {
+  for (path, source) in sources { write_file(path, source) }
+  write_file("list", sample_list(sources))
+}
+
+fn with_sample(scene: fn()) {
+  with_project(() => {
+    write_sample(sample_sources)
+    scene()
+  })
+}
+
+// Runs on the screen, types the keys and quits once it shows the text.
+fn judge_by(keys: Str, expected: Str) {
+  app = start("list", "q quit")
+  press(app, keys, expected)
+  quit(app)
+}
+
+// Returns the folders and the files of the whole disk.
+fn disk_contents() -> (Map<Text, Bool>, Map<Text, List<u8>>) {
+  var contents = (Map<Text, Bool>(), Map<Text, List<u8>>())
+  main_host().edit_disk(disk => { contents = (disk.folders, disk.files) })
+  contents
+}
+
+// Runs `--print`, which has to leave the disk as it was.
+fn print(arguments: Str) -> CommandResult {
+  before = disk_contents()
+  outcome = run_command("list --print {arguments}")
+  expect disk_contents() == before
+  outcome
+}
+
+fn found(lines: [Str]) -> CommandResult {
+  CommandResult { exit_code: 3, stdout: lines.join("\n") + "\n" }
+}
+
+const nothing_found = CommandResult { exit_code: 0 }
+
+test "--print needs no terminal and no store, and says by its code whether there's a row"
+    with scenarios {
+  with_sample(() => {
+    expect print("queue --only '!print'")
+      == found(["src/a.py:2:5: S307 eval", "src2/c.py:2:5: S307 eval"])
+    expect print("queue --only 'eval !in:./src/'") == found(["src2/c.py:2:5: S307 eval"])
+    expect print("queue --only -Wunused --store no/such/folder") == nothing_found
+    expect print("queue --only ''") == print("queue")
+    expect print("fix") == nothing_found
+    for tab in ["all", "skipped", "to_fix", ""] { expect print(tab).exit_code == 2 }
+  })
+}
+
+test "--print follows the verdicts, and leaves what's gone for the screen to report"
+    with scenarios {
+  with_sample(() => {
+    judge_by("/t201 in:src\rEy", "3 of 6 judged")
+    write_sample([
+      ("src/a.py", "import os\n{sample_sources[0].1}"),
+      ("src/b.py", "pass\n"),
+      sample_sources[2],
+    ])
+
+    expect print("excused")
+      == found(["src/a.py:2:1: T201 print found", "src/a.py:4:1: T201 print found"])
+    expect print("gone") == found(["src/b.py:1:1: T201 print found"])
+    expect print("gone --only eval") == nothing_found
+    expect final_report(start("list --only eval", "q quit")) == [
+      "Gone (excused): src/b.py:1:1: T201 print found",
+      "3 to judge, 0 to fix, 2 excused, 0 waiting, 1 gone",
+    ]
+  })
+}
+
+test "--print queue passes until a wait is over" with scenarios {
+  with_sample(() => {
+    judge_by("wfEy", "6 of 6 judged")
+    expect print("fix") == found(["src/a.py:2:5: S307 eval"])
+    _ = tasks.sleep(24h * 29)
+    expect print("queue") == nothing_found
+    expect print("waiting") == found(["src/a.py:1:1: T201 print found"])
+
+    _ = tasks.sleep(24h)
+    expect print("queue") == found(["src/a.py:1:1: T201 print found"])
+    press(start("list", "expired"), "E", "Excuse 1 warning in 1 file? y/n")
+  })
+}
+
+test "--print fails on a doubtful list, whatever the filter" with scenarios {
+  with_sample(() => {
+    judge_by("Ey", "6 of 6 judged")
+    write_file("list", sample_list(sample_sources) + "lost.py:1:1: S307 eval\n")
+    skipped = print("queue --only in:src")
+    expect skipped.exit_code == 1
+      and skipped.stdout == ""
+      and skipped.stderr.contains("Skipped 1 warning")
+
+    write_file("list", "checker: not found\n")
+    expect print("queue") == CommandResult {
+      exit_code: 1,
+      stderr: "No line of the list has the form FILE:LINE: MESSAGE.\n",
+    }
+
+    write_file("list", "")
+    expect print("queue") == nothing_found
+
+    write_sample(sample_sources)
+    _ = tasks.sleep(1m)
+    write_file("src2/c.py", sample_sources[2].1)
+    expect print("excused --only in:src/b.py") == CommandResult {
+      exit_code: 1,
+      stdout: "src/b.py:1:1: T201 print found\n",
+      stderr: "src2/c.py is newer than the list, so its lines may be wrong. Run the checker again.\n",
+    }
+  })
+}
+
+test "--print writes a row as the report does" with scenarios {
+  with_project(() => {
+    write_file(
+      "list",
+      "a.py:1: bad \x1b[2J\n./a.py:2:1: odd\nb.c:3:5: note: in expansion of macro 'M'\n",
+    )
+    rows = ["a.py:1: bad \u{fffd}[2J", "a.py:2:1: odd (used at b.c:3:5)"]
+    expect print("queue") == found(rows)
+
+    quit(start("list", "0 of 2 judged"))
+    write_file("list", "")
+    expect print("gone") == found(rows)
+    expect final_report(start("list", "Gone 2"))[..2] == rows.map(row => "Gone (not judged): {row}")
+  })
+}
+
+test "a store that's in use, damaged or not a folder stops --print" with scenarios {
+  with_project(() => {
+    app = start("list", "0 of 2 judged")
+    in_use = print("queue")
+    quit(app)
+    write_file(".judged/{"0".repeat(32)}.json", "<<<<<<< ours")
+    for (outcome, message) in [
+      (in_use, "another copy"),
+      (print("queue"), "is damaged"),
+      (print("queue --store a.py"), "can't open the verdicts"),
+    ] {
+      expect outcome.exit_code == 1 and outcome.stdout == "" and outcome.stderr.contains(message)
+    }
+  })
+}
+
+test "runs that print don't keep each other out" with scenarios {
+  with_sample(() => {
+    judge_by("Ey", "6 of 6 judged")
+    copies = List.filled_by(3, _ => start_command("list --print queue"))
+    for app in copies { expect app.wait_for_exit(5s) == 0 }
   })
 }

@@ -1,7 +1,9 @@
-// What's left on the terminal once the screen has closed.
+// What's printed once the screen has closed, or in place of it.
 import printf
 import ./desk { Desk }
+import ./filters { Filter }
 import ./survey { Survey }
+import ./verdicts { Standing }
 import ./wording
 
 pub fn summary(desk: Desk) -> Text {
@@ -23,7 +25,33 @@ pub fn summary(desk: Desk) -> Text {
     ].join(", ")
   )
 
-  // A checker's messages can quote the code, escape sequences and all.
+  printable(lines)
+}
+
+// A tab, as `--print` names it.
+pub table TabName | standing: Standing? {
+  queue           | :queued
+  fix             | :to_fix
+  excused         | :excused
+  waiting         | :waiting
+  gone            | none
+}
+
+// Returns a line for each row of the tab.
+pub fn rows(desk: Desk, tab: TabName, filter: Filter) -> List<Text> {
+  if tab.standing is some(standing) {
+    return desk.rows(standing, filter)
+      .map(id => desk.case(id).warning.listed_as(desk.dossier(id).path))
+  }
+
+  desk.gone_rows(filter).map(at => {
+    gone = desk.survey.gone[at]
+    gone.former.warning.listed_as(gone.path)
+  })
+}
+
+// A checker's messages can quote the code, escape sequences and all.
+pub fn printable(lines: [Text]) -> Text {
   lines.map(line => printf.replace_control_chars(line) + "\n").join("")
 }
 

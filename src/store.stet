@@ -24,6 +24,16 @@ pub fn lock(folder: Path) -> io.Lock {
   io.lock("{folder}/", wait: 0s) catch io.Error { reason: :busy, .. } { fail Failure.in_use }
 }
 
+// Keeps out the runs that could change the folder, until the result is dropped. Returns none if
+// there's no folder.
+pub fn lock_to_read(folder: Path) -> io.Lock? {
+  io.lock("{folder}/", wait: 0s, shared: true) catch e {
+    if e.reason is :missing { return none }
+    if e.reason is :busy { fail Failure.in_use }
+    fail e
+  }
+}
+
 // Returns the dossiers by their paths. A damaged one stops the run, since carrying on would
 // overwrite it.
 pub fn load(folder: Path) -> Map<Text, Dossier> {

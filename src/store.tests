@@ -57,3 +57,15 @@ test "cases that were saved in the checker's order are sorted, with their verdic
   expect loaded.get("a.py") is some(first) and first.cases == [ninth, tenth]
   expect loaded.get("b.py") is some(second) and second.dormant == [ninth, tenth]
 }
+
+test "readers share the folder, but not with a run that could change it" {
+  expect lock_to_read("kept") is none and not io.exists("kept")
+
+  writer = lock("kept")
+  expect lock_to_read("kept") fails Failure.in_use
+  _ = take writer
+
+  _reader = lock_to_read("kept")
+  expect lock_to_read("kept") is not none
+  expect lock("kept") fails Failure.in_use
+}
