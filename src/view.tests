@@ -7,6 +7,7 @@ import extra/tui { Frame }
 import ./helpers { sample_list, sample_sources }
 import ./store
 import ./survey
+import ./verdicts { Case }
 
 with Fs, Disk, FileInfo, FileControl = FakeDisk.new()
 
@@ -510,4 +511,93 @@ test "the help has every key, and fits 80 by 24 with two cautions and a filter" 
     "f fix  e excuse  w wait 30 days  F E W every row  [] scroll",
     "u undo  / filter  ↑↓ pick  ←→ tab  q quit",
   ])
+}
+
+// A filter, and the rows of the sample that it matches.
+table Only  | text: Str            | rows: List<Size> {
+  every_row | ""                   | [0, 1, 2, 3, 4, 5]
+  prints    | "PRINT"              | [0, 2, 3, 4]
+  folder    | "in:src"             | [0, 1, 2, 3]
+  others    | "!eval !in:src/a.py" | [3, 4]
+  nothing   | "nothing"            | []
+}
+
+type Step =
+  | filter(Only)
+  | next_tab
+  | judge_one(Action)
+  | judge_set(Action)
+  | cancel_set(Action)
+  | undo
+
+type Steps = List<Step> where it.size <= 15
+
+fn saved_cases() -> List<Case> { open(day).survey.dossiers.flat_map(dossier => dossier.cases) }
+
+test "whatever came before, a set changes just the rows that it counted, and undo puts them back" (
+  steps: Steps,
+) {
+  write_sample()
+  _ = screen_after("{down}{down}e")
+  write_sample([("src/a.py", "print(1)\nx = eval(s)\nprint(22)\n")] + sample_sources[1..])
+  altered = 2
+
+  var app = App(), history = List<List<Case>>()
+  for at, step in steps {
+    // Each step has a date of its own, which tells its verdicts from the others.
+    today = day.plus_days(at + 1) else panic("there are few steps")
+    before = saved_cases()
+    only = Only.all.first_where(each => each.text == app.screen.filter.text)
+      else panic("no other was typed")
+    shown = only.rows.filter(row => before[row].standing(day) == app.screen.tab.standing)
+    counted = shown.filter(row => row != altered or before[row].verdict is not none)
+    var expected = copy before
+    match step {
+      :filter(chosen) => _ = app.press("/{backspace.repeat(only.text.size)}{chosen.text}\r")
+      :next_tab => _ = app.press(right)
+      :cancel_set(action) => _ = app.press("{action.set_key}n")
+      :judge_one(action) => if not shown.is_empty() {
+        row = shown[app.screen.row()]
+        _ = app.press("{action.key}", today)
+        expected[row] = with_verdict(before[row], action, today)
+        history.push(before)
+      }
+      :judge_set(action) => {
+        asked = app.press("{action.set_key}")
+        expect asked.contains(" {counted.size.with_noun("warning")} in ") == not counted.is_empty()
+        _ = app.press("y", today)
+        for row in counted { expected[row] = with_verdict(before[row], action, today) }
+        if not counted.is_empty() { history.push(before) }
+      }
+      :undo => {
+        _ = app.press("u")
+        if history.pop() is some(earlier) { expected = copy earlier }
+        is_hidden =
+          Only.every_row.rows.any(row => expected[row] != before[row] and not only.rows.has(row))
+        expect app.screen.filter.text == if is_hidden { "" } else { only.text }
+      }
+    }
+
+    expect saved_cases() == expected
+  }
+}
+
+fn with_verdict(former: Case, action: Action, today: Date) -> Case {
+  choice: Choice = match action {
+    :fix => :fix
+    :excuse => :excuse
+    :wait => :wait(today.plus_days(30) else panic("it's far from the last date"))
+  }
+
+  Case { warning: former.warning, verdict: Verdict { choice, judged_on: today } }
+}
+
+test "a click can't change the tab under a question, nor take the keys from the filter's line" {
+  write_project()
+  var app = App()
+  click_on_tab = "\x1b[<0;14;2M\x1b[<0;14;2m"
+  expect has_all(app.press("E{click_on_tab}"), ["Excuse 3 warnings", "> 1 │"])
+  expect app.press("n/a\x1b[<0;14;7M\x1b[<0;14;7me").contains("Filter: ae")
+  expect app.press(escape).contains("0 of 3")
+    and app.press(click_on_tab).contains("No warning is marked to fix.")
 }
