@@ -7,6 +7,7 @@ import os
 import pty
 import random
 import select
+import shutil
 import struct
 import subprocess
 import termios
@@ -68,6 +69,13 @@ def run(keys):
     return after_screen.splitlines()
 
 
+def printed(*options):
+    """Runs --print with no terminal, and returns its exit code and its rows."""
+    command = [os.environ["PROGRAM"], "list", "--print", *options]
+    done = subprocess.run(command, stdin=subprocess.DEVNULL, stdout=subprocess.PIPE, text=True)
+    return done.returncode, done.stdout.splitlines()
+
+
 def saved_choices(labels):
     choices = {}
     for name in glob.glob(".judged/*.json"):
@@ -87,8 +95,18 @@ labels = write(project)
 keys = "".join(random.choice("fe") for _ in labels)
 expected = {label: {"f": "fix", "e": "excuse"}[key] for label, key in zip(labels.values(), keys)}
 assert len(expected) == 2000
+
+with open("list") as warnings:
+    rows = warnings.read().splitlines()
+assert printed("queue") == (3, rows) and not os.path.exists(".judged")
+assert run("/EVAL !in:m0.py\rEy") == ["1020 to judge, 0 to fix, 980 excused, 0 waiting, 0 gone"]
+assert printed("excused") == (3, [row for row in rows[2 * FUNCTIONS:] if row.endswith("eval")])
+shutil.rmtree(".judged")
+assert run("Wyu") == ["2000 to judge, 0 to fix, 0 excused, 0 waiting, 0 gone"]
+
 assert run(keys)[-1].endswith("0 waiting, 0 gone")
 assert saved_choices(labels) == expected
+assert printed("queue") == (0, [])
 
 for path, functions in project.items():
     edited, fixed, *others = functions
@@ -118,4 +136,10 @@ with open("long.sh", "w") as source, open("list", "w") as warnings:
     warnings.writelines(f"long.sh:1: bad {line}\n" for line in long_lines)
 started = time.monotonic()
 assert run("")[-1].startswith(f"{len(long_lines)} to judge")
+assert time.monotonic() - started < 30
+
+# A set saves its file once. With a save for each warning, this would take minutes too.
+labels = write({"big.py": [function(f"big_{number}") for number in range(10_000)]})
+started = time.monotonic()
+assert run("FyuEy")[-1].startswith(f"0 to judge, 0 to fix, {len(labels)} excused")
 assert time.monotonic() - started < 30
