@@ -51,6 +51,8 @@ pub fn Desk.ids(self, standing: Standing) -> List<CaseId> {
     is_before(result[first], result[second].file, result[second].index)
   }
 
+  claim if standing is :queued and result.is_empty() { @is_all_judged() }
+
   var ids = List<CaseId>()
   for file, dossier in @survey.dossiers {
     for index, each in dossier.cases {
@@ -62,8 +64,16 @@ pub fn Desk.ids(self, standing: Standing) -> List<CaseId> {
     }
   }
 
+  prove every file, dossier in @survey.dossiers {
+    every index, each in dossier.cases {
+      ids.has(CaseId { file, index }) == (each.standing(@opened_on) == standing)
+    }
+  }
+
   ids
 }
+
+fn Desk.needs_a_look(self, id: CaseId) -> Bool { @case(id).needs_a_look() }
 
 pub fn Desk.matches(self, id: CaseId, filter: Filter) -> Bool {
   filter.matches(@dossier(id).path, @case(id).warning.message)
@@ -76,6 +86,7 @@ pub fn Desk.rows(self, standing: Standing, filter: Filter) -> List<CaseId> {
   }
 
   claim is_in_order(result)
+  claim if filter.is_empty() { result == @ids(standing) }
 
   var ids = @ids(standing)
   if not filter.is_empty() { ids.retain(id => @matches(id, filter)) }
@@ -83,13 +94,27 @@ pub fn Desk.rows(self, standing: Standing, filter: Filter) -> List<CaseId> {
 }
 
 pub fn Desk.batch(self, standing: Standing, filter: Filter) -> Batch {
+  // It has no case that's hidden, altered or ambiguous, and every other one.
+  claim every id: CaseId {
+    result.ids.has(id)
+      == (@stands(id, standing) and @matches(id, filter) and not @case(id).needs_a_look())
+  }
+
+  claim result.ids.size + result.left_out == @rows(standing, filter).size
+
   rows = @rows(standing, filter)
-  ids = rows.filter(id => not @case(id).needs_a_look())
-  Batch { ids, left_out: rows.size - ids.size }
+  ids = rows.filter(id => not @needs_a_look(id))
+  Batch { ids, left_out: rows.count(id => @needs_a_look(id)) }
 }
 
 // Returns the positions in `survey.gone` of the warnings that match the filter.
 pub fn Desk.gone_rows(self, filter: Filter) -> List<Size> {
+  claim every at: Size {
+    result.has(at)
+      == (@survey.gone.get(at) is some(gone)
+        and filter.matches(gone.path, gone.former.warning.message))
+  }
+
   var rows = List<Size>()
   for at, gone in @survey.gone {
     if filter.matches(gone.path, gone.former.warning.message) { rows.push(at) }
@@ -103,6 +128,13 @@ pub spec fn Desk.stands(self, id: CaseId, standing: Standing) -> Bool {
   @survey.dossiers.get(id.file) is some(dossier)
     and dossier.cases.get(id.index) is some(found)
     and found.standing(@opened_on) == standing
+}
+
+// Says that no case was in the queue on the day that the run began.
+pub spec fn Desk.is_all_judged(self) -> Bool {
+  every dossier in @survey.dossiers, each in dossier.cases {
+    each.standing(@opened_on) is not :queued
+  }
 }
 
 spec fn is_before(id: CaseId, file: Int, index: Int) -> Bool {
@@ -131,14 +163,32 @@ pub fn Desk.judge(edit self, ids: [CaseId], verdict: Verdict) -> Outcome {
   claim if result.changed.is_empty() {
     @survey.dossiers == old @survey.dossiers and @history == old @history
   } else {
-    @history == old @history + [result.changed.map(id => Entry { id, case: (old self).case(id) })]
+    @history.last() is some(latest)
+      and @history == old @history + [latest]
+      and ids_of(latest) == result.changed
+      and every entry in latest { (old self).has(entry) }
   }
 
   // The verdict goes to no other warning.
   claim @differs_only_at(result.changed, old self)
 
-  var replaced = ids.map(id => Entry { id, case: @case(id) })
-  outcome = @put(ids.map(id => Entry { id, case: Case { warning: @case(id).warning, verdict } }))
+  var replaced = List<Entry>(), judged = List<Entry>()
+  for done, id in ids {
+    invariant replaced.size == done and judged.size == done
+    invariant every at in 0..done {
+      replaced[at].id == ids[at]
+        and @has(replaced[at])
+        and judged[at].id == ids[at]
+        and judged[at].case.verdict == verdict
+        and judged[at].case.warning == replaced[at].case.warning
+    }
+
+    replaced.push(Entry { id, case: @case(id) })
+    judged.push(Entry { id, case: Case { warning: @case(id).warning, verdict } })
+  }
+
+  prove ids_of(judged) == ids
+  outcome = @put(judged)
   replaced.truncate(outcome.changed.size)
   if not replaced.is_empty() { @history.push(replaced) }
   outcome
@@ -170,6 +220,11 @@ pub fn Desk.undo(edit self) -> Outcome {
   outcome = @put(replaced)
   if outcome.problem is not none { @history.push(replaced[outcome.changed.size..]) }
   outcome
+}
+
+spec fn Desk.has(self, entry: Entry) -> Bool {
+  @survey.dossiers.get(entry.id.file) is some(dossier)
+    and dossier.cases.get(entry.id.index) == entry.case
 }
 
 // Says that all of `ids` were changed, or else those before a file whose save failed, and which
@@ -225,8 +280,30 @@ pub spec fn Desk.differs_only_at(self, ids: [CaseId], earlier: Desk) -> Bool {
 
 // Saves each file once, with all of its entries.
 fn Desk.put(edit self, entries: [Entry]) -> Outcome {
+  proved require is_in_order(ids_of(entries))
+  claim @stopped_only_at_failure(ids_of(entries), result)
+  claim every entry in entries[..result.changed.size] { @has(entry) and @is_saved(entry.id.file) }
+  claim @differs_only_at(result.changed, old self) and @history == old @history
+  claim if result.changed.is_empty() { @survey.dossiers == old @survey.dossiers }
+
   var done: Size = 0
   while done < entries.size {
+    invariant done <= entries.size and @history == old @history
+    invariant if done == 0 { @survey.dossiers == old @survey.dossiers }
+    invariant every at in 0..done, later in done..entries.size {
+      entries[at].id.file < entries[later].id.file
+    }
+
+    invariant @differs_only_at(ids_of(entries[..done]), old self)
+    invariant every at in 0..done { @has(entries[at]) }
+    invariant every at in 0..done { @is_saved(entries[at].id.file) }
+    invariant store.save never failed _
+    invariant every store.save(_, saved) returned _ {
+      any at in 0..done {
+        @survey.dossiers.get(entries[at].id.file)?.path == saved.path
+      }
+    }
+
     file = entries[done].id.file
     count = entries[done..].find_where(entry => entry.id.file != file) else (entries.size - done)
     @put_in_file(file, entries[done..done + count]) catch problem {
@@ -240,8 +317,36 @@ fn Desk.put(edit self, entries: [Entry]) -> Outcome {
 }
 
 fn Desk.put_in_file(edit self, file: Size, entries: [Entry]) {
+  proved require is_in_order(ids_of(entries))
+  proved require not entries.is_empty() and every entry in entries { entry.id.file == file }
+  claim if succeeds {
+    @is_saved(file) and store.save never failed _ and every entry in entries { @has(entry) }
+  }
+
+  claim if succeeds { @differs_only_at(ids_of(entries), old self) }
+  claim if fails {
+    @differs_only_at([], old self) and @survey.dossiers == old @survey.dossiers
+  }
+
+  claim if fails {
+    store.save failed _ and store.save never returned _ and @survey.unsaved.has(file)
+  }
+
+  claim @history == old @history
+  claim every store.save(_, saved) returned _ { @survey.dossiers.get(file)?.path == saved.path }
+  claim every store.save(_, saved) failed _ { @survey.dossiers.get(file)?.path == saved.path }
+
   var cases = copy @survey.dossiers[file].cases
-  for entry in entries { cases[entry.id.index] = entry.case }
+  for done, entry in entries {
+    invariant cases.size == @survey.dossiers[file].cases.size
+    invariant every at in 0..done { cases.get(entries[at].id.index) == entries[at].case }
+    invariant every index, each in cases {
+      ids_of(entries).has(CaseId { file, index }) or each == @survey.dossiers[file].cases[index]
+    }
+
+    cases[entry.id.index] = entry.case
+  }
+
   changed = Dossier { ..@survey.dossiers[file], cases }
 
   // A save that fails may still have reached the disk, so it's put right at the end.

@@ -15,6 +15,7 @@ import ./report
 import ./store
 import ./survey
 import ./view { Screen, WaitDays }
+import ./warnings
 
 // The store is only read or written once this run has locked it, and nothing else is ever written.
 claim before store.load(folder) {
@@ -132,16 +133,39 @@ fn print_tab(options: Options, tab: report.TabName) -> u8 {
   // The store is neither created nor changed.
   claim never uses files except [files.read, store.lock_to_read]
 
+  // With no filter, the queue only passes if each warning in the list has a verdict that stands.
+  claim if succeeds and result == 0 and tab is :queue and options.only is none {
+    any warnings.parse(_) returned listing {
+      any open_desk returned desk {
+        every listed in listing.warnings { has_settled(desk, listed) }
+      }
+    }
+  }
+
   folder = options.folder()
   desk = open_desk(options.warnings.path(), folder, load_to_print(folder))
-  rows = report.rows(desk, tab, options.filter())
+  filter = options.filter()
+  rows = report.rows(desk, tab, filter)
   io.write_stdout(report.printable(rows)) catch e {
     fail Failure { message: "can't print the warnings: {e}" }
   }
 
   cautions = report.cautions(desk.survey)
   for caution in cautions { io.print_error(printf.replace_control_chars(caution)) }
+  prove if options.only is none { filter.is_empty() }
+  prove if rows.is_empty() and tab is :queue and filter.is_empty() { desk.is_all_judged() }
   if not cautions.is_empty() { 1 } else if rows.is_empty() { 0 } else { 3 }
+}
+
+// Says that the warning has a case in its file's dossier, which isn't in the queue.
+spec fn has_settled(desk: Desk, listed: warnings.Listed) -> Bool {
+  any survey.path_in_project(spelled) returned path {
+    spelled == listed.path and any dossier in desk.survey.dossiers, each in dossier.cases {
+      dossier.path == path
+        and each.warning == listed.warning
+        and each.standing(desk.opened_on) is not :queued
+    }
+  }
 }
 
 fn main() -> u8 {

@@ -1,6 +1,6 @@
 // What's printed once the screen has closed, or in place of it.
 import printf
-import ./desk { Desk }
+import ./desk { CaseId, Desk }
 import ./filters { Filter }
 import ./survey { Survey }
 import ./verdicts { Standing }
@@ -39,16 +39,18 @@ pub table TabName | standing: Standing? {
 
 // Returns a line for each row of the tab.
 pub fn rows(desk: Desk, tab: TabName, filter: Filter) -> List<Text> {
-  if tab.standing is some(standing) {
-    return desk.rows(standing, filter)
-      .map(id => desk.case(id).warning.listed_as(desk.dossier(id).path))
-  }
+  claim if tab.standing is some(standing) { result.size == desk.rows(standing, filter).size }
+  claim if tab is :queue and filter.is_empty() and result.is_empty() { desk.is_all_judged() }
+
+  if tab.standing is some(standing) { return desk.rows(standing, filter).map(id => row(desk, id)) }
 
   desk.gone_rows(filter).map(at => {
     gone = desk.survey.gone[at]
     gone.former.warning.listed_as(gone.path)
   })
 }
+
+fn row(desk: Desk, id: CaseId) -> Text { desk.case(id).warning.listed_as(desk.dossier(id).path) }
 
 // A checker's messages can quote the code, escape sequences and all.
 pub fn printable(lines: [Text]) -> Text {
@@ -57,6 +59,11 @@ pub fn printable(lines: [Text]) -> Text {
 
 // Returns the reasons to doubt that the queue is the whole story.
 pub fn cautions(survey: Survey) -> List<Text> {
+  claim result.is_empty()
+    == (survey.unreadable.is_empty()
+      and survey.newer_files.is_empty()
+      and (survey.has_warnings or survey.other_lines.is_empty()))
+
   var found = List<Text>()
   if survey.unreadable.first() is some(first) {
     found.push(

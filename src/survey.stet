@@ -100,7 +100,7 @@ fn Survey.group_by_path(edit self, all: [Listed]) -> Map<Text, List<Warning>> {
 }
 
 // Only the disk can say where a `..` leads, since the name before it may be a link.
-fn path_in_project(spelled: Str) -> Text {
+pub fn path_in_project(spelled: Str) -> Text {
   claim Path.relative_path_of failed _
     or (succeeds
       and any Path.relative_path_of(_, text) returned path { text == spelled and result == path })

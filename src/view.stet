@@ -85,6 +85,12 @@ pub fn show(edit screen: Screen, edit desk: Desk, today: Date) {
       or ((old screen).mode is :asking(_, batch) and judged == batch.ids)
   }
 
+  // For as long as a question is open, its set is that of the tab and the filter on the screen.
+  claim if (old screen).asks_about_its_rows(old desk) { screen.asks_about_its_rows(desk) }
+
+  // Nothing else that's done on the screen, such as filtering, changes the desk.
+  claim if Desk.judge never called and Desk.undo never called { identical(desk, old desk) }
+
   if screen.mode is :asking(action, batch) {
     if read_answer() is some(is_yes) {
       if is_yes { judge(edit screen, edit desk, batch.ids, action, today) }
@@ -105,6 +111,12 @@ pub fn show(edit screen: Screen, edit desk: Desk, today: Date) {
 
   show_notice(screen)
   for keys in key_help(screen, desk) { ui.label(keys, style: Style { dim: true }) }
+}
+
+spec fn Screen.asks_about_its_rows(self, desk: Desk) -> Bool {
+  if @mode is :asking(_, batch) {
+    @tab.standing is some(standing) and batch == desk.batch(standing, @filter)
+  }
 }
 
 // Takes every key but Ctrl-C, and says whether it was `y`.

@@ -23,6 +23,9 @@ table describe_doubt(doubt: Doubt) -> Str {
 
 // One word, for a list.
 pub fn tag(shown: Case, today: Date) -> Str {
+  // What a set leaves out is what the list shows as altered or ambiguous.
+  claim (result == "altered" or result == "ambiguous") == shown.needs_a_look()
+
   if shown.verdict is some(verdict) {
     return match verdict.choice {
       :fix => "fix"
