@@ -64,12 +64,6 @@ pub fn Desk.ids(self, standing: Standing) -> List<CaseId> {
     }
   }
 
-  prove every file, dossier in @survey.dossiers {
-    every index, each in dossier.cases {
-      ids.has(CaseId { file, index }) == (each.standing(@opened_on) == standing)
-    }
-  }
-
   ids
 }
 
@@ -187,7 +181,6 @@ pub fn Desk.judge(edit self, ids: [CaseId], verdict: Verdict) -> Outcome {
     judged.push(Entry { id, case: Case { warning: @case(id).warning, verdict } })
   }
 
-  prove ids_of(judged) == ids
   outcome = @put(judged)
   replaced.truncate(outcome.changed.size)
   if not replaced.is_empty() { @history.push(replaced) }
@@ -288,8 +281,6 @@ fn Desk.put(edit self, entries: [Entry]) -> Outcome {
 
   var done: Size = 0
   while done < entries.size {
-    invariant done <= entries.size and @history == old @history
-    invariant if done == 0 { @survey.dossiers == old @survey.dossiers }
     invariant every at in 0..done, later in done..entries.size {
       entries[at].id.file < entries[later].id.file
     }

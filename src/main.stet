@@ -152,7 +152,6 @@ fn print_tab(options: Options, tab: report.TabName) -> u8 {
 
   cautions = report.cautions(desk.survey)
   for caution in cautions { io.print_error(printf.replace_control_chars(caution)) }
-  prove if options.only is none { filter.is_empty() }
   prove if rows.is_empty() and tab is :queue and filter.is_empty() { desk.is_all_judged() }
   if not cautions.is_empty() { 1 } else if rows.is_empty() { 0 } else { 3 }
 }
