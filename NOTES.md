@@ -43,7 +43,7 @@ None.
 - Only a wait expires. An excuse and a "fix" last as long as their warning is matched.
 - Dates are in UTC. A wait is over on the date that it names, and the queue goes by the date on which the run began.
 - A disappearance is reported in the first run on the screen that sees it, whether or not the warning had been judged. If that run is killed or can't print, the next reports it again, unless it has come back.
-- The verdict on a warning that has disappeared is kept until a run finds that its line has changed, even if the list no longer names the file, and applies again if the warning returns. The store keeps the verdicts and the text of a deleted file.
+- The verdict on a warning that has disappeared is kept until a run on the screen finds that its line has changed, even if the list no longer names the file, and applies again if the warning returns. The store keeps the verdicts and the text of a deleted file.
 - A reminder has the first 1,000 bytes of the old line. A flagged line is shown without its start if its column wouldn't fit on the screen.
 - A verdict that can't be saved is refused, and the question stays.
 - The store gets ordinary permissions, so that a team can share it. So its copy of a source file may be readable by people who can't read the original.
@@ -53,8 +53,8 @@ None.
 **Filters, sets and printing**
 - A word is looked for in the message alone, without the place or a macro's uses. Case counts in `in:` and its path, which is compared with the one that the screen shows. `in:./` and `in:/` are every file.
 - `!!x` holds if the message doesn't contain `!x`, and `!in:` if it doesn't contain `in:`.
-- Changing the filter picks the first row of each tab.
-- A set leaves out the rows whose status is altered or ambiguous. One that changed before it was ever judged is new, so it's included.
+- Applying or clearing the filter picks the first row of each tab.
+- A set leaves out the rows whose status is altered or ambiguous. One with no reminder, as when it changed before it was ever judged, is shown as new, so it's included.
 - A set's verdicts are dated when `y` is pressed. While its question is open, a paste cancels it, and a click can't change the tab.
 - An undo saves files in the rows' order too, and goes to the first warning that it restored. If it fails partway, only what it has restored can clear the filter.
 - `--print` takes a missing store to have no verdicts. While it reads the store, it keeps out a run on the screen, but not another that prints.
