@@ -1,7 +1,7 @@
 # Notes
 
 ## Open questions about the spec
-None.
+- Which is which when files with the same lines are renamed, or one is renamed and copied? By the ticket's words each new file is a rename of each old one, which would break rules 2 and 4. For now their paths settle it where they can, as in a renamed folder, and otherwise I'm asked again. See "Renamed files" below.
 
 ## Rules that must always hold
 1. Inserting unrelated lines above a warning never loses its verdict. Any line is unrelated but a copy of the flagged one, which can make the match ambiguous.
@@ -16,6 +16,8 @@ None.
 10. Judging a set changes only the warnings that its question counted, never one that's hidden, altered or ambiguous, and undoing it puts each back as it was.
 11. A filter only hides: it never loses a verdict, or changes the closing report.
 12. With no filter, `--print queue` exits 0 only if every warning in the list has a verdict that still stands.
+13. Renaming a file without changing it loses none of its verdicts. Rules 2 and 4 come first, if files with the same lines can't be told apart.
+14. No warning is reported as gone just because its unchanged file was renamed.
 
 ## Other rules
 **The list**
@@ -34,10 +36,18 @@ None.
 - Rule 1 is about an edit that only inserts lines. If the same edit does more, rule 8 applies, even to a line that hasn't moved.
 - A repeated line is told from its copies by the unique lines around it, then by order, then by its paragraph. If those don't settle it, it's ambiguous.
 - Repeats of a warning on one line are matched from left to right, and within a column by the lines that they mention. If their number changes, all are ambiguous, and stay so even once the list is whole again. There's a reminder unless they had all disappeared before.
-- Verdicts aren't followed from one file to another, so a file's warnings are gone and new if it's renamed, or the list starts naming it by a link.
+- Verdicts only go from one file to another in a rename. So a file's warnings are gone and new if the list starts naming it by a link.
 - A warning is altered or ambiguous if an unmatched old one was in the same place, and its message differs at most in numbers and quoted names. It's also ambiguous if it isn't in new code, and an unmatched old one had the same line and message, on a line that couldn't be followed. Otherwise it's new, and the old one is gone, as when a warning is fixed and a new function has the same fault.
 - New code is a paragraph that has a line which the file didn't have, and no line that was followed there.
 - A new warning stands for one old one at most. An equal one in the same place comes first, then the nearest equal one, then an altered one.
+
+**Renamed files**
+- An old name still exists if anything has it, even a folder or a broken link, or if that can't be found out. A name isn't new while the store keeps a deleted file's verdicts under it.
+- Adding or removing the last line break is an edit. A rename is followed even if the list's warnings for the new name are skipped.
+- If several missing files have the same lines, each is paired with the new file whose path ends most like its own, counting whole names, unless there's a tie. If one file has become several, their paths don't count.
+- The rest of such files are unclear. A new one's warnings are ambiguous if an old one had them, and an old warning is only gone, under its old name, if no new one is left to stand for it. The old names keep their verdicts in case they return, and until then aren't taken for renamed again.
+- Where a warning mentions its own file's path, and that has a `.` or a `/`, the path is renamed too, unless the list still has the old message. Another file's new path makes it a changed message.
+- A run on the screen saves its renames, all or none, before it shows anything, and stops if it can't.
 
 **Verdicts and runs**
 - Only a wait expires. An excuse and a "fix" last as long as their warning is matched.
