@@ -28,6 +28,9 @@ fn is_within(cases: [Case], line_count: Size) -> Bool {
   cases.all(each => each.warning.line <= line_count)
 }
 
+// Says that there's nothing to remember.
+pub fn Dossier.is_empty(self) -> Bool { @cases.is_empty() and @dormant.is_empty() }
+
 // A warning that the last run had and this one doesn't, and the line that it was about.
 pub data Gone { path: Text, former: Case, code: Text }
 

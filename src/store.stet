@@ -2,7 +2,7 @@
 // that they're about, and is replaced whole, so a crash can't leave those out of step.
 import codec
 import io
-import json
+import json { Json }
 import sha256
 import system
 import ./dossier { Dossier }
@@ -58,6 +58,14 @@ pub fn load(folder: Path) -> Map<Text, Dossier> {
     }
   }
 
+  for saved in unfinished(folder) else [] {
+    if saved.is_empty() {
+      _ = dossiers.swap_remove(saved.path)
+    } else {
+      dossiers[saved.path] = saved
+    }
+  }
+
   dossiers
 }
 
@@ -75,8 +83,35 @@ pub fn save(folder: Path, saved: Dossier) {
   }
 
   path = path_of(folder, saved.path)
-  if saved.cases.is_empty() and saved.dormant.is_empty() { return io.remove(path) }
+  if saved.is_empty() { return io.remove(path) }
   io.save(path, encode(saved))
+}
+
+// Dossiers that are being saved together. They count as saved from the moment that this is.
+data Journal { dossiers: List<Dossier> }
+
+Journal is Json { is_saved = true }
+
+const journal_name = "unfinished-save.json"
+
+// Saves all of these or none. A run has to call this before it saves anything else, even with no
+// dossiers, since what an earlier call left unfinished would hide that.
+pub fn save_together(folder: Path, dossiers: [Dossier]) {
+  if unfinished(folder) is some(left) { finish(folder, left) }
+  if dossiers.is_empty() { return }
+  io.save("{folder}/{journal_name}", json.encode(Journal { dossiers }))
+  finish(folder, dossiers)
+}
+
+fn finish(folder: Path, dossiers: [Dossier]) {
+  for saved in dossiers { save(folder, saved) }
+  io.remove("{folder}/{journal_name}")
+}
+
+fn unfinished(folder: Path) -> List<Dossier>? {
+  bytes = io.read("{folder}/{journal_name}") catch io.Error { reason: :missing, .. } { return none }
+  journal = json.decode_saved<Journal>(bytes) catch e { fail Failure.damaged(journal_name, "{e}") }
+  journal.dossiers
 }
 
 fn path_of(folder: Path, source_path: Str) -> Path { "{folder}/{file_name(source_path)}" }

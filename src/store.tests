@@ -69,3 +69,43 @@ test "readers share the folder, but not with a run that could change it" {
   expect lock_to_read("kept") is not none
   expect lock("kept") fails Failure.in_use
 }
+
+fn holding(dossiers: [Dossier]) -> Map<Text, Dossier> {
+  Map.of(dossiers, each => (each.path, each))
+}
+
+test "dossiers are saved together or not at all, wherever the power or the disk fails" {
+  io.make_folders("kept")
+  (before, after) = ([waiting("a.py"), waiting("b.py")], [waiting("c.py"), waiting("d.py")])
+  save_together("kept", before)
+
+  (is_power_cut, step) = (each(true, false), each(0..32))
+  if is_power_cut { Disk.power_loss_after = step } else { Fs.failing_changes = [step] }
+  var has_failed = false
+  save_together("kept", [
+    Dossier { path: "a.py" },
+    after[0],
+    after[1],
+    Dossier { path: "b.py" },
+  ]) catch _ {
+    has_failed = true
+  }
+
+  if is_power_cut { Disk.restart(each(0..6)) } else { Fs.failing_changes = [] }
+
+  loaded = load("kept")
+  expect loaded == holding(after) or (has_failed and loaded == holding(before))
+  expect step < 31 or not has_failed  // So every step has been tried.
+
+  // The next run finishes the work, and then nothing hides what it saves.
+  save_together("kept", [])
+  expect load("kept") == loaded
+  for path in ["a.py", "b.py", "c.py", "d.py"] { save("kept", Dossier { path }) }
+  expect load("kept").is_empty()
+}
+
+test "a damaged journal is refused" {
+  io.make_folders("kept")
+  io.save("kept/{journal_name}", "<<<<<<< ours")
+  expect load("kept") fails Failure.damaged(_, _)
+}
