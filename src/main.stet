@@ -24,7 +24,15 @@ claim before store.load(folder) {
 }
 
 claim before store.save(_, _) { store.lock returned _ }
-claim never uses files except [files.read, store.lock, store.lock_to_read, store.save]
+claim before store.save_together(_, _) { store.lock returned _ }
+
+claim never uses files except [
+  files.read,
+  store.lock,
+  store.lock_to_read,
+  store.save,
+  store.save_together,
+]
 
 // Asks about each new, altered or expired warning in a code checker's output. Run it in the folder
 // that the checker ran in.
@@ -70,7 +78,7 @@ fn load_to_print(folder: Path) -> Map<Text, Dossier> {
   if lock is none { Map() } else { load_verdicts(folder) }
 }
 
-fn open_desk(list: Path, folder: Path, saved: Map<Text, Dossier>) -> Desk {
+fn open_desk(list: Path, folder: Path, take saved: Map<Text, Dossier>) -> Desk {
   proved require every path, dossier in saved { dossier.path == path }
 
   found = survey.take_survey(list, saved) catch e {
@@ -112,6 +120,10 @@ fn run(options: Options) -> u8 {
   }
 
   var desk = open_desk(options.warnings.path(), folder, load_verdicts(folder))
+  store.save_together(folder, desk.survey.renames) catch e {
+    fail Failure { message: "can't move the verdicts of renamed files: {e}" }
+  }
+
   ending = run_on_screen(edit desk, Screen(options.wait, options.filter()))
 
   io.write_stdout(report.summary(desk)) catch e {

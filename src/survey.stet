@@ -3,6 +3,7 @@ import file_details
 import io
 import system { FileTime }
 import ./dossier { Dossier, Gone, Update }
+import ./renames { Arrival }
 import ./warnings { Listed, Warning }
 
 const project: Path = "."
@@ -13,6 +14,7 @@ pub data Skipped { path: Text, warning: Warning, reason: Text }
 pub data Survey {
   dossiers: List<Dossier> = [],  // in order of path
   unsaved: Set<Size> = Set(),    // the positions of those that differ from what's saved
+  renames: List<Dossier> = [],   // what renaming changes in the store, to be saved before those
   gone: List<Gone> = [],
   unreadable: List<Skipped> = [],  // one for each warning whose file couldn't be used
   other_lines: List<Text> = [],
@@ -24,7 +26,7 @@ type Unusable { reason: Text }
 
 // Fails only if the list can't be read. The dossier of a source file that can't be read is left as
 // it is.
-pub fn take_survey(list: Path, saved: Map<Text, Dossier>) -> Survey {
+pub fn take_survey(list: Path, take saved: Map<Text, Dossier>) -> Survey {
   proved require every path, dossier in saved { dossier.path == path }
 
   // Each listed warning gets a case in its file's dossier, or else a notice.
@@ -67,8 +69,32 @@ pub fn take_survey(list: Path, saved: Map<Text, Dossier>) -> Survey {
   }
 
   by_path = survey.group_by_path(listing.warnings)
+  survey.renames = find_renames(by_path, saved)
+  for changed in survey.renames { saved[changed.path] = changed }
   survey.add_files(by_path, saved, listed_at)
   survey
+}
+
+fn find_renames(by_path: Map<Text, List<Warning>>, saved: Map<Text, Dossier>) -> List<Dossier> {
+  new_paths = by_path.keys().filter(path => not saved.has(path)).sorted()
+  if new_paths.is_empty() { return [] }
+  missing =
+    saved.keys().sorted().filter(path => is_missing(path)).filter_map(path => saved.get(path))
+  if missing.is_empty() { return [] }
+
+  var arrivals = List<Arrival>()
+  for path in new_paths {
+    // Its warnings aren't checked here, so that it's followed even if they have to be skipped.
+    (lines, _) = read_source(path, []) catch _ { continue }
+    arrivals.push(Arrival { path, lines })
+  }
+
+  renames.follow(missing, arrivals)
+}
+
+// A file that can't be looked for may still be there.
+fn is_missing(path: Str) -> Bool {
+  project.inside(path) is some(file) and not (io.exists(file) catch _ { true })
 }
 
 // Gives each file one spelling, so that a.py, ./a.py and its absolute path share their verdicts.

@@ -1,0 +1,138 @@
+// These take whole runs through the store, since a rename depends on what that has kept.
+import file_details
+import io
+import system { FakeDisk }
+import time { Date }
+import ./desk { Desk }
+import ./filters { Filter }
+import ./helpers { sample_list }
+import ./report
+import ./store
+import ./survey
+import ./verdicts { Verdict }
+import ./wording
+
+with Fs, Disk, FileInfo, FileControl = FakeDisk.new()
+
+const day = Date { year: 2027, month: 1, day: 6 }
+const one = "print(1)\n"
+const two = "print(1)\neval(s)\n"
+
+// Makes these the only source files, and lists their warnings.
+fn write_project(sources: [(Text, Text)]) {
+  io.remove_tree("p")
+  for (path, source) in sources { Fs.write_file(path, source.bytes) }
+  io.save("list", sample_list(sources))
+}
+
+fn write_copies(source: Str, paths: [Text]) {
+  write_project(paths.map(path => (path, Text(source))))
+}
+
+// Starts a run on the screen.
+fn open() -> Desk {
+  io.make_folders("kept")
+  desk = Desk(survey.take_survey("list", store.load("kept")), "kept", day)
+  store.save_together("kept", desk.survey.renames)
+  desk
+}
+
+// Judges the queue in order, where `f` is to fix and `e` excuses, and quits.
+fn judge(keys: Str) {
+  var desk = open()
+  for at, id in desk.ids(:queued) {
+    verdict = Verdict { choice: if keys[at] == 'f' { :fix } else { :excuse }, judged_on: day }
+    expect desk.judge([id], verdict).problem is none
+  }
+
+  desk.close()
+}
+
+// Returns the status and the place of each warning, and then those that are gone.
+fn rows(desk: Desk) -> List<Text> {
+  desk.survey.dossiers.flat_map(file => {
+    file.cases.map(each => "{wording.tag(each, day)} {file.path}:{each.warning.line}")
+  }) + desk.survey.gone.map(gone => "gone {gone.path}:{gone.former.warning.line}")
+}
+
+fn run() -> List<Text> {
+  desk = open()
+  desk.close()
+  rows(desk)
+}
+
+test "line endings and a byte order mark don't count, but spacing does" {
+  write_copies(two, ["p/a"])
+  judge("fe")
+  write_copies("\u{feff}print(1)\r\neval(s)\r\n", ["p/b"])
+  expect run() == ["fix p/b:1", "excused p/b:2"]
+  write_copies(each("print(1) \neval(s)\n", "{two}\n", two.trim()), ["p/c"])
+  expect run() == ["new p/c:1", "new p/c:2", "gone p/b:1", "gone p/b:2"]
+}
+
+test "the old name is forgotten, so it can be used again" {
+  write_copies(one, ["p/a"])
+  judge("e")
+  write_copies(one, ["p/b"])
+  expect run() == ["excused p/b:1"] and store.load("kept").keys() == ["p/b"]
+  write_copies(one, ["p/a"])
+  expect run() == ["excused p/a:1"]
+  write_copies(one, ["p/a", "p/b"])
+  expect run() == ["excused p/a:1", "new p/b:1"]
+}
+
+test "it isn't a rename if anything may still have the old name" {
+  write_copies(one, ["p/old/a"])
+  judge("e")
+  write_copies(one, ["p/b"])
+  io.make_folders("p/old")
+  match each(0..4) {
+    0 => io.save("p/old/a", "edited")
+    1 => io.make_folders("p/old/a")
+    2 => file_details.make_symlink("nowhere", "p/old/a")
+    else => file_details.chmod("p/old", 0)
+  }
+
+  expect run() == ["new p/b:1", "gone p/old/a:1"]
+}
+
+test "a file that the store knows doesn't take another's verdicts" {
+  write_copies(one, ["p/a", "p/b"])
+  judge("ef")
+  write_copies(one, ["p/b"])
+  expect run() == ["fix p/b:1", "gone p/a:1"]
+}
+
+test "the verdicts on warnings that have disappeared go along" {
+  write_copies(two, ["p/a"])
+  judge("fe")
+  io.save("list", "p/a:1:1: T201 print found")
+  expect run() == ["fix p/a:1", "gone p/a:2"]
+  write_copies(two, ["p/b"])
+  io.save("list", "p/b:1:1: T201 print found")
+  expect run() == ["fix p/b:1"]
+  write_copies(two, ["p/b"])
+  expect run() == ["fix p/b:1", "excused p/b:2"]
+}
+
+test "what a killed run didn't report is reported under the new name" {
+  write_copies(two, ["p/a"])
+  judge("fe")
+  io.save("list", "p/a:1:1: T201 print found")
+  var killed = open()
+  _ = killed.judge(killed.ids(:to_fix), Verdict { choice: :excuse, judged_on: day })
+  write_copies(two, ["p/b"])
+  io.save("list", "p/b:1:1: T201 print found")
+  expect report.rows(open(), :gone, Filter("")) == ["p/b:2:5: S307 eval"]
+  expect run() == ["excused p/b:1", "gone p/b:2"]
+}
+
+test "a rename is followed even if a stale list has its warnings skipped" {
+  write_copies(one, ["p/a"])
+  judge("e")
+  write_copies(one, ["p/b"])
+  io.save("list", "p/a:1:1: T201 print found\np/b:9:1: T201 print found")
+  expect run() == []
+  write_copies(one, ["p/b"])
+  expect run() == ["excused p/b:1"]
+}
