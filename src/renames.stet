@@ -18,9 +18,48 @@ pub fn follow(missing: [Dossier], arrivals: [Arrival]) -> List<Dossier> {
   changes
 }
 
+// Two files are the same if these are equal. `ending` tells apart files that have the same lines.
+data Identity { lines: List<Text>, ending: Text }
+
 // Returns, for each arrival, the position of the missing file that it clearly is.
 fn find_origins(missing: [Dossier], arrivals: [Arrival]) -> List<Size?> {
-  unique.partners(arrivals.map(file => file.lines), missing.map(file => file.lines))
+  // Paths only count among several missing files. If one has become two, either may be the copy.
+  alone = unique.only_positions(missing.map(file => file.lines))
+  var old_endings = Map<List<Text>, Set<Text>>(), new_endings = Map<List<Text>, Set<Text>>()
+  for file in missing {
+    old_endings.get_or_insert(file.lines, Set()).extend(endings(file.path))
+  }
+
+  for file in arrivals {
+    new_endings.get_or_insert(file.lines, Set()).extend(endings(file.path))
+  }
+
+  unique.partners(
+    arrivals.map(file => identify(file.path, file.lines, alone.has(file.lines), old_endings)),
+    missing.map(file => identify(file.path, file.lines, alone.has(file.lines), new_endings)),
+  )
+}
+
+// Uses the longest ending that the path shares with a file on the other side that has these lines.
+fn identify(
+  path: Str,
+  lines: [Text],
+  is_alone: Bool,
+  others: Map<List<Text>, Set<Text>>,
+) -> Identity {
+  if not is_alone and others.get(lines) is some(theirs) {
+    for ending in endings(path) {
+      if theirs.has(ending) { return Identity { lines, ending } }
+    }
+  }
+
+  Identity { lines, ending: "" }
+}
+
+// Turns "a/b/c" into "a/b/c", "b/c" and "c".
+fn endings(path: Str) -> List<Text> {
+  names = path.split('/').list()
+  List.filled_by(names.size, at => names[at..].join("/"))
 }
 
 fn renamed(former: Dossier, arrival: Arrival) -> Dossier {

@@ -136,3 +136,32 @@ test "a rename is followed even if a stale list has its warnings skipped" {
   write_copies(one, ["p/b"])
   expect run() == ["excused p/b:1"]
 }
+
+test "files with the same lines each keep their own verdicts in a renamed folder" {
+  write_copies(one, ["p/src/a", "p/src/init", "p/src/x/init", "p/src/y/init"])
+  judge("efef")
+  write_copies(one, ["p/lib/a", "p/lib/init", "p/lib/x/init", "p/lib/y/init", "p/lib/z"])
+  expect run() == [
+    "excused p/lib/a:1",
+    "fix p/lib/init:1",
+    "excused p/lib/x/init:1",
+    "fix p/lib/y/init:1",
+    "new p/lib/z:1",
+  ]
+}
+
+test "a list that has only one of two such files leaves the other's verdict for later" {
+  write_copies(one, ["p/src/x/init", "p/src/y/init"])
+  judge("ef")
+  write_copies(one, ["p/lib/y/init"])
+  expect run() == ["fix p/lib/y/init:1", "gone p/src/x/init:1"]
+  write_copies(one, ["p/lib/x/init", "p/lib/y/init"])
+  expect run() == ["excused p/lib/x/init:1", "fix p/lib/y/init:1"]
+}
+
+test "a path never counts for more than the lines" {
+  write_project([("p/src/a", one), ("p/src/b", two)])
+  judge("eff")
+  write_project([("p/lib/a", two), ("p/lib/b", one)])
+  expect run() == ["fix p/lib/a:1", "fix p/lib/a:2", "excused p/lib/b:1"]
+}
