@@ -4,7 +4,7 @@ import ./counting
 import ./fit { is_doubled, only_inserts }
 import ./matching { Matching, Spot, Version, leads_to }
 import ./spacing { squeeze, visible }
-import ./successors { Link, Succession }
+import ./successors { Doubt, Link, Succession }
 import ./verdicts { Case, Earlier, Verdict }
 import ./vetoes { moved_alone, points_two_ways }
 import ./warnings { Warning, gist, rule }
@@ -12,12 +12,15 @@ import ./warnings { Warning, gist, rule }
 // `cases` are the warnings that the last run found in `lines`. `dormant` keeps the verdicts on
 // warnings that have disappeared while their lines stayed, since a list may just be incomplete.
 // `unreported` has the warnings that were gone in a run which didn't get as far as its report.
+// `is_retired` says that the file is missing, and its warnings have been asked about under the
+// names that it may have now.
 pub data Dossier {
   path: Text,
   cases: List<Case> = [],
   dormant: List<Case> = [],
   unreported: List<Gone> = [],
   lines: List<Text> = [],
+  is_retired: Bool = false,
 }
   where is_within(cases, lines.size) and is_within(dormant, lines.size),
     "a warning is past the last line"
@@ -29,7 +32,9 @@ fn is_within(cases: [Case], line_count: Size) -> Bool {
 }
 
 // Says that there's nothing to remember.
-pub fn Dossier.is_empty(self) -> Bool { @cases.is_empty() and @dormant.is_empty() }
+pub fn Dossier.is_empty(self) -> Bool {
+  @cases.is_empty() and @dormant.is_empty() and @unreported.is_empty()
+}
 
 // A warning that the last run had and this one doesn't, and the line that it was about.
 pub data Gone { path: Text, former: Case, code: Text }
@@ -153,8 +158,9 @@ pub fn Dossier.updated(self, lines: [Text], found: [Warning]) -> Update {
   })
 
   just_gone = gone.map(at => Gone { path: @path, former: known[at], code: @code_of(known[at]) })
+  is_retired = @is_retired and found.is_empty()
   Update {
-    dossier: Dossier { path: @path, cases, dormant, unreported: [], lines },
+    dossier: Dossier { path: @path, cases, dormant, unreported: [], lines, is_retired },
     gone: just_gone + still_gone(@unreported, lines, after.spots, arrivals),
   }
 }
@@ -185,7 +191,7 @@ fn still_gone(
   missing
 }
 
-fn Dossier.known(self) -> List<Case> {
+pub fn Dossier.known(self) -> List<Case> {
   // A dormant verdict takes part in every match, just as a current one does.
   claim result == @cases + @dormant
 
@@ -209,7 +215,10 @@ fn excerpt(line: Str) -> Str { line.first_bytes(max_excerpt_bytes) }
 
 fn Dossier.reminder(self, link: Link?) -> Earlier? {
   Link { origin, doubt } = try link
-  former = @cases[origin]
+  @reminder_of(@cases[origin], doubt)
+}
+
+pub fn Dossier.reminder_of(self, former: Case, doubt: Doubt) -> Earlier? {
   verdict = former.verdict else return former.earlier
   Earlier { doubt, code: @code_of(former), message: former.warning.message, verdict }
 }

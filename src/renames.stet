@@ -1,18 +1,35 @@
 // Decides which files have been renamed, and gives their dossiers the new names.
 import ./dossier { Dossier, Gone }
+import ./matching { Spot }
 import ./unique
+import ./verdicts { Case, Earlier }
+import ./warnings { Warning, gist }
 
 // A file that the list names and the store doesn't know.
-pub data Arrival { path: Text, lines: List<Text> }
+pub data Arrival { path: Text, lines: List<Text>, found: List<Warning> }
 
 // `missing` has the dossiers whose files no longer exist. Returns the dossiers to put in the store,
 // with an empty one for each name to forget.
 pub fn follow(missing: [Dossier], arrivals: [Arrival]) -> List<Dossier> {
-  var changes = List<Dossier>()
-  for at, origin in find_origins(missing, arrivals) {
-    former = missing[origin else continue]
-    changes.push(Dossier { path: former.path })
-    changes.push(renamed(former, arrivals[at]))
+  origins = find_origins(missing, arrivals)
+  var changes = List<Dossier>(), unmatched = Map<List<Text>, List<Arrival>>()
+  for at, arrival in arrivals {
+    if origins[at] is some(origin) {
+      changes.push(Dossier { path: missing[origin].path })
+      changes.push(renamed(missing[origin], arrival))
+    } else {
+      unmatched.get_or_insert(arrival.lines, []).push(arrival)
+    }
+  }
+
+  taken = Set.of(origins)
+  var left = Map<List<Text>, List<Dossier>>()
+  for origin, former in missing {
+    if not taken.has(origin) { left.get_or_insert(former.lines, []).push(former) }
+  }
+
+  for lines, formers in left {
+    if unmatched.get(lines) is some(candidates) { changes.append(in_doubt(formers, candidates)) }
   }
 
   changes
@@ -68,4 +85,48 @@ fn renamed(former: Dossier, arrival: Arrival) -> Dossier {
     path: arrival.path,
     unreported: former.unreported.map(gone => Gone { ..gone, path: arrival.path }),
   }
+}
+
+// These files all have the same lines, and it's unclear which is which. So the new ones only get
+// reminders, and the verdicts stay under the old names.
+fn in_doubt(formers: [Dossier], candidates: [Arrival]) -> List<Dossier> {
+  var reminders = Map<Spot, Earlier?>()
+  for former in formers {
+    for each in former.known() {
+      edit reminder = reminders.get_or_insert(spot_of(each.warning), none)
+      if reminder is none { reminder = former.reminder_of(each, :ambiguous) }
+    }
+  }
+
+  var changes = List<Dossier>(), stand_ins = Map<Spot, Int>()
+  for arrival in candidates {
+    cases = arrival.found.filter_map(warning => {
+      Case { warning, earlier: try reminders.get(spot_of(warning)) }
+    })
+
+    for each in cases { stand_ins.increment(spot_of(each.warning)) }
+    changes.push(Dossier { path: arrival.path, cases, lines: arrival.lines })
+  }
+
+  for former in formers { changes.push(retired(former, edit stand_ins)) }
+  changes
+}
+
+// `stand_ins` counts the new warnings that an old one may be. It's only gone if none is left.
+fn retired(former: Dossier, edit stand_ins: Map<Spot, Int>) -> Dossier {
+  var unreported = copy former.unreported
+  for each in former.cases {
+    if edit stand_ins.get(spot_of(each.warning)) is some(count) and count > 0 {
+      count -= 1
+    } else {
+      unreported.push(Gone { path: former.path, former: each, code: former.code_of(each) })
+    }
+  }
+
+  dormant = former.known().filter(each => each.verdict is not none)
+  Dossier { ..former, cases: [], dormant, unreported, is_retired: true }
+}
+
+fn spot_of(warning: Warning) -> Spot {
+  Spot { line: warning.line - 1, gist: gist(warning.message) }
 }

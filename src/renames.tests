@@ -165,3 +165,58 @@ test "a path never counts for more than the lines" {
   write_project([("p/lib/a", two), ("p/lib/b", one)])
   expect run() == ["fix p/lib/a:1", "fix p/lib/a:2", "excused p/lib/b:1"]
 }
+
+test "if one file has become two, both are asked about and nothing is gone" {
+  write_copies(one, ["p/src/a"])
+  judge("e")
+  write_copies(one, ["p/lib/a", "p/src/b"])
+  if each(true, false) { _ = open() }  // This run is killed.
+  for _ in 0..2 {
+    expect run() == ["ambiguous p/lib/a:1", "ambiguous p/src/b:1"]
+  }
+
+  // The old name has no part in a later rename, and has its verdict if it returns.
+  judge("ff")
+  write_copies(one, ["p/lib/a", "p/src/c"])
+  expect run() == ["fix p/lib/a:1", "fix p/src/c:1"]
+  write_copies(one, ["p/lib/a", "p/src/a", "p/src/c", "p/src/d"])
+  expect run() == ["fix p/lib/a:1", "excused p/src/a:1", "fix p/src/c:1", "new p/src/d:1"]
+  write_copies(one, ["p/lib/a", "p/src/c", "p/src/d", "p/src/e"])
+  expect run() == ["fix p/lib/a:1", "fix p/src/c:1", "new p/src/d:1", "excused p/src/e:1"]
+}
+
+test "if two files have become one, it's asked about and one warning is gone" {
+  write_copies(one, ["p/a", "p/b"])
+  if each(true, false) { judge("ef") } else { _ = run() }
+  status = if open().ids(:queued).is_empty() { "ambiguous" } else { "new" }
+  write_copies(one, ["p/c"])
+  if each(true, false) { _ = open() }  // This run is killed.
+  expect run() == ["{status} p/c:1", "gone p/b:1"]
+  expect run() == ["{status} p/c:1"]
+}
+
+test "two files that could be either way round are asked about, and nothing is gone" {
+  write_copies(two, ["p/a", "p/b"])
+  io.save("list", "p/a:1:1: T201 print found\np/b:2:5: S307 eval")
+  judge("ef")
+  write_copies(two, ["p/c", "p/d"])
+  io.save("list", "p/c:2:5: S307 eval\np/d:1:1: T201 print found\np/d:3: other")
+  expect run() == ["ambiguous p/c:2", "ambiguous p/d:1", "new p/d:3"]
+}
+
+test "a tie between paths only leaves those files in doubt" {
+  write_copies(one, ["p/src/init", "p/src/x/init"])
+  judge("ef")
+  write_copies(one, ["p/lib/init", "p/lib/x/init", "p/lib/z/init"])
+  expect run() == ["ambiguous p/lib/init:1", "fix p/lib/x/init:1", "ambiguous p/lib/z/init:1"]
+}
+
+test "a list that's out of date can't put a reminder past a file's end" {
+  write_copies(one, ["p/a"])
+  judge("e")
+  write_copies(one, ["p/b", "p/c"])
+  io.save("list", "p/b:1:1: T201 print found\np/c:1:1: T201 print found\np/c:9:1: T201 print found")
+  expect run() == ["ambiguous p/b:1"]
+  write_copies(one, ["p/b", "p/c"])
+  expect run() == ["ambiguous p/b:1", "ambiguous p/c:1"]
+}

@@ -72,11 +72,14 @@ pub fn load(folder: Path) -> Map<Text, Dossier> {
 pub fn save(folder: Path, saved: Dossier) {
   // Only the dossier's own file is removed, and only if there's nothing to remember.
   claim before io.remove(path, _) {
-    path == path_of(folder, saved.path) and saved.cases.is_empty() and saved.dormant.is_empty()
+    path == path_of(folder, saved.path)
+      and saved.cases.is_empty()
+      and saved.dormant.is_empty()
+      and saved.unreported.is_empty()
   }
 
   // Otherwise the dossier's JSON is written in a way that survives a power cut.
-  claim if succeeds and not (saved.cases.is_empty() and saved.dormant.is_empty()) {
+  claim if succeeds and not saved.is_empty() {
     any io.save(path, bytes, durable) returned _ {
       durable and path == path_of(folder, saved.path) and bytes == encode(saved)
     }

@@ -78,15 +78,18 @@ pub fn take_survey(list: Path, take saved: Map<Text, Dossier>) -> Survey {
 fn find_renames(by_path: Map<Text, List<Warning>>, saved: Map<Text, Dossier>) -> List<Dossier> {
   new_paths = by_path.keys().filter(path => not saved.has(path)).sorted()
   if new_paths.is_empty() { return [] }
-  missing =
-    saved.keys().sorted().filter(path => is_missing(path)).filter_map(path => saved.get(path))
+  missing = saved.keys().sorted().filter_map(path => {
+    former = try saved.get(path)
+    if not former.is_retired and is_missing(path) { former } else { none }
+  })
+
   if missing.is_empty() { return [] }
 
   var arrivals = List<Arrival>()
   for path in new_paths {
     // Its warnings aren't checked here, so that it's followed even if they have to be skipped.
     (lines, _) = read_source(path, []) catch _ { continue }
-    arrivals.push(Arrival { path, lines })
+    arrivals.push(Arrival { path, lines, found: in_order(by_path.get(path) else []) })
   }
 
   renames.follow(missing, arrivals)
