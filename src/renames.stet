@@ -80,12 +80,60 @@ fn endings(path: Str) -> List<Text> {
 }
 
 fn renamed(former: Dossier, arrival: Arrival) -> Dossier {
+  change = NameChange {
+    from: former.path,
+    to: arrival.path,
+    listed: Set.of(arrival.found.map(warning => spot_of(warning))),
+  }
+
   Dossier {
     ..former,
     path: arrival.path,
-    unreported: former.unreported.map(gone => Gone { ..gone, path: arrival.path }),
+    cases: change.apply_to_all(former.cases),
+    dormant: change.apply_to_all(former.dormant),
+    unreported: former.unreported.map(gone => {
+      Gone { ..gone, path: arrival.path, former: change.apply(gone.former) }
+    }),
   }
 }
+
+// `listed` has the warnings that the list gives for the new name.
+data NameChange { from: Text, to: Text, listed: Set<Spot> }
+
+// Repeats on a line are matched by their order, which depends on the paths that they mention.
+fn NameChange.apply_to_all(self, cases: [Case]) -> List<Case> {
+  cases.map(each => @apply(each)).sorted_by(each => each.warning.sort_key())
+}
+
+// A message that the list still has may only be quoting the code, so it's left alone.
+fn NameChange.apply(self, former: Case) -> Case {
+  was = former.warning
+  message = if @listed.has(spot_of(was)) { was.message } else { @apply_in(was.message) }
+  used_at = was.used_at.map(place => @apply_in(place))
+  Case { ..former, warning: Warning { ..was, message, used_at } }
+}
+
+// Replaces the old path where it stands by itself, follows `./` or ends an absolute path.
+fn NameChange.apply_in(self, text: Str) -> Text {
+  // A bare name may just be a word.
+  if not (@from.has('.') or @from.has('/')) { return text }
+
+  pieces = text.split_text(@from)
+  var changed = Text(pieces[0])
+  for at in 1..pieces.size {
+    lead = pieces[at - 1].bytes.split_where(byte => not path_bytes.has(byte)).last() else []
+    starts_here =
+      lead.is_empty() or lead == "./".bytes or (lead.starts_with("/") and lead.ends_with("/"))
+    ends_here = not (pieces[at].trim_prefix(".").get(0) is some(next) and path_bytes.has(next))
+    changed.add(if starts_here and ends_here { @to } else { @from })
+    changed.add(pieces[at])
+  }
+
+  changed
+}
+
+const path_bytes =
+  ascii_set_where(c => c is 'a'..='z' | 'A'..='Z' | '0'..='9' | '_' | '-' | '.' | '/')
 
 // These files all have the same lines, and it's unclear which is which. So the new ones only get
 // reminders, and the verdicts stay under the old names.

@@ -220,3 +220,50 @@ test "a list that's out of date can't put a reminder past a file's end" {
   write_copies(one, ["p/b", "p/c"])
   expect run() == ["ambiguous p/b:1", "ambiguous p/c:1"]
 }
+
+test "a warning that mentions its own file keeps its verdict, even while it's away" {
+  write_copies(two, ["p/a.py"])
+  io.save("list", "p/a.py:1: `p/a.py` has no package\np/a.py:2: see ./p/a.py:1")
+  judge("fe")
+  write_copies(two, ["p/b.py"])
+  io.save("list", "p/b.py:1: `p/b.py` has no package")
+  expect report.rows(open(), :gone, Filter("")) == ["p/b.py:2: see ./p/b.py:1"]
+  expect run() == ["fix p/b.py:1", "gone p/b.py:2"]
+  io.save("list", "p/b.py:1: `p/b.py` has no package\np/b.py:2: see ./p/b.py:1")
+  expect run() == ["fix p/b.py:1", "excused p/b.py:2"]
+}
+
+test "so does one that goes on mentioning the old name" {
+  for name in ["p/a.py", "p/b.py"] {
+    write_copies(one, [name])
+    io.save("list", "{name}:1: the string 'p/a.py' is a path")
+    if name == "p/a.py" { judge("e") }
+  }
+
+  expect run() == ["excused p/b.py:1"]
+}
+
+test "the uses of a macro keep their own verdicts when a rename reorders them" {
+  for name in ["p/a.c", "p/z.c"] {
+    write_copies(two, [name])
+    io.save(
+      "list",
+      [name, "p/m.c"]
+        .map(user => {
+          "{name}:1:1: bad\n{user}:2:1: note: in expansion of macro 'M'\n"
+        })
+        .join(""),
+    )
+    if name == "p/a.c" { judge("fe") }
+  }
+
+  expect report.rows(open(), :fix, Filter("")) == ["p/z.c:1:1: bad (used at p/z.c:2:1)"]
+}
+
+test "only a whole path is renamed in a message" {
+  change = NameChange { from: "a.c", to: "b.c", listed: Set() }
+  expect change.apply_in("a.c, ‘a.c’, ./a.c:3 or /top/a.c.") == "b.c, ‘b.c’, ./b.c:3 or /top/b.c."
+  others = "data.c, a.cpp, a.c.in or src/a.c"
+  expect change.apply_in(others) == others
+  expect NameChange { ..change, from: "test" }.apply_in("a test") == "a test"
+}
