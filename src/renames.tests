@@ -267,3 +267,85 @@ test "only a whole path is renamed in a message" {
   expect change.apply_in(others) == others
   expect NameChange { ..change, from: "test" }.apply_in("a test") == "a test"
 }
+
+// What happens to a file before a run. An edit gives it these lines.
+type Change = keep | rename | rewrite([u8; 3])
+
+// `listed` says which of each file's three lines are flagged.
+data Step { changes: [Change; 2], listed: [Bool; 3], judges: Bool, is_killed: Bool }
+
+// Returns each run's cases, kept verdicts and gone warnings, without their paths.
+fn history(steps: [Step], follows_renames: Bool) -> List<(List<Case>, List<Case>, List<Case>)> {
+  io.remove_tree("kept")
+  var names = [0, 0], bodies = [[u8(0), 1, 2]; 2]
+  var seen = List<(List<Case>, List<Case>, List<Case>)>()
+  for number, step in steps {
+    var sources = List<(Text, Text)>(), list = ""
+    for file, change in step.changes {
+      if change is :rewrite(body) { bodies[file] = body }
+      if change is :rename and follows_renames { names[file] = (names[file] + 1) % 3 }
+      path = "p/{file}/{names[file]}.py"
+      sources.push((path, "file {file}\n" + bodies[file].map(line => "x{line % 4}\n").join("")))
+      list.add("{path}:1: {path} has no header\n")
+      for at in 0..3 {
+        if step.listed[at] { list.add("{path}:{at + 2}: bad\n") }
+      }
+    }
+
+    write_project(sources)
+    io.save("list", list)
+    var desk = open()
+    seen.push(
+      (
+        desk.survey.dossiers.flat_map(file => file.cases.filter(each => each.warning.line > 1)),
+        desk.survey.dossiers.flat_map(file => file.dormant),
+        desk.survey.gone.map(gone => gone.former),
+      )
+    )
+
+    if step.judges {
+      verdict = Verdict { choice: :excuse, judged_on: Date.from_day_number(number) }
+      expect desk.judge(desk.ids(:queued), verdict).problem is none
+    }
+
+    // The store only remembers an edit once a run has saved it.
+    if not step.is_killed or step.changes.any(change => change is :rewrite(_)) { desk.close() }
+  }
+
+  seen
+}
+
+test "every run is as it would have been with no renames" (steps: List<Step>) {
+  expect history(steps.first_items(6), true) == history(steps.first_items(6), false)
+}
+
+const places: List<Text> = ["p/a", "p/b", "p/x/a", "p/x/b", "p/y/a", "p/y/x/a"]
+
+test "however identical files move, no verdict is doubled, and only a drop in their number is gone" (
+  layouts: [[Bool; 6]; 2],
+  rest: List<[Bool; 6]>,
+) {
+  var known = Set<Text>(), before = List<Text>(), given = 0
+  for layout in layouts[..] + rest.first_items(3) {
+    paths = places.filter(path => places.find(path) is some(at) and layout[at])
+    write_copies(one, paths)
+    var desk = open()
+    left = before.count(path => not paths.has(path))
+    arrived = paths.count(path => not known.has(path))
+    expect desk.survey.gone.size <= left and desk.survey.gone.size >= before.size - paths.size
+
+    // That's exact unless the store also has a file that was deleted earlier.
+    if known.size == before.size { expect desk.survey.gone.size == max(left - arrived, 0) }
+
+    for id in desk.ids(:queued) {
+      given += 1
+      _ = desk.judge([id], Verdict { choice: :excuse, judged_on: Date.from_day_number(given) })
+    }
+
+    desk.close()
+    kept = store.load("kept")
+    dates = kept.values().flat_map(file => file.known().filter_map(each => each.verdict?.judged_on))
+    expect dates.size == given and Set.of(dates).size == given
+    (known, before) = (Set.of(kept.keys()), paths)
+  }
+}

@@ -1,5 +1,5 @@
 #!/usr/bin/env python3
-"""Judges two thousand warnings in the built program, edits every file, and runs it again."""
+"""Judges two thousand warnings in the built program, then renames and edits every file."""
 import fcntl
 import glob
 import json
@@ -108,6 +108,14 @@ assert run(keys)[-1].endswith("0 waiting, 0 gone")
 assert saved_choices(labels) == expected
 assert printed("queue") == (0, [])
 
+os.mkdir("lib")
+for path in project:
+    os.remove(path)
+project = {f"lib/{path}": functions for path, functions in project.items()}
+labels = write(project)
+assert printed("queue") == (0, []) and printed("gone") == (0, [])
+assert len(run("")) == 1 and saved_choices(labels) == expected
+
 for path, functions in project.items():
     edited, fixed, *others = functions
     edited[1] = ("    y = eval(x + z)", edited[1][1])
@@ -117,7 +125,7 @@ for path, functions in project.items():
     for each in others:
         each[:] = [(text.replace("    ", "\t").replace(" = ", "="), label) for text, label in each]
         each.insert(random.randrange(len(each)), (f"\tlog({random.random()})", None))
-    functions.append(function(f"new_{path[:-3]}"))
+    functions.append(function(f"new_{path[4:-3]}"))
     expected.update((label, None) for _, label in functions[-1] if label)
     random.shuffle(functions)
 
@@ -143,3 +151,25 @@ labels = write({"big.py": [function(f"big_{number}") for number in range(10_000)
 started = time.monotonic()
 assert run("FyuEy")[-1].startswith(f"0 to judge, 0 to fix, {len(labels)} excused")
 assert time.monotonic() - started < 30
+
+# A rename mustn't compare each warning with every other, whether or not it's clear.
+big = [function(f"big_{number}") for number in range(10_000)]
+started = time.monotonic()
+os.remove("big.py")
+write({"moved.py": big})
+assert run("") == [f"0 to judge, 0 to fix, {len(labels)} excused, 0 waiting, 0 gone"]
+os.remove("moved.py")
+write({"one.py": big, "other.py": big})
+assert run("") == [f"{2 * len(labels)} to judge, 0 to fix, 0 excused, 0 waiting, 0 gone"]
+assert time.monotonic() - started < 60
+
+# Nor each file with every other, though they all have the same lines.
+shutil.rmtree(".judged")
+for number in range(1000):
+    os.makedirs(f"old/{number}")
+write({f"old/{number}/init.py": [function("same")] for number in range(1000)})
+run("/in:old/7\rFy/\x15\rEy")
+os.rename("old", "new")
+write({f"new/{number}/init.py": [function("same")] for number in range(1000)})
+assert run("") == ["0 to judge, 2 to fix, 1998 excused, 0 waiting, 0 gone"]
+assert [row.split(":")[0] for row in printed("fix")[1]] == ["new/7/init.py"] * 2
