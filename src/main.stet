@@ -114,6 +114,11 @@ fn run(options: Options) -> u8 {
     }
   }
 
+  // No verdict is given until the renames have been saved.
+  claim before run_on_screen(opened, _) {
+    any store.save_together(_, saved) returned _ { saved == opened.survey.renames }
+  }
+
   folder = options.folder()
   _lock = store.lock(folder) catch e {
     fail Failure { message: "can't open the verdicts in {folder}: {e}" }

@@ -1,8 +1,8 @@
 // Decides which files have been renamed, and gives their dossiers the new names.
 import ./dossier { Dossier, Gone }
 import ./matching { Spot }
-import ./unique
-import ./verdicts { Case, Earlier }
+import ./unique { is_only }
+import ./verdicts { Case, Earlier, Verdict }
 import ./warnings { Warning, gist }
 
 // A file that the list names and the store doesn't know.
@@ -11,11 +11,34 @@ pub data Arrival { path: Text, lines: List<Text>, found: List<Warning> }
 // `missing` has the dossiers whose files no longer exist. Returns the dossiers to put in the store,
 // with an empty one for each name to forget.
 pub fn follow(missing: [Dossier], arrivals: [Arrival]) -> List<Dossier> {
+  spec clear = find_origins(missing, arrivals)
+
+  // In a clear rename, the dossier goes to the new name and leaves nothing under the old one.
+  claim every at, arrival in arrivals {
+    if clear[at] is some(origin) {
+      result.has(renamed(missing[origin], arrival)) and result.has(forgotten(missing[origin]))
+    }
+  }
+
+  // Any other new file gets no verdict, and any other old one keeps its own.
+  claim every changed in result { is_allowed(changed, missing, arrivals, clear) }
+  claim every changed in result {
+    missing.any(file => file.path == changed.path)
+      or arrivals.any(file => file.path == changed.path)
+  }
+
   origins = find_origins(missing, arrivals)
   var changes = List<Dossier>(), unmatched = Map<List<Text>, List<Arrival>>()
   for at, arrival in arrivals {
+    invariant every changed in changes { is_allowed(changed, missing, arrivals, clear) }
+    invariant every _, group in unmatched {
+      every file in group {
+        any other in 0..arrivals.size { origins[other] is none and arrivals[other] == file }
+      }
+    }
+
     if origins[at] is some(origin) {
-      changes.push(Dossier { path: missing[origin].path })
+      changes.push(forgotten(missing[origin]))
       changes.push(renamed(missing[origin], arrival))
     } else {
       unmatched.get_or_insert(arrival.lines, []).push(arrival)
@@ -25,14 +48,59 @@ pub fn follow(missing: [Dossier], arrivals: [Arrival]) -> List<Dossier> {
   taken = Set.of(origins)
   var left = Map<List<Text>, List<Dossier>>()
   for origin, former in missing {
+    invariant every _, group in left {
+      every file in group {
+        any other in 0..missing.size { not origins.has(other) and missing[other] == file }
+      }
+    }
+
     if not taken.has(origin) { left.get_or_insert(former.lines, []).push(former) }
   }
 
   for lines, formers in left {
+    invariant every changed in changes { is_allowed(changed, missing, arrivals, clear) }
+
     if unmatched.get(lines) is some(candidates) { changes.append(in_doubt(formers, candidates)) }
   }
 
   changes
+}
+
+fn forgotten(former: Dossier) -> Dossier { Dossier { path: former.path } }
+
+spec fn is_allowed(
+  changed: Dossier,
+  missing: [Dossier],
+  arrivals: [Arrival],
+  clear: [Size?],
+) -> Bool {
+  (any at, arrival in arrivals {
+    if clear.get(at) is some(some(origin)) {
+      missing.get(origin) is some(former)
+        and (is_renamed(former, arrival, changed) or changed == forgotten(former))
+    } else {
+      changed.path == arrival.path and has_no_verdict(changed)
+    }
+  }) or any origin, former in missing { not clear.has(origin) and is_kept(former, changed) }
+}
+
+spec fn is_renamed(former: Dossier, arrival: Arrival, now: Dossier) -> Bool {
+  now.path == arrival.path
+    and now.lines == former.lines
+    and are_carried(former.cases, now.cases)
+    and are_carried(former.dormant, now.dormant)
+}
+
+spec fn has_no_verdict(file: Dossier) -> Bool {
+  file.dormant.is_empty() and file.cases.all(each => each.verdict is none)
+}
+
+// Says that `now` has the same name and text, and just the verdicts that `former` had.
+spec fn is_kept(former: Dossier, now: Dossier) -> Bool {
+  now.path == former.path
+    and now.lines == former.lines
+    and now.cases.is_empty()
+    and now.dormant == (former.cases + former.dormant).filter(each => each.verdict is not none)
 }
 
 // Two files are the same if these are equal. `ending` tells apart files that have the same lines.
@@ -40,6 +108,29 @@ data Identity { lines: List<Text>, ending: Text }
 
 // Returns, for each arrival, the position of the missing file that it clearly is.
 fn find_origins(missing: [Dossier], arrivals: [Arrival]) -> List<Size?> {
+  spec old_texts = missing.map(file => file.lines)
+  spec new_texts = arrivals.map(file => file.lines)
+  claim result.size == arrivals.size
+
+  // An edited file is never taken for renamed, nor one old file for two new ones.
+  claim every at, arrival in arrivals {
+    if result[at] is some(origin) {
+      origin < missing.size and missing[origin].lines == arrival.lines
+    }
+  }
+
+  claim every first in 0..arrivals.size, second in 0..first {
+    result[first] is none or result[first] != result[second]
+  }
+
+  // If just one missing file has these lines, it's followed exactly when just one new file has
+  // them.
+  claim every origin in 0..missing.size, at in 0..arrivals.size {
+    if is_only(old_texts, origin) and old_texts[origin] == new_texts[at] {
+      (result[at] == origin) == is_only(new_texts, at)
+    }
+  }
+
   // Paths only count among several missing files. If one has become two, either may be the copy.
   alone = unique.only_positions(missing.map(file => file.lines))
   var old_endings = Map<List<Text>, Set<Text>>(), new_endings = Map<List<Text>, Set<Text>>()
@@ -64,6 +155,8 @@ fn identify(
   is_alone: Bool,
   others: Map<List<Text>, Set<Text>>,
 ) -> Identity {
+  claim result.lines == lines and if is_alone { result.ending == "" }
+
   if not is_alone and others.get(lines) is some(theirs) {
     for ending in endings(path) {
       if theirs.has(ending) { return Identity { lines, ending } }
@@ -80,6 +173,9 @@ fn endings(path: Str) -> List<Text> {
 }
 
 fn renamed(former: Dossier, arrival: Arrival) -> Dossier {
+  claim is_renamed(former, arrival, result)
+  claim every gone in result.unreported { gone.path == arrival.path }
+
   change = NameChange {
     from: former.path,
     to: arrival.path,
@@ -97,16 +193,36 @@ fn renamed(former: Dossier, arrival: Arrival) -> Dossier {
   }
 }
 
+// Says that each case is still there with its verdict and its reminder, and no verdict is added.
+spec fn are_carried(before: [Case], after: [Case]) -> Bool {
+  after.size == before.size
+    and (every was in before {
+      any now in after { is_carried(was, now) }
+    })
+    and every verdict: Verdict {
+      after.count(each => each.verdict == verdict) == before.count(each => each.verdict == verdict)
+    }
+}
+
+spec fn is_carried(was: Case, now: Case) -> Bool {
+  now.verdict == was.verdict and now.earlier == was.earlier and now.warning.line == was.warning.line
+}
+
 // `listed` has the warnings that the list gives for the new name.
 data NameChange { from: Text, to: Text, listed: Set<Spot> }
 
 // Repeats on a line are matched by their order, which depends on the paths that they mention.
 fn NameChange.apply_to_all(self, cases: [Case]) -> List<Case> {
+  claim are_carried(cases, result)
+
   cases.map(each => @apply(each)).sorted_by(each => each.warning.sort_key())
 }
 
 // A message that the list still has may only be quoting the code, so it's left alone.
 fn NameChange.apply(self, former: Case) -> Case {
+  claim is_carried(former, result)
+  claim if @listed.has(spot_of(former.warning)) { result.warning.message == former.warning.message }
+
   was = former.warning
   message = if @listed.has(spot_of(was)) { was.message } else { @apply_in(was.message) }
   used_at = was.used_at.map(place => @apply_in(place))
@@ -138,6 +254,11 @@ const path_bytes =
 // These files all have the same lines, and it's unclear which is which. So the new ones only get
 // reminders, and the verdicts stay under the old names.
 fn in_doubt(formers: [Dossier], candidates: [Arrival]) -> List<Dossier> {
+  claim every changed in result {
+    (has_no_verdict(changed) and any arrival in candidates { arrival.path == changed.path })
+      or any former in formers { is_kept(former, changed) }
+  }
+
   var reminders = Map<Spot, Earlier?>()
   for former in formers {
     for each in former.known() {
@@ -162,6 +283,8 @@ fn in_doubt(formers: [Dossier], candidates: [Arrival]) -> List<Dossier> {
 
 // `stand_ins` counts the new warnings that an old one may be. It's only gone if none is left.
 fn retired(former: Dossier, edit stand_ins: Map<Spot, Int>) -> Dossier {
+  claim is_kept(former, result)
+
   var unreported = copy former.unreported
   for each in former.cases {
     if edit stand_ins.get(spot_of(each.warning)) is some(count) and count > 0 {

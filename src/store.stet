@@ -100,6 +100,12 @@ const journal_name = "unfinished-save.json"
 // Saves all of these or none. A run has to call this before it saves anything else, even with no
 // dossiers, since what an earlier call left unfinished would hide that.
 pub fn save_together(folder: Path, dossiers: [Dossier]) {
+  claim if succeeds {
+    every saved in dossiers {
+      any save(place, each) returned _ { place == folder and each == saved }
+    }
+  }
+
   if unfinished(folder) is some(left) { finish(folder, left) }
   if dossiers.is_empty() { return }
   io.save("{folder}/{journal_name}", json.encode(Journal { dossiers }))
@@ -107,6 +113,12 @@ pub fn save_together(folder: Path, dossiers: [Dossier]) {
 }
 
 fn finish(folder: Path, dossiers: [Dossier]) {
+  claim if succeeds {
+    every saved in dossiers {
+      any save(place, each) returned _ { place == folder and each == saved }
+    }
+  }
+
   for saved in dossiers { save(folder, saved) }
   io.remove("{folder}/{journal_name}")
 }

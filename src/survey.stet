@@ -42,11 +42,17 @@ pub fn take_survey(list: Path, take saved: Map<Text, Dossier>) -> Survey {
   }
 
   // Each saved file is brought up to date, or else has a notice, and what has disappeared is kept.
-  claim if succeeds { result.continues(saved) and result.has_what_is_gone() }
+  claim if succeeds {
+    result.continues(with_changes(saved, result.renames)) and result.has_what_is_gone()
+  }
+
   claim if succeeds { result.has_one_per_file() }
   claim if succeeds {
     every path, _ in saved { result.mentions(path) }
   }
+
+  // A rename leaves a saved file alone unless it's missing.
+  claim if succeeds { only_changes_missing(result.renames, saved) }
 
   // No warning is skipped unless a path or a file couldn't be used, and none is made up.
   claim if succeeds {
@@ -70,23 +76,44 @@ pub fn take_survey(list: Path, take saved: Map<Text, Dossier>) -> Survey {
 
   by_path = survey.group_by_path(listing.warnings)
   survey.renames = find_renames(by_path, saved)
-  for changed in survey.renames { saved[changed.path] = changed }
-  survey.add_files(by_path, saved, listed_at)
+  survey.add_files(by_path, with_changes(saved, survey.renames), listed_at)
   survey
 }
 
+fn with_changes(take saved: Map<Text, Dossier>, changes: [Dossier]) -> Map<Text, Dossier> {
+  claim every path: Text {
+    if changes.any(changed => changed.path == path) {
+      result.get(path) is some(now) and now.path == path and changes.has(now)
+    } else {
+      result.get(path) == (old saved).get(path)
+    }
+  }
+
+  for changed in changes { saved[changed.path] = changed }
+  saved
+}
+
 fn find_renames(by_path: Map<Text, List<Warning>>, saved: Map<Text, Dossier>) -> List<Dossier> {
+  proved require every path, dossier in saved { dossier.path == path }
+  claim only_changes_missing(result, saved)
+  claim Dossier.updated never called
+
   new_paths = by_path.keys().filter(path => not saved.has(path)).sorted()
   if new_paths.is_empty() { return [] }
-  missing = saved.keys().sorted().filter_map(path => {
-    former = try saved.get(path)
-    if not former.is_retired and is_missing(path) { former } else { none }
-  })
+  var missing = List<Dossier>()
+  for known in saved.keys().sorted() {
+    invariant only_changes_missing(missing, saved)
+
+    former = saved.get(known) else panic("it's one of the keys")
+    if not former.is_retired and is_missing(known) { missing.push(former) }
+  }
 
   if missing.is_empty() { return [] }
 
   var arrivals = List<Arrival>()
   for path in new_paths {
+    invariant every arrival in arrivals { not saved.has(arrival.path) }
+
     // Its warnings aren't checked here, so that it's followed even if they have to be skipped.
     (lines, _) = read_source(path, []) catch _ { continue }
     arrivals.push(Arrival { path, lines, found: in_order(by_path.get(path) else []) })
@@ -157,7 +184,7 @@ fn Survey.add_files(
 
   claim @unreadable == old @unreadable or read_source failed _
   claim every dossier in @dossiers { has_only(dossier, by_path.get(dossier.path) else []) }
-  claim @has_one_per_file()
+  claim @has_one_per_file() and @renames == old @renames
   claim @continues(saved) and @has_what_is_gone()
   claim every path, _ in saved { @mentions(path) }
 
@@ -168,7 +195,7 @@ fn Survey.add_files(
     invariant every dossier in @dossiers { paths[..done].has(dossier.path) }
     invariant @unreadable == old @unreadable or read_source failed _
     invariant every dossier in @dossiers { has_only(dossier, by_path.get(dossier.path) else []) }
-    invariant @has_one_per_file()
+    invariant @has_one_per_file() and @renames == old @renames
     invariant @continues(saved)
     invariant @has_what_is_gone()
     invariant every earlier in paths[..done] { not saved.has(earlier) or @mentions(earlier) }
@@ -184,7 +211,7 @@ fn Survey.add_files(
 
 // `found` is empty if the list no longer names the file.
 fn Survey.add_file(edit self, former: Dossier, found: [Warning], listed_at: FileTime?) {
-  claim @other_lines == old @other_lines
+  claim @other_lines == old @other_lines and @renames == old @renames
   claim (old @unreadable).is_prefix_of(@unreadable) and (old @dossiers).is_prefix_of(@dossiers)
   claim every warning in found { @accounts_for(former.path, warning) }
   claim @dossiers.size <= old @dossiers.size + 1
@@ -351,6 +378,12 @@ pub spec fn Survey.has_what_is_gone(self) -> Bool {
     and every gone in @gone {
       any Dossier.updated returned update { update.gone.has(gone) }
     }
+}
+
+spec fn only_changes_missing(changes: [Dossier], saved: Map<Text, Dossier>) -> Bool {
+  every changed in changes {
+    not saved.has(changed.path) or any is_missing(path) returned true { path == changed.path }
+  }
 }
 
 spec fn has_only(dossier: Dossier, found: [Warning]) -> Bool {
