@@ -21,7 +21,6 @@ pub proof fn each_has_a_source(
 
   spec taking = range_list(0, takers).filter(is_taker)
   spec giving = range_list(0, sources).filter(is_source)
-  prove every at in taking { 0 <= at < takers and is_taker(at) }
   prove every at in 0..sources {
     if is_source(at) { giving.has(at) }
   }

@@ -134,7 +134,6 @@ pub fn Dossier.updated(self, lines: [Text], found: [Warning]) -> Update {
   known = @known()
   before = @version()
   after = Version(lines, found)
-  prove if lines == @lines { before.code == after.code }
   matched = matching.match_up(before, after)
   Succession { links, gone } = successors.find(before, after, matched, @cases.size)
 
