@@ -45,8 +45,8 @@
 - An old name still exists if anything has it, even a folder or a broken link, or if that can't be found out. A name isn't new while the store keeps a deleted file's verdicts under it.
 - Adding or removing the last line break is an edit. A rename is followed even if the list's warnings for the new name are skipped.
 - If several missing files have the same lines, each is paired with the new file whose path ends most like its own, counting whole names, unless there's a tie. If one file has become several, their paths don't count.
-- The rest of such files are unclear. A new one's warnings are ambiguous if an old one had them, and an old warning is only gone, under its old name, if no new one is left to stand for it. The old names keep their verdicts in case they return, and until then aren't taken for renamed again.
-- Where a warning mentions its own file's path, and that has a `.` or a `/`, the path is renamed too, unless the list still has the old message. Another file's new path makes it a changed message.
+- The rest of such files are unclear. A new one's warnings are ambiguous if an old one had them, and an old warning is only gone, under its old name, if no new one is left to stand for it. The old names keep their verdicts in case they return, and until the list names them again they aren't taken for renamed again.
+- Where a warning mentions its own file's path, and that has a `.` or a `/`, the path is renamed too, unless the list still has the old message. Another file's new path makes it a changed message, as does its own in an unclear file.
 - A run on the screen saves its renames, all or none, before it shows anything, and stops if it can't.
 
 **Verdicts and runs**
