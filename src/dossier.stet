@@ -25,7 +25,11 @@ pub data Dossier {
   where is_within(cases, lines.size) and is_within(dormant, lines.size),
     "a warning is past the last line"
 
-pub Dossier is Json { is_saved = true }
+// An earlier release refuses a field that it doesn't know, and a team may share a store with one.
+pub Dossier is Json {
+  is_saved = true
+  omits_defaults = true
+}
 
 fn is_within(cases: [Case], line_count: Size) -> Bool {
   cases.all(each => each.warning.line <= line_count)

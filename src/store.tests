@@ -109,3 +109,7 @@ test "a damaged journal is refused" {
   io.save("kept/{journal_name}", "<<<<<<< ours")
   expect load("kept") fails Failure.damaged(_, _)
 }
+
+test "an ordinary dossier has no field that the release before renames would refuse" {
+  expect not encode(waiting("a.py")).contains("is_retired")
+}
