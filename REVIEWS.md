@@ -81,3 +81,81 @@ The ticket, README.md or NOTES.md allows each of these. I saw each, and each cou
 - **`--print queue` passes over a line that it can't read as a warning,** if it can read another. With an unjudged `src/a:b.py:1:1: T201 print found` in the list, it prints nothing and exits 0.
 - **An excuse can pass to code that nobody judged.** It does if a macro's one use is replaced by another, if the same message moves from `a` to `b` in `f(a, b)`, or if a function is copied to just below itself and only the original is edited.
 - **A line number in an unknown form breaks rule 1.** If inserting a line turns `same as L1` into `same as L2`, the warning is asked about again.
+
+## 2027-01-07, second review, at 3875a78
+
+The code is as it was, so the findings above still stand. I looked where that review didn't: following lines through edits, lists with gaps or extra lines, the screen in tmux, and size. Apart from the bugs below, these held:
+
+- 3,200 edited copies of Python's library files, with 280,000 verdicts, each checked against where its line really went. Functions were inserted, deleted, moved, copied and replaced, and single lines changed. No verdict went to another old line, and no warning was wrongly gone. 270 were asked about again, nearly all after a copy or a move, and two passed to a replacement (see the gaps).
+- 10,000 flagged files, a file of 2 million lines, one of 300,000 lines that nearly all repeat, and 20,000 warnings that are ambiguous or replaced. None took more than 4 s.
+- A wait that ends today, undoing a set of waits, keys typed ahead after a filter, and a store that's deleted while it's in use.
+- NUL and bytes that aren't UTF-8, huge line and column numbers, odd spellings of a path, a named pipe, and a link out of the project.
+
+### Bugs, worst first
+
+**1. If only one of a line's repeats has been judged, a list without them loses its verdict, or passes it to the other.**
+
+a.py is `x = eval(a) + eval(b)`, and the list is:
+
+    a.py:1:5: S307 eval
+    a.py:1:15: S307 eval
+
+Press `e` and `q`, which leaves the second unjudged. Run with an empty list, and quit. Then run with both lines again.
+
+- Right: `1 to judge, 0 to fix, 1 excused, 0 waiting, 0 gone`. By rule 7 an incomplete list loses no verdict. Its exception is a list with only some of the repeats, and this one had none. If both had been judged, both verdicts do come back.
+- Seen: `2 to judge, 0 to fix, 0 excused, 0 waiting, 0 gone`. Both are new, with no reminder.
+
+Or let the last list have only `a.py:1:15`.
+
+- Right: it's asked about, as it is without the run in between, since nobody has judged it (rules 4, 5 and 12).
+- Seen: `0 to judge, 0 to fix, 1 excused, 0 waiting, 0 gone`, and `--print queue` exits 0.
+
+The verdict is also lost if the run in between finds a.py missing, and it comes back as c.py, against rule 13. gcc gives such repeats for `a < n && b < n` with `-Wextra`.
+
+**2. Some of gcc's context lines are taken for warnings, so `--print queue` fails with every warning judged.**
+
+a.cc:
+
+    #include <algorithm>
+    #include <vector>
+    void order(std::vector<int> &v) {
+      std::sort(v.begin(), v.end(), [](auto a, auto b) { int unused; return a < b; });
+    }
+
+Run `g++ -Wall -fsyntax-only -ftrack-macro-expansion=0 a.cc 2> list`, which gives one warning, about `unused`. Run `judged list`, and press `E`, `y` and `q`.
+
+- Right: one warning is asked about (rule 5), and `--print queue` then exits 0. The `required from` lines only explain that warning, as a `note:` does.
+- Seen: `a.cc:4:12: required from here` is queued too, and the report has `2 excused`. The five `required from` lines in the library's headers give `Skipped 5 warnings`, so `--print queue` exits 1, and no verdict can change that.
+
+It also happens in C, with README.md's command, from line 10,000 on, where gcc's excerpt has no space before it. Put `const char *start = "09:30:00";` on line 10,002, unused in a function, and excuse the warning. The excerpt is read as a warning in a file named `10002 |   const char *start = "09`, and `--print queue` exits 1. On line 9,002 it exits 0.
+
+**3. Inserting a line at the top loses the verdict on a warning about the whole file.**
+
+a.cc has `#include <a>` and `int x;`, and the list is `a.cc:0: No copyright`, on line 0 as cpplint puts it. Excuse it, insert `#include <b>` at the top, and write the same list again.
+
+- Right: `0 to judge, 0 to fix, 1 excused, 0 waiting, 0 gone`. Only an unrelated line was inserted (rule 1), and the list still has the very same warning (rule 6). NOTES.md says that line 0 is read as line 1, but makes no exception to either rule.
+- Seen: `Gone (excused): a.cc:1: No copyright` and `1 to judge, 0 to fix, 0 excused, 0 waiting, 1 gone`.
+
+**4. The flagged code can be off the screen in a long line that isn't ASCII.**
+
+a.py is `x = "`, 400 of `語`, and `" + eval(s)`. The list is `a.py:1:410: S307 eval`, with the column in characters. The terminal is 80×24.
+
+- Right: `eval(s)` is shown, as it is with 400 of `a`. NOTES.md says that a line is shown without its start if its column wouldn't fit.
+- Seen: the panel has nothing but `語`, with both ends of the line cut off. `]` doesn't bring the end into view.
+
+### Gaps, for the owner to decide
+
+README.md or NOTES.md allows each of these. I saw each, and each could hurt.
+
+- **One run with the list doubled undoes every verdict that has no column.** After `checker >> list`, a run and `q`, they're all ambiguous. They stay so with the right list, and `E` leaves them out, so each has to be judged again by hand.
+- **One run while a source file is cut short erases its verdicts.** Empty a.py and the list, run, and press Ctrl-C, which saves too. With a.py restored, its warnings are new, with no reminder. A deleted file would have kept them.
+- **One excuse covers every later call of an inlined function.** With `gcc -O2 -Wall -c`, excuse the `-Warray-bounds` for `put(a, 4)`, and add `put(b, 4)` in a new function. gcc warns twice at the same place in `put`, which counts once, and `--print queue` exits 0.
+- **A function that replaces another takes its excuses.** Excuse the bare `except:` in `beep()`, and replace that function with `pay(order)`, which has one too. `--print queue` exits 0.
+- **Spacing that changes the meaning keeps the excuse,** as when `rm -rf $DIR/build` becomes `rm -rf $DIR /build`.
+- **A teammate's verdict can be overwritten.** If a file in the store is replaced while the screen is open, as `git pull` would do, the next verdict in that source file drops theirs without a word.
+- **An `in:` that names nothing passes the build.** `--print queue --only in:scr` exits 0 with src unjudged. So does `in:` with the absolute path that the list itself uses.
+- **The locale changes gcc's quotes, and so the message.** A warning that's excused under `C.UTF-8` is queued again under `LC_ALL=C`, which a build machine may have.
+- **Absolute paths fail if the project is reached through a link.** After `cd` through one, the warnings of `gcc $PWD/a.c` are skipped, and `--print queue` exits 1.
+- **A gcc note that ends in a bracket is queued,** as `note: directive argument in the range [0, 65535]` is.
+- **A checker that also reads `.judged/` feeds on it.** With `grep -n TODO` as the checker, one warning became 255 in eight runs.
+- **The code on the screen can mislead.** A line of 1,200 characters with no column has an end that can't be seen. A right-to-left override (U+202E) isn't shown at all. If the checker ends a line at U+2028, as JavaScript does, the line below the flagged one is marked.
