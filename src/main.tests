@@ -670,3 +670,66 @@ test "a rename that can't be saved stops the run, and loses nothing" with scenar
     expect report_of_a_run() == all_kept
   })
 }
+
+const less = "#define LESS(a, b) ((a) < (b))\n"
+const signedness = "1:25: warning: comparison of integer expressions of different signedness"
+
+fn comparison(function: Str) -> Text {
+  "#include \"m.h\"\nint {function}(int i, unsigned n) \{ return LESS(i, n); }\n"
+}
+
+// Writes the list that gcc gives for these uses of the header's macro.
+fn list_uses(header: Str, places: [Str]) {
+  write_file(
+    "list",
+    places
+      .map(place => "{header}:{signedness}\n{place}: note: in expansion of macro ‘LESS’\n")
+      .join(""),
+  )
+}
+
+fn found_use(header: Str, place: Str) -> CommandResult {
+  found(["{header}:{signedness} (used at {place})"])
+}
+
+test "a macro's uses keep their verdicts when a file with no warnings is renamed" with scenarios {
+  with_project(() => {
+    write_file("m.h", less)
+    write_file("a.c", comparison("f"))
+    write_file("b.c", comparison("g"))
+    list_uses("m.h", ["a.c:2:35", "b.c:2:35"])
+    judge_by("ef", "2 of 2 judged")
+
+    remove_file("a.c")
+    write_file("z.c", comparison("f"))
+    list_uses("m.h", ["b.c:2:35", "z.c:2:35"])
+    for _ in 0..2 {
+      expect print("excused") == found_use("m.h", "z.c:2:35")
+      expect print("fix") == found_use("m.h", "b.c:2:35")
+      expect report_of_a_run() == ["0 to judge, 1 to fix, 1 excused, 0 waiting, 0 gone"]
+    }
+  })
+}
+
+test "a macro's uses keep their verdicts when their folder is renamed" with scenarios {
+  with_project(() => {
+    for folder in ["src", "lib"] {
+      write_file(
+        "{folder}/util.h",
+        less + "static inline int fits(int n, unsigned cap) \{ return LESS(n, cap); }\n",
+      )
+      write_file(
+        "{folder}/main.c",
+        "#include \"util.h\"\nint check(int i, unsigned len) \{ return LESS(i, len); }\n",
+      )
+      list_uses("{folder}/util.h", ["{folder}/util.h:2:54", "{folder}/main.c:2:41"])
+      if folder == "src" {
+        judge_by("fe", "2 of 2 judged")
+        for path in ["src/util.h", "src/main.c"] { remove_file(path) }
+      }
+    }
+
+    expect print("fix") == found_use("lib/util.h", "lib/main.c:2:41")
+    expect print("excused") == found_use("lib/util.h", "lib/util.h:2:54")
+  })
+}
