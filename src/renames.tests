@@ -349,3 +349,114 @@ test "however identical files move, no verdict is doubled, and only a drop in th
     (known, before) = (Set.of(kept.keys()), paths)
   }
 }
+
+// A file that uses the macro in p/m.h on its last line, or its last two. Two of them may have the
+// same lines.
+data User { body: Body, uses_twice: Bool }
+type Body = red | green | blue
+
+// Writes the users under these paths, each below that many comments, and lists the uses in those
+// that are `listed`. Returns the place of each use, and its number, which is 2 * its user or one
+// more.
+fn write_users(
+  users: [User; 3],
+  paths: [Text],
+  comments: [Int; 3] = [0; 3],
+  listed: [Bool; 3] = [true; 3],
+) -> Map<Text, Int> {
+  var sources: List<(Text, Text)> = [("p/m.h", "#define M\n")], numbers = Map<Text, Int>()
+  for at, user in users {
+    count = if user.uses_twice { 2 } else { 1 }
+    sources.push((paths[at], "//\n".repeat(comments[at]) + "{user.body}\n" + "M\n".repeat(count)))
+    for use in 0..count {
+      if listed[at] {
+        numbers["{paths[at]}:{comments[at] + use + 2}:1"] = 2 * at + use
+      }
+    }
+  }
+
+  write_project(sources)
+  io.save(
+    "list",
+    numbers
+      .map((place, _) => "p/m.h:1:9: bad\n{place}: note: in expansion of macro 'M'\n")
+      .join(""),
+  )
+  numbers
+}
+
+// Gives each use a verdict whose date is its number.
+fn judge_uses(numbers: Map<Text, Int>) {
+  var desk = open()
+  for id in desk.ids(:queued) {
+    judged_on = Date.from_day_number(numbers[desk.case(id).warning.used_at[0]])
+    expect desk.judge([id], Verdict { choice: :excuse, judged_on }).problem is none
+  }
+
+  desk.close()
+}
+
+// Makes a run, and returns the number of each use with that of the use whose verdict it has.
+fn owners(numbers: Map<Text, Int>) -> List<(Int, Int?)> {
+  desk = open()
+  desk.close()
+  cases = desk.survey.dossiers.flat_map(file => file.cases)
+  expect cases.size == numbers.size
+  expect cases.all(each => each.verdict is not none or wording.tag(each, day) == "ambiguous")
+  cases.map(each => (numbers[each.warning.used_at[0]], each.verdict?.judged_on.day_number()))
+}
+
+fn shuffled_places(ranks: [u8; 6]) -> List<Text> {
+  [0, 1, 2, 3, 4, 5].sorted_by(at => ranks[at]).map(at => places[at])
+}
+
+test "however the files that use a macro are renamed, each use has its own verdict or is asked about" (
+  users: [User; 3],
+  ranks: [[u8; 6]; 2],
+  has_empty_run: Bool,
+) {
+  judge_uses(write_users(users, shuffled_places(ranks[0])))
+  numbers = write_users(users, shuffled_places(ranks[1]))
+  if has_empty_run {
+    list = io.read("list")
+    io.save("list", "")
+    _ = run()
+    io.save("list", list)
+  }
+
+  for (use, owner) in owners(numbers) {
+    if users.count(user => user == users[use / 2]) == 1 {
+      expect owner == use
+    } else if owner is some(other) {
+      // Nothing shows which of two files with the same lines has taken a name.
+      expect users[other / 2] == users[use / 2] and other % 2 == use % 2
+    }
+  }
+}
+
+test "a use never gets the verdict of one that the list has only left out" (
+  users: [User; 3],
+  listed: [[Bool; 3]; 2],
+) {
+  judge_uses(write_users(users, places, listed: listed[0]))
+  numbers = write_users(users, places, listed: listed[1])
+  if listed[0].has(true) {
+    expect owners(numbers).all(((use, owner)) => owner is none or owner == use)
+  }
+}
+
+test "each use keeps its verdict as lines are inserted in the files that use the macro" (
+  users: [User; 3],
+  inserted: [[Bool; 3]; 3],
+) {
+  var comments = [0; 3]
+  for round, is_inserted in inserted {
+    for at in 0..3 {
+      if is_inserted[at] { comments[at] += 1 }
+    }
+
+    numbers = write_users(users, places, comments)
+    if round == 0 { judge_uses(numbers) }
+    expect owners(numbers).all(((use, owner)) => owner == use)
+  }
+}
