@@ -178,7 +178,7 @@ pub fn Desk.judge(edit self, ids: [CaseId], verdict: Verdict) -> Outcome {
     }
 
     replaced.push(Entry { id, case: @case(id) })
-    judged.push(Entry { id, case: Case { warning: @case(id).warning, verdict } })
+    judged.push(Entry { id, case: Case { ..@case(id), verdict, earlier: none } })
   }
 
   outcome = @put(judged)

@@ -201,7 +201,7 @@ pub fn Dossier.known(self) -> List<Case> {
   @cases + @dormant
 }
 
-fn Dossier.version(self) -> Version { Version(@lines, @known().map(each => each.warning)) }
+pub fn Dossier.version(self) -> Version { Version(@lines, @known().map(each => each.warning)) }
 
 // More than a reminder has room for on an ordinary screen.
 const max_excerpt_bytes = 1000

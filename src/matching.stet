@@ -101,7 +101,7 @@ pub spec fn have_same_rank(before: [Spot], origin: Size, after: [Spot], at: Size
 
 // One line can have the same warning several times. Those are matched from left to right, and only
 // if there are as many as before.
-data Rank { earlier: Int, total: Int }
+pub data Rank { earlier: Int, total: Int }
 
 // Two warnings are the same if these are equal. `place` is in the new text.
 data Identity { place: Size?, gist: Text, rank: Rank }
@@ -146,7 +146,7 @@ fn find_origins(before: [Spot], after: [Spot], places: [Size?]) -> List<Size?> {
   unique.partners(new_identities, old_identities)
 }
 
-fn ranks(keys: [Spot]) -> List<Rank> {
+pub fn ranks<K: Key + Copy + Owned>(keys: [K]) -> List<Rank> {
   claim result.size == keys.size
   claim every at in 0..keys.size {
     if is_only(keys, at) { result[at] == Rank { earlier: 0, total: 1 } }
@@ -156,10 +156,10 @@ fn ranks(keys: [Spot]) -> List<Rank> {
     result[at].earlier == keys[..at].count_of(key) and result[at].total == keys.count_of(key)
   }
 
-  var counts = Map<Spot, Int>(), earlier = List<Int>()
+  var counts = Map<K, Int>(), earlier = List<Int>()
   for at, key in keys {
     invariant earlier.size == at
-    invariant every other: Spot {
+    invariant every other: K {
       (counts.get(other) else 0) == keys[..at].count(each => each == other)
     }
 
@@ -173,6 +173,6 @@ fn ranks(keys: [Spot]) -> List<Rank> {
 
   List.filled_by(keys.size, at => Rank {
     earlier: earlier[at],
-    total: counts.get(keys[at]) else panic("every spot was counted"),
+    total: counts.get(keys[at]) else panic("every key was counted"),
   })
 }

@@ -103,11 +103,20 @@ spec fn is_kept(former: Dossier, now: Dossier) -> Bool {
     and now.dormant == (former.cases + former.dormant).filter(each => each.verdict is not none)
 }
 
+fn find_origins(missing: [Dossier], arrivals: [Arrival]) -> List<Size?> {
+  pair_files(
+    missing.map(file => File { path: file.path, lines: file.lines }),
+    arrivals.map(file => File { path: file.path, lines: file.lines }),
+  )
+}
+
+pub data File { path: Text, lines: List<Text> }
+
 // Two files are the same if these are equal. `ending` tells apart files that have the same lines.
 data Identity { lines: List<Text>, ending: Text }
 
 // Returns, for each arrival, the position of the missing file that it clearly is.
-fn find_origins(missing: [Dossier], arrivals: [Arrival]) -> List<Size?> {
+pub fn pair_files(missing: [File], arrivals: [File]) -> List<Size?> {
   spec old_texts = missing.map(file => file.lines)
   spec new_texts = arrivals.map(file => file.lines)
   claim result.size == arrivals.size

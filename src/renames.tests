@@ -460,3 +460,67 @@ test "each use keeps its verdict as lines are inserted in the files that use the
     expect owners(numbers).all(((use, owner)) => owner == use)
   }
 }
+
+// Writes these files, and lists a use of the macro in p/m.h on each line that has an M.
+fn write_uses(sources: [(Text, Text)]) {
+  write_project([("p/m.h", "#define M\n")] + sources)
+  var list = ""
+  for (path, source) in sources {
+    for at, line in source.lines() {
+      if line.has('M') {
+        list.add("p/m.h:1:9: bad\n{path}:{at + 1}:1: note: in expansion of macro 'M'\n")
+      }
+    }
+  }
+
+  io.save("list", list)
+}
+
+fn run_for_uses() -> List<Text> {
+  desk = open()
+  desk.close()
+  expect desk.survey.gone.is_empty()
+  desk.survey.dossiers[0].cases.map(each => "{wording.tag(each, day)} {each.warning.users()[0]}")
+}
+
+test "the uses in files with the same lines go by the ends of their paths, or are asked about" {
+  write_uses([("p/m.c", "m M"), ("p/src/a.c", "M"), ("p/src/b.c", "M")])
+  judge("eef")
+  write_uses([("p/lib/a.c", "M"), ("p/lib/b.c", "M"), ("p/m.c", "m M")])
+  expect run_for_uses() == ["excused p/lib/a.c", "fix p/lib/b.c", "excused p/m.c"]
+  write_uses([("p/m.c", "m M"), ("p/x.c", "M"), ("p/y.c", "M")])
+  expect run_for_uses() == ["excused p/m.c", "ambiguous p/x.c", "ambiguous p/y.c"]
+}
+
+test "a use keeps its verdict if its file is the only one that's both renamed and edited" {
+  write_uses([("p/a.c", "a M"), ("p/b.c", "b M")])
+  judge("ef")
+  write_uses([("p/b.c", "b M"), ("p/z.c", "new\na M")])
+  expect run_for_uses() == ["fix p/b.c", "excused p/z.c"]
+  write_uses([("p/x.c", "a M"), ("p/y.c", "new\nb M")])
+  expect run_for_uses() == ["ambiguous p/x.c", "ambiguous p/y.c"]
+}
+
+test "uses that an earlier release saved go by their paths" {
+  write_uses([("p/a.c", "a M"), ("p/b.c", "b M")])
+  judge("ef")
+  var saved = copy store.load("kept")["p/m.h"]
+  for edit each in saved.cases { each.digests = [] }
+  store.save("kept", saved)
+  write_uses([("p/b.c", "b M"), ("p/z.c", "a M")])
+  expect run_for_uses() == ["fix p/b.c", "excused p/z.c"]
+}
+
+test "a use keeps its verdict when the checker spells its file another way" {
+  write_uses([("p/a.c", "a M"), ("p/b.c", "b M")])
+  judge("ef")
+  io.save("list", io.read_text("list").replace("p/", "./p/"))
+  expect run_for_uses() == ["excused ./p/a.c", "fix ./p/b.c"]
+}
+
+test "uses that are replaced go by their order" {
+  write_uses([("p/a.c", "a M"), ("p/b.c", "b M")])
+  judge("ef")
+  write_uses([("p/a.c", "a"), ("p/b.c", "b M"), ("p/c.c", "c M")])
+  expect run_for_uses() == ["excused p/b.c", "fix p/c.c"]
+}

@@ -1,9 +1,13 @@
 // Reads the warning list and the files that it names, and brings every dossier up to date.
+import codec
 import file_details
 import io
+import sha256
 import system { FileTime }
+import ./carry
 import ./dossier { Dossier, Gone, Update }
 import ./renames { Arrival }
+import ./uses { Users }
 import ./warnings { Listed, Warning }
 
 const project: Path = "."
@@ -76,7 +80,8 @@ pub fn take_survey(list: Path, take saved: Map<Text, Dossier>) -> Survey {
 
   by_path = survey.group_by_path(listing.warnings)
   survey.renames = find_renames(by_path, saved)
-  survey.add_files(by_path, with_changes(saved, survey.renames), listed_at)
+  renamed = with_changes(saved, survey.renames)
+  survey.add_files(by_path, renamed, read_users(by_path, renamed), listed_at)
   survey
 }
 
@@ -96,7 +101,7 @@ fn with_changes(take saved: Map<Text, Dossier>, changes: [Dossier]) -> Map<Text,
 fn find_renames(by_path: Map<Text, List<Warning>>, saved: Map<Text, Dossier>) -> List<Dossier> {
   proved require every path, dossier in saved { dossier.path == path }
   claim only_changes_missing(result, saved)
-  claim Dossier.updated never called
+  claim carry.over never called
 
   new_paths = by_path.keys().filter(path => not saved.has(path)).sorted()
   if new_paths.is_empty() { return [] }
@@ -127,9 +132,31 @@ fn is_missing(path: Str) -> Bool {
   project.inside(path) is some(file) and not (io.exists(file) catch _ { true })
 }
 
+// Reads each file that a listed warning is used in, or was.
+fn read_users(by_path: Map<Text, List<Warning>>, saved: Map<Text, Dossier>) -> Users {
+  claim carry.over never called
+
+  var spellings = Set<Text>()
+  for path, found in by_path {
+    for warning in found { spellings.extend(warning.users()) }
+    former = saved.get(path) else continue
+    for each in former.known() { spellings.extend(each.warning.users()) }
+  }
+
+  var users = Users {}
+  for spelled in spellings {
+    path = path_in_project(spelled) catch _ { continue }
+    (lines, _) = read_source(path, []) catch _ { continue }
+    users.digests[path] = codec.hex(sha256.sha256(lines.join("\n")))
+    users.paths[spelled] = path
+  }
+
+  users
+}
+
 // Gives each file one spelling, so that a.py, ./a.py and its absolute path share their verdicts.
 fn Survey.group_by_path(edit self, all: [Listed]) -> Map<Text, List<Warning>> {
-  claim Dossier.updated never called
+  claim carry.over never called
   claim identical(self, Survey { ..old self, unreadable: @unreadable })
   claim @unreadable == old @unreadable or path_in_project failed _
   claim every _, found in result {
@@ -173,6 +200,7 @@ fn Survey.add_files(
   edit self,
   by_path: Map<Text, List<Warning>>,
   saved: Map<Text, Dossier>,
+  users: Users,
   listed_at: FileTime?,
 ) {
   proved require every path, dossier in saved { dossier.path == path }
@@ -205,12 +233,19 @@ fn Survey.add_files(
       }
     }
 
-    @add_file(saved.get(path) else Dossier { path }, in_order(by_path.get(path) else []), listed_at)
+    listed = in_order(by_path.get(path) else [])
+    @add_file(saved.get(path) else Dossier { path }, listed, users, listed_at)
   }
 }
 
 // `found` is empty if the list no longer names the file.
-fn Survey.add_file(edit self, former: Dossier, found: [Warning], listed_at: FileTime?) {
+fn Survey.add_file(
+  edit self,
+  former: Dossier,
+  found: [Warning],
+  users: Users,
+  listed_at: FileTime?,
+) {
   claim @other_lines == old @other_lines and @renames == old @renames
   claim (old @unreadable).is_prefix_of(@unreadable) and (old @dossiers).is_prefix_of(@dossiers)
   claim every warning in found { @accounts_for(former.path, warning) }
@@ -224,20 +259,21 @@ fn Survey.add_file(edit self, former: Dossier, found: [Warning], listed_at: File
   claim @unsaved.has_all(old @unsaved)
 
   // The file is either skipped, or updated once.
-  claim (@dossiers.size == old @dossiers.size
-      and @gone == old @gone
-      and Dossier.updated never called)
-    or (any Dossier.updated(source, _, _) returned update {
+  claim (@dossiers.size == old @dossiers.size and @gone == old @gone and carry.over never called)
+    or (any carry.over(source, _, _, _) returned update {
       source == former
         and @dossiers == old @dossiers + [update.dossier]
         and update.dossier.path == former.path
         and @gone == old @gone + update.gone
         and (update.dossier == former or @unsaved.has(old @dossiers.size))
-    } and every Dossier.updated returned update { @gone == old @gone + update.gone })
+    } and every carry.over returned update { @gone == old @gone + update.gone })
 
   (lines, modified) = read_source(former.path, found) catch problem {
     // A deleted file's warnings are gone. It may come back, so its verdicts stay with the old text.
-    if found.is_empty() { return @add(former, former.updated(former.lines, [])) }
+    if found.is_empty() {
+      return @add(former, carry.over(former, former.lines, [], users))
+    }
+
     for warning in found { @skip(former.path, warning, problem.reason) }
     return
   }
@@ -246,7 +282,7 @@ fn Survey.add_file(edit self, former: Dossier, found: [Warning], listed_at: File
     @newer_files.push(former.path)
   }
 
-  @add(former, former.updated(lines, found))
+  @add(former, carry.over(former, lines, found, users))
 }
 
 fn Survey.add(edit self, former: Dossier, take update: Update) {
@@ -362,7 +398,7 @@ pub spec fn Survey.has_one_per_file(self) -> Bool {
 // that.
 pub spec fn Survey.continues(self, saved: Map<Text, Dossier>) -> Bool {
   every at, dossier in @dossiers {
-    any Dossier.updated(former, _, _) returned update {
+    any carry.over(former, _, _, _) returned update {
       is_saved_as(former, saved)
         and update.dossier == dossier
         and (@unsaved.has(at) or dossier == former)
@@ -372,11 +408,11 @@ pub spec fn Survey.continues(self, saved: Map<Text, Dossier>) -> Bool {
 
 // Says that the warnings that are gone are those that the updates reported.
 pub spec fn Survey.has_what_is_gone(self) -> Bool {
-  (every Dossier.updated returned update {
+  (every carry.over returned update {
     every gone in update.gone { @gone.has(gone) }
   })
     and every gone in @gone {
-      any Dossier.updated returned update { update.gone.has(gone) }
+      any carry.over returned update { update.gone.has(gone) }
     }
 }
 

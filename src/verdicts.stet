@@ -11,9 +11,15 @@ pub data Verdict { choice: Choice, judged_on: Date }
 // The verdict on the warning that this one took the place of. It's only a reminder.
 pub data Earlier { doubt: Doubt, code: Text, message: Text, verdict: Verdict }
 
-pub data Case { warning: Warning, verdict: Verdict? = none, earlier: Earlier? = none }
+// `digests` has one for the file of each place in `warning.used_at`, to know it by if it's renamed.
+pub data Case {
+  warning: Warning,
+  verdict: Verdict? = none,
+  earlier: Earlier? = none,
+  digests: List<Text?> = [],
+}
 
-pub Case is Json
+pub Case is Json { omits_defaults = true }
 
 pub type Standing = queued | to_fix | excused | waiting
 

@@ -10,6 +10,9 @@ pub fn Warning.description(self) -> Text {
   if @used_at.is_empty() { @message } else { "{@message} (used at {@used_at.join(", ")})" }
 }
 
+// The file of each place in `used_at`, as the checker spelled it.
+pub fn Warning.users(self) -> List<Text> { @used_at.map(place => Text(place.cut(':').0)) }
+
 pub fn Warning.position_in(self, path: Str) -> Text {
   if @column is some(column) { "{path}:{@line}:{column}" } else { "{path}:{@line}" }
 }

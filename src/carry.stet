@@ -1,0 +1,11 @@
+// Brings one file's dossier up to date, in steps that each have a module of their own.
+import ./dossier { Dossier, Update }
+import ./uses { Users }
+import ./warnings { Warning }
+
+// Carries the verdicts over to the file's new text and warnings, which are in order of position.
+pub fn over(former: Dossier, lines: [Text], found: [Warning], users: Users) -> Update {
+  var update = uses.follow(former, lines, found, users).updated(lines, found)
+  for edit each in update.dossier.cases { each.digests = users.digests_of(each.warning) }
+  update
+}
