@@ -101,10 +101,9 @@ pub fn Dossier.updated(self, lines: [Text], found: [Warning]) -> Update {
     }
   }
 
-  // A list that leaves a warning out doesn't lose its verdict, if its line can be followed.
+  // A list that leaves a warning out loses nothing of it, judged or not, if its line can be followed.
   claim every origin, former in @known() {
-    if former.verdict is not none
-        and matches.places[former.warning.line - 1] is some(place)
+    if matches.places[former.warning.line - 1] is some(place)
         and not this_run.spots.any(spot => leads_to(last_run.spots[origin], spot, place)) {
       any kept in result.dossier.dormant { is_moved(former, kept, place) }
     }
@@ -270,9 +269,11 @@ fn still_dormant(known: [Case], before: Version, after: Version, matched: Matchi
   dormant
 }
 
-// Says that `kept` has the same verdict and message, on the line at `place`, counting from 0.
+// Says that `kept` has the same verdict, reminder and message, on the line at `place`, counting from
+// 0.
 spec fn is_moved(former: Case, kept: Case, place: Size) -> Bool {
   kept.verdict == former.verdict
+    and kept.earlier == former.earlier
     and kept.warning.message == former.warning.message
     and kept.warning.line == place + 1
 }
