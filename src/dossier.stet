@@ -9,8 +9,9 @@ import ./verdicts { Case, Earlier, Verdict }
 import ./vetoes { moved_alone, points_two_ways }
 import ./warnings { Warning, gist, rule }
 
-// `cases` are the warnings that the last run found in `lines`. `dormant` keeps the verdicts on
-// warnings that have disappeared while their lines stayed, since a list may just be incomplete.
+// `cases` are the warnings that the last run found in `lines`. `dormant` keeps those that have
+// disappeared while their lines stayed, since a list may just be incomplete. An unjudged one is
+// kept too, or it could return as another that has a verdict.
 // `unreported` has the warnings that were gone in a run which didn't get as far as its report.
 // `is_retired` says that the file is missing, and its warnings have been asked about under the
 // names that it may have now.
@@ -38,6 +39,13 @@ fn is_within(cases: [Case], line_count: Size) -> Bool {
 // Says that there's nothing to remember.
 pub fn Dossier.is_empty(self) -> Bool {
   @cases.is_empty() and @dormant.is_empty() and @unreported.is_empty()
+}
+
+// Says that the file's warnings have all been reported as gone, with no verdict and no reminder.
+pub fn Dossier.has_nothing_to_lose(self) -> Bool {
+  @cases.is_empty()
+    and @unreported.is_empty()
+    and @dormant.all(each => each.verdict is none and each.earlier is none)
 }
 
 // A warning that the last run had and this one doesn't, and the line that it was about.
@@ -101,7 +109,8 @@ pub fn Dossier.updated(self, lines: [Text], found: [Warning]) -> Update {
     }
   }
 
-  // A list that leaves a warning out loses nothing of it, judged or not, if its line can be followed.
+  // A list that leaves a warning out loses nothing of it, judged or not, if its line can be
+  // followed.
   claim every origin, former in @known() {
     if matches.places[former.warning.line - 1] is some(place)
         and not this_run.spots.any(spot => leads_to(last_run.spots[origin], spot, place)) {
@@ -140,11 +149,18 @@ pub fn Dossier.updated(self, lines: [Text], found: [Warning]) -> Update {
   matched = matching.match_up(before, after)
   Succession { links, gone } = successors.find(before, after, matched, @cases.size)
 
+  // A warning that succeeds none of the last run's may succeed a dormant one.
+  var all_links = copy links
+  if not @dormant.is_empty()
+      and any at in 0..found.size { matched.origins[at] is none and links[at] is none } {
+    all_links = successors.find(before, after, matched, known.size).links
+  }
+
   cases = List.filled_by(found.size, at => {
     if matched.origins[at] is some(origin) {
       Case { ..known[origin], warning: found[at] }
     } else {
-      Case { warning: found[at], earlier: @reminder(links[at]) }
+      Case { warning: found[at], earlier: @reminder(known, links[at] else all_links[at]) }
     }
   })
 
@@ -194,7 +210,7 @@ fn still_gone(
 }
 
 pub fn Dossier.known(self) -> List<Case> {
-  // A dormant verdict takes part in every match, just as a current one does.
+  // A dormant case takes part in every match, just as a current one does.
   claim result == @cases + @dormant
 
   @cases + @dormant
@@ -215,9 +231,9 @@ pub fn Dossier.code_of(self, flagged: Case) -> Str {
 
 fn excerpt(line: Str) -> Str { line.first_bytes(max_excerpt_bytes) }
 
-fn Dossier.reminder(self, link: Link?) -> Earlier? {
+fn Dossier.reminder(self, known: [Case], link: Link?) -> Earlier? {
   Link { origin, doubt } = try link
-  @reminder_of(@cases[origin], doubt)
+  @reminder_of(known[origin], doubt)
 }
 
 pub fn Dossier.reminder_of(self, former: Case, doubt: Doubt) -> Earlier? {
@@ -225,7 +241,7 @@ pub fn Dossier.reminder_of(self, former: Case, doubt: Doubt) -> Earlier? {
   Earlier { doubt, code: @code_of(former), message: former.warning.message, verdict }
 }
 
-// Moves each verdict that has no match to its line's new position, if it's worth keeping. It isn't
+// Moves each case that has no match to its line's new position, if it's worth keeping. It isn't
 // if that line still has the same warning, because then the match was ambiguous.
 fn still_dormant(known: [Case], before: Version, after: Version, matched: Matching) -> List<Case> {
   require known.size == before.spots.size and matched.places.size == before.code.size
@@ -241,8 +257,7 @@ fn still_dormant(known: [Case], before: Version, after: Version, matched: Matchi
   }
 
   claim every origin, spot in before.spots {
-    if known[origin].verdict is not none
-        and not matched.origins.has(origin)
+    if not matched.origins.has(origin)
         and matched.places[spot.line] is some(place)
         and not after.spots.any(now => leads_to(spot, now, place)) {
       any kept in result { is_moved(known[origin], kept, place) }
@@ -259,9 +274,7 @@ fn still_dormant(known: [Case], before: Version, after: Version, matched: Matchi
 
     spot = before.spots[origin]
     line = matched.places[spot.line] else continue
-    if former.verdict is none or carried.has(origin) or current.has(Spot { ..spot, line }) {
-      continue
-    }
+    if carried.has(origin) or current.has(Spot { ..spot, line }) { continue }
 
     dormant.push(Case { ..former, warning: Warning { ..former.warning, line: line + 1 } })
   }
@@ -269,7 +282,8 @@ fn still_dormant(known: [Case], before: Version, after: Version, matched: Matchi
   dormant
 }
 
-// Says that `kept` has the same verdict, reminder and message, on the line at `place`, counting from
+// Says that `kept` has the same verdict, reminder and message, on the line at `place`, counting
+// from
 // 0.
 spec fn is_moved(former: Case, kept: Case, place: Size) -> Bool {
   kept.verdict == former.verdict

@@ -5,7 +5,7 @@ import ./unique { is_only }
 import ./verdicts { Case, Earlier, Verdict }
 import ./warnings { Warning, gist }
 
-// A file that the list names and the store doesn't know.
+// A file that the list names, and that's new to the store.
 pub data Arrival { path: Text, lines: List<Text>, found: List<Warning> }
 
 // `missing` has the dossiers whose files no longer exist. Returns the dossiers to put in the store,
@@ -95,12 +95,12 @@ spec fn has_no_verdict(file: Dossier) -> Bool {
   file.dormant.is_empty() and file.cases.all(each => each.verdict is none)
 }
 
-// Says that `now` has the same name and text, and just the verdicts that `former` had.
+// Says that `now` has the same name and text, and just the cases that `former` had.
 spec fn is_kept(former: Dossier, now: Dossier) -> Bool {
   now.path == former.path
     and now.lines == former.lines
     and now.cases.is_empty()
-    and now.dormant == (former.cases + former.dormant).filter(each => each.verdict is not none)
+    and now.dormant == former.cases + former.dormant
 }
 
 fn find_origins(missing: [Dossier], arrivals: [Arrival]) -> List<Size?> {
@@ -303,8 +303,7 @@ fn retired(former: Dossier, edit stand_ins: Map<Spot, Int>) -> Dossier {
     }
   }
 
-  dormant = former.known().filter(each => each.verdict is not none)
-  Dossier { ..former, cases: [], dormant, unreported, is_retired: true }
+  Dossier { ..former, cases: [], dormant: former.known(), unreported, is_retired: true }
 }
 
 fn spot_of(warning: Warning) -> Spot {

@@ -610,3 +610,22 @@ test "warnings return as if the runs that left their lines out hadn't happened" 
   last_paths = each(["p/x/a", "p/x/b"], ["p/y/a", "p/y/b"], ["p/c", "p/d"])
   expect cases_after(files, gaps, last_paths) == cases_after(files, [], last_paths)
 }
+
+test "a file can be renamed to the name of a deleted one that was never judged" {
+  write_project([("p/a", one), ("p/b", two)])
+  _ = run()
+  write_project([("p/a", one)])
+  judge("e")
+  write_project([("p/b", one)])
+  expect run() == ["excused p/b:1"]
+}
+
+test "an unjudged file that returns doesn't get the excuse of one with the same lines" {
+  write_copies(one, ["p/a", "p/b"])
+  _ = run()
+  write_copies(one, ["p/a"])
+  judge("e")
+  (name, status) = each(("p/b", "new"), ("p/c", "ambiguous"))
+  write_copies(one, [name])
+  expect run()[0] == "{status} {name}:1"
+}

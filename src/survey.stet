@@ -55,7 +55,7 @@ pub fn take_survey(list: Path, take saved: Map<Text, Dossier>) -> Survey {
     every path, _ in saved { result.mentions(path) }
   }
 
-  // A rename leaves a saved file alone unless it's missing.
+  // A rename leaves a saved file alone unless it's missing, or has nothing to lose.
   claim if succeeds { only_changes_missing(result.renames, saved) }
 
   // No warning is skipped unless a path or a file couldn't be used, and none is made up.
@@ -103,7 +103,7 @@ fn find_renames(by_path: Map<Text, List<Warning>>, saved: Map<Text, Dossier>) ->
   claim only_changes_missing(result, saved)
   claim carry.over never called
 
-  new_paths = by_path.keys().filter(path => not saved.has(path)).sorted()
+  new_paths = by_path.keys().filter(path => is_free(path, saved)).sorted()
   if new_paths.is_empty() { return [] }
   var missing = List<Dossier>()
   for known in saved.keys().sorted() {
@@ -117,14 +117,21 @@ fn find_renames(by_path: Map<Text, List<Warning>>, saved: Map<Text, Dossier>) ->
 
   var arrivals = List<Arrival>()
   for path in new_paths {
-    invariant every arrival in arrivals { not saved.has(arrival.path) }
+    invariant every arrival in arrivals { is_free(arrival.path, saved) }
 
     // Its warnings aren't checked here, so that it's followed even if they have to be skipped.
     (lines, _) = read_source(path, []) catch _ { continue }
+    if saved.get(path) is some(returned) and returned.lines == lines { continue }
     arrivals.push(Arrival { path, lines, found: in_order(by_path.get(path) else []) })
   }
 
   renames.follow(missing, arrivals)
+}
+
+// Says that a renamed file may take this name.
+fn is_free(path: Str, saved: Map<Text, Dossier>) -> Bool {
+  former = saved.get(path) else return true
+  former.has_nothing_to_lose()
 }
 
 // A file that can't be looked for may still be there.
@@ -418,7 +425,7 @@ pub spec fn Survey.has_what_is_gone(self) -> Bool {
 
 spec fn only_changes_missing(changes: [Dossier], saved: Map<Text, Dossier>) -> Bool {
   every changed in changes {
-    not saved.has(changed.path) or any is_missing(path) returned true { path == changed.path }
+    is_free(changed.path, saved) or any is_missing(path) returned true { path == changed.path }
   }
 }
 
