@@ -780,3 +780,42 @@ test "an altered warning keeps its reminder through a run that finds its file mi
     press(start("list", "Old line: print(3)"), "E", "Nothing to judge as a set: 1 left out")
   })
 }
+
+const past_the_end =
+  "a.c:1:46: warning: array subscript 4 is outside array bounds of ‘int[4]’ [-Warray-bounds]"
+
+// What gcc prints for a bad call of `put` on this line.
+fn inlined_call(caller: Str, line: Int) -> Text {
+  """
+    In function ‘put’,
+        inlined from ‘{caller}’ at a.c:{line}:16:
+    {past_the_end}
+        1 | static inline void put(int *p, int i) \{ p[i] = 1; }
+          |                                         ~~~~~^~~
+    a.c: In function ‘{caller}’:
+    a.c:2:5: note: at offset 16 into object ‘a’ of size 16
+
+    """
+}
+
+test "a new call of an inlined function isn't covered by the excuse for an old one" with scenarios {
+  with_project(() => {
+    one_call = """
+      static inline void put(int *p, int i) \{ p[i] = 1; }
+      int a[4], b[4];
+      void f(void) \{ put(a, 4); }
+
+      """
+    write_file("a.c", one_call)
+    write_file("list", inlined_call("f", 3))
+    judge_by("e", "1 of 1 judged")
+    write_file("list", inlined_call("f", 3).repeat(2))
+    expect print("queue") == nothing_found
+
+    write_file("a.c", one_call + "void g(void) \{ put(b, 4); }\n")
+    write_file("list", inlined_call("f", 3) + inlined_call("g", 4))
+    expect print("queue")
+      == found(["{past_the_end} (used at a.c:3:16)", "{past_the_end} (used at a.c:4:16)"])
+    press(start("list", "q quit"), "E", "Nothing to judge as a set: 2 left out")
+  })
+}
