@@ -80,3 +80,86 @@ test "a message's line numbers never count, in any known form, and its other num
   expect gist("{was} has {count} lines") == gist("{now} has {count} lines")
   expect gist("{was} has {count} lines") != gist("{was} has {Int(count) + 1} lines")
 }
+
+// What gcc is compiling when it gives a warning. `line` is that of the call.
+type Setting = top_level | function | inlined(line: u8) | inlined_twice(line: u8)
+
+// What a warning comes with. The macro and the note are in other files.
+type Extra = nothing | macro | note
+
+// Some warnings that have one setting. `starts_unit` says that they're the first of a compilation.
+data Passage {
+  setting: Setting,
+  starts_unit: Bool,
+  in_header: Bool,
+  first: Extra,
+  rest: List<Extra>,
+}
+
+// Returns gcc's lines about a setting in this file, and the places of its uses.
+fn introduction(setting: Setting, file: Str, unit: Str) -> (List<Text>, List<Text>) {
+  match setting {
+    :top_level => (["{file}: At top level:"], [])
+    :function => (["{file}: In function ‘f’:"], [])
+    :inlined(line) =>
+      (["In function ‘put’,", "    inlined from ‘f’ at {unit}:{line}:3:"], ["{unit}:{line}:3"])
+    :inlined_twice(line) => (
+      [
+        "In member function 'int A::at(int)',",
+        "    inlined from 'int B::at(int)' at b at b.h:7,",
+        "    inlined from 'void f()' at {unit}:{line}:3:",
+      ],
+      ["b at b.h:7", "{unit}:{line}:3"],
+    )
+  }
+}
+
+test "whatever gcc is compiling, each warning is read with just its own uses" (
+  passages: List<Passage>,
+) {
+  var lines = List<Text>(), expected = List<(Text, List<Text>)>(), units = 0
+  for passage in passages {
+    if passage.starts_unit { units += 1 }
+    unit = "u{units}.c"
+    file = if passage.in_header { "a.h" } else { unit }
+    (heading, calls) = introduction(passage.setting, file, unit)
+    if passage.in_header { lines.push("In file included from {unit}:1:") }
+
+    // A compilation starts at the top level, so gcc doesn't say so.
+    is_implied = passage.starts_unit and passage.setting is :top_level
+    if not is_implied { lines.extend(heading) }
+    for at, extra in [passage.first] + passage.rest {
+      if extra is :macro and not (is_implied and at == 0) {
+        lines.extend([
+          "In file included from {unit}:2:",
+          "m.h:1:9: warning: bad",
+          "{file}:5:1: note: in expansion of macro ‘M’",
+        ])
+        expected.push(("m.h", ["{file}:5:1"] + calls))
+      } else {
+        lines.extend(["{file}:5:1: warning: bad", "    5 | x: In y"])
+        expected.push((file, calls))
+      }
+
+      if extra is :note {
+        lines.extend(["In file included from {unit}:3:", "n.h:2:1: note: declared here"])
+      }
+    }
+  }
+
+  expect parse(lines).warnings.map(each => (each.path, each.warning.used_at)) == expected
+}
+
+test "the calls that gcc names above a note are only the uses of a warning about a format" {
+  (option, uses) = each(("format-overflow=", ["a.c:6:16"]), ("use-after-free", List<Text>()))
+  listing = parse([
+    "a.c: In function 'g':",
+    "a.c:4:6: warning: bad [-W{option}]",
+    "In function 'show',",
+    "    inlined from 'g' at a.c:6:16:",
+    "a.c:3:34: note: the call is here",
+    "b.c:1:2: warning: #warning old [-Wcpp]",
+  ])
+
+  expect listing.warnings.map(each => each.warning.used_at) == [uses, []]
+}
