@@ -1,9 +1,11 @@
 // Reads a code checker's output.
+import ./gcc
 import ./spacing
 
 pub type LineNumber = Size where it >= 1
 
-// gcc puts the warning for each use of a macro on its definition. `used_at` says which use it is.
+// gcc puts the warning for each use of a macro, an inlined function or a template on its
+// definition. `used_at` says which use it is.
 pub data Warning { line: LineNumber, column: Size? = none, message: Text, used_at: List<Text> = [] }
 
 pub fn Warning.description(self) -> Text {
@@ -11,7 +13,7 @@ pub fn Warning.description(self) -> Text {
 }
 
 // The file of each place in `used_at`, as the checker spelled it.
-pub fn Warning.users(self) -> List<Text> { @used_at.map(place => Text(place.cut(':').0)) }
+pub fn Warning.users(self) -> List<Text> { @used_at.map(place => Text(gcc.file_of(place))) }
 
 pub fn Warning.position_in(self, path: Str) -> Text {
   if @column is some(column) { "{path}:{@line}:{column}" } else { "{path}:{@line}" }
@@ -50,29 +52,24 @@ pub fn parse(lines: [Text]) -> Listing {
     == lines.filter_map(line => parse_line(line))
   claim result.other_lines == lines.filter(line => parse_line(line) is none and not line.is_blank())
 
-  var listing = Listing {}
+  var listing = Listing {}, reader = gcc.Reader()
   for line in lines {
     if parse_line(line) is some(listed) {
+      reader.add_warning(listed.path, listed.warning.message)
       listing.warnings.push(listed)
     } else if not line.is_blank() {
       listing.other_lines.push(line)
-      if parse_macro_use(line) is some(place) and edit listing.warnings.last() is some(latest) {
-        latest.warning.used_at.push(place)
-      }
+      reader.add_other(line)
     }
   }
 
+  uses = reader.uses()
+  for at, edit listed in listing.warnings { listed.warning.used_at = uses[at] }
   listing
 }
 
 spec fn without_uses(listed: Listed) -> Listed {
   Listed { ..listed, warning: Warning { ..listed.warning, used_at: [] } }
-}
-
-// Returns the position that a note about a macro's use begins with.
-fn parse_macro_use(text: Str) -> Str? {
-  (place, some(_)) = text.cut_text(": note: in expansion of macro ") else return none
-  place
 }
 
 // Reads `path:line: message` or `path:line:column: message`.
