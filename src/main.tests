@@ -819,3 +819,82 @@ test "a new call of an inlined function isn't covered by the excuse for an old o
     press(start("list", "q quit"), "E", "Nothing to judge as a set: 2 left out")
   })
 }
+
+const one_excused: List<Text> = ["0 to judge, 0 to fix, 1 excused, 0 waiting, 0 gone"]
+
+// Writes a file and its list, in which there has to be just one warning to judge.
+fn expect_one_question(path: Str, source: Str, list: [Str]) {
+  write_file(path, source)
+  write_file("list", list.join("\n"))
+  app = start("list", "0 of 1 judged")
+  press(app, "e", "1 of 1 judged")
+  expect final_report(app) == one_excused
+  expect print("queue") == nothing_found
+}
+
+test "the lines that say how a template was reached aren't warnings" with scenarios {
+  with_project(() => {
+    source = """
+      #include <algorithm>
+      #include <vector>
+      void order(std::vector<int> &v) \{
+        std::sort(v.begin(), v.end(), [](auto a, auto b) \{ int unused; return a < b; });
+      }
+      """
+    expect_one_question("a.cc", source, [
+      "a.cc: In instantiation of ‘order(std::vector<int>&)::<lambda(auto:1, auto:2)>’:",
+      "/usr/include/c++/12/bits/stl_algo.h:4853:18:   required from ‘void std::sort(_RAIter)’",
+      "a.cc:4:12:   required from here",
+      "a.cc:4:58: warning: unused variable ‘unused’ [-Wunused-variable]",
+    ])
+  })
+}
+
+test "nor is an excerpt of line 10,002" with scenarios {
+  with_project(() => {
+    line = `  const char *start = "09:30:00";`
+    expect_one_question("a.c", "\n".repeat(10_000) + "void f(void) \{\n{line}\n}\n", [
+      "a.c: In function ‘f’:",
+      "a.c:10002:15: warning: unused variable ‘start’ [-Wunused-variable]",
+      "10002 | {line}",
+      "      |               ^~~~~",
+    ])
+  })
+}
+
+const unused = "a.cc:2:7: warning: unused variable ‘unused’ [-Wunused-variable]"
+const spare = "a.cc:3:7: warning: unused variable ‘spare’ [-Wunused-variable]"
+
+fn instantiation(argument: Str, line: Int) -> Text {
+  """
+    a.cc: In instantiation of ‘int half(T) [with T = {argument}]’:
+    a.cc:{line}:22:   required from here
+    {unused}
+        2 |   int unused;
+          |       ^~~~~~
+    {spare}
+
+    """
+}
+
+test "a new use of a template has each of its warnings asked about again" with scenarios {
+  with_project(() => {
+    one_use = """
+      template <class T> int half(T x) \{
+        int unused;
+        int spare;
+        return x / 2;
+      }
+      int f() \{ return half(1); }
+
+      """
+    write_file("a.cc", one_use)
+    write_file("list", instantiation("int", 6))
+    expect print("queue") == found(["{unused} (used at a.cc:6:22)", "{spare} (used at a.cc:6:22)"])
+    judge_by("ee", "2 of 2 judged")
+
+    write_file("a.cc", one_use + "int g() \{ return half(1L); }\n")
+    write_file("list", instantiation("int", 6) + instantiation("long int", 7))
+    expect report_of_a_run() == ["4 to judge, 0 to fix, 0 excused, 0 waiting, 0 gone"]
+  })
+}
