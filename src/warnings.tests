@@ -82,7 +82,26 @@ test "a message's line numbers never count, in any known form, and its other num
 }
 
 // What gcc is compiling when it gives a warning. `line` is that of the call.
-type Setting = top_level | function | inlined(line: u8) | inlined_twice(line: u8)
+type Setting =
+  | top_level
+  | function
+  | inlined(line: u8)
+  | inlined_twice(line: u8)
+  | template(line: u8, steps: List<Step>)
+
+// How g++ got from the use of a template to its warning.
+table Step     | text: Str {
+  call         | "required from ‘int outer(T) [with T = char]’"
+  ascii        | "required from 'int outer(T) [with T = char]'"
+  recursion    | "recursively required from ‘int rec() [with int N = 13]’"
+  substitution | "required by substitution of ‘template<class T> int s(T) [with T = int]’"
+  constraints  | "required by the constraints of ‘template<class T> concept C’"
+  satisfaction | "required for the satisfaction of ‘C<T>’ [with T = int]"
+  parameters   | "in requirements with ‘T x’ [with T = int]"
+  requirements | "in requirements  [with T = int]"
+  constant     | "in ‘constexpr’ expansion of ‘sh(n)’"
+  skip         | "[ skipping 8 instantiation contexts, use -ftemplate-backtrace-limit=0 to disable ]"
+}
 
 // What a warning comes with. The macro and the note are in other files.
 type Extra = nothing | macro | note
@@ -110,6 +129,12 @@ fn introduction(setting: Setting, file: Str, unit: Str) -> (List<Text>, List<Tex
         "    inlined from 'void f()' at {unit}:{line}:3:",
       ],
       ["b at b.h:7", "{unit}:{line}:3"],
+    )
+    :template(line, steps) => (
+      ["{file}: In instantiation of ‘int half(T) [with T = int]’:"]
+        + steps.map(step => "/usr/include/t.h:8:55:   {step.text}")
+        + ["{unit}:{line}:3:   required from here"],
+      ["{unit}:{line}:3"],
     )
   }
 }
@@ -162,4 +187,31 @@ test "the calls that gcc names above a note are only the uses of a warning about
   ])
 
   expect listing.warnings.map(each => each.warning.used_at) == [uses, []]
+}
+
+test "an excerpt is never a warning or a use, whatever its line says" (number: u32) {
+  code = each(
+    `start = "09:30:00";`,
+    "a.c:1:2: warning: bad",
+    "a.c:1:2: note: in expansion of macro 'M'",
+    "a.c:1:2:   required from here",
+    "inlined from 'f' at a.c:1:2:",
+    "label: In function",
+  )
+
+  warning = "a.c:9:1: warning: bad"
+  around: List<Text> = ["    inlined from 'f' at a.c:3:1:", warning]
+  excerpt = "{"{number}".pad_start(5)} | {code}"
+  expect parse(around + [excerpt, warning]).warnings == parse(around + [warning]).warnings
+}
+
+test "a warning that only begins like one of those lines is still a warning" {
+  line = each(
+    "a.yml:3:1: required from config, but missing",
+    "a.yml:3:   required field is missing",
+    "setup.py:1:1: in requirements but unused",
+    "10002.c:1:1: a | b is always true",
+  )
+
+  expect parse([line]).warnings.size == 1
 }
