@@ -12,8 +12,8 @@ data Diagnostic {
 // A format's warning has no calls above it. They're above its note.
 type Kind = warning | format_warning | note
 
-// What gcc says above a diagnostic. `calls` is none if it names no function, since it only does
-// when that changes.
+// What gcc says above a diagnostic. `calls` has the places that inline or instantiate its function.
+// That's none if no function is named, which gcc only does when it changes.
 data Lead { calls: List<Text>? = none, names_includer: Bool = false }
 
 // Takes the lines of a list, in order.
@@ -31,11 +31,14 @@ fn Reader.add(edit self, kind: Kind, path: Str) {
 }
 
 pub fn Reader.add_other(edit self, line: Str) {
+  if is_excerpt(line) { return }
   if line.cut_text(": note: in expansion of macro ") is (place, some(_)) {
     if edit @diagnostics.last() is some(latest) { latest.expansions.push(place) }
     @lead.names_includer = false
   } else if inlined_at(line) is some(place) {
     @lead.calls = (@lead.calls else []) + [Text(place)]
+  } else if required_at(line) is some(place) {
+    @lead.calls = [Text(place)]
   } else if line.starts_with("In file included from ") {
     @lead.names_includer = true
   } else if names_function(line) {
@@ -50,6 +53,36 @@ fn inlined_at(line: Str) -> Str? {
   call = try line.trim().strip_prefix("inlined from ")
   place = try (call.cut_text("’ at ").1 else call.cut_text("' at ").1)
   place.trim_suffix(",").trim_suffix(":")
+}
+
+// Returns the place in "a.cc:6:22:   required from here".
+fn required_at(line: Str) -> Str? {
+  lead = try line.trim().strip_suffix("required from here")
+  lead.trim_suffix("recursively ").trim().strip_suffix(":")
+}
+
+// How each line begins that says how a template or a constant was reached.
+const steps: List<Text> = [
+  "required from '",
+  "required by substitution of '",
+  "required by the constraints of '",
+  "required for the satisfaction of '",
+  "in requirements with '",
+  "in requirements  [with ",
+  "in 'constexpr' expansion of '",
+  "[ skipping ",
+]
+
+// Says that this message only explains the warning below it, though it has a place of its own.
+pub fn is_explanation(message: Str) -> Bool {
+  plain = message.trim_prefix("recursively ").replace("‘", "'").replace("’", "'")
+  plain == "required from here" or steps.any(step => plain.starts_with(step))
+}
+
+// As in "   12 | int x;", which has no space before it from line 10,000 on.
+pub fn is_excerpt(line: Str) -> Bool {
+  (number, some(_)) = line.cut_text(" | ") else return false
+  number.trim().bytes.all(byte => byte.is_digit())
 }
 
 // As in "In function ‘f’,", "a.c: In function ‘f’:" or "a.c: At top level:".

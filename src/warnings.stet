@@ -76,12 +76,12 @@ spec fn without_uses(listed: Listed) -> Listed {
 fn parse_line(text: Str) -> Listed? {
   (path, some(after_path)) = text.cut(':') else return none
   (digits, some(after_line)) = after_path.cut(':') else return none
-  if path.is_empty() or path[0].is_space() { return none }
+  if path.is_empty() or path[0].is_space() or gcc.is_excerpt(text) { return none }
 
   // Some checkers put a warning about a whole file on line 0.
   line = max(try parse_number(digits), 1)
   (column, message) = split_column(after_line)
-  if message.is_empty() or is_note(message) { return none }
+  if message.is_empty() or is_note(message) or gcc.is_explanation(message) { return none }
   Listed { path, warning: Warning { line, column, message } }
 }
 
