@@ -898,3 +898,17 @@ test "a new use of a template has each of its warnings asked about again" with s
     expect report_of_a_run() == ["4 to judge, 0 to fix, 0 excused, 0 waiting, 0 gone"]
   })
 }
+
+test "a warning about a whole file keeps its verdict when the first line changes" with scenarios {
+  with_project(() => {
+    for top in ["", "#include <b>\n", "#include <c>\n"] {
+      write_file("a.cc", "{top}#include <a>\nint x;\n")
+      write_file("list", "a.cc:0: No copyright\n")
+      if top.is_empty() { judge_by("e", "1 of 1 judged") }
+      expect report_of_a_run() == one_excused
+    }
+
+    expect print("excused") == found(["a.cc:1: No copyright"])
+    press(start("list", "q quit"), "\x1b[C\x1b[C", "> 1 │ #include <c>")
+  })
+}
