@@ -226,3 +226,28 @@ test "there's one question for each use of a macro, however often it's listed" (
   survey = survey_of(uses_at.map(line => use_of_macro(line)).join(""))
   expect survey.positions().size == Set.of(uses_at).size
 }
+
+// `is_listed` says whether the list has the warning about the whole file, and `flags_top` whether
+// it has the same message on line 1.
+data Edit { lines: List<Line>, is_listed: Bool, flags_top: Bool }
+
+test "a warning on line 0 keeps its verdict through any edit, and one on line 1 never gets it" (
+  first: List<Line>,
+  edits: List<Edit>,
+) {
+  place = each("a.py:0", "a.py:0:0")
+  io.save("a.py", first.map(line => "{line.name}\n").join(""))
+  var survey = survey_of("{place}: bad").all_excused(), was_listed = true
+  for step in edits {
+    io.save("a.py", step.lines.map(line => "{line.name}\n").join(""))
+    whole = if step.is_listed { "{place}: bad\n" } else { "" }
+    top = if step.flags_top { "a.py:1:1: bad\n" } else { "" }
+    survey = survey_of(top + whole, survey)
+
+    judged = survey.dossiers[0].cases.filter(each => each.verdict is not none)
+    expect judged.size == whole.count("\n") and judged.all(each => each.warning.column != 1)
+    expect survey.gone.any(gone => gone.former.verdict is not none)
+      == (was_listed and not step.is_listed)
+    was_listed = step.is_listed
+  }
+}
