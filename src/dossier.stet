@@ -216,6 +216,11 @@ pub fn Dossier.known(self) -> List<Case> {
   @cases + @dormant
 }
 
+// Replaces each of `known()`.
+pub fn Dossier.with_known(take self, known: [Case]) -> Dossier {
+  Dossier { ..self, cases: known[..@cases.size], dormant: known[@cases.size..] }
+}
+
 pub fn Dossier.version(self) -> Version { Version(@lines, @known().map(each => each.warning)) }
 
 // More than a reminder has room for on an ordinary screen.
@@ -226,7 +231,7 @@ const max_excerpt_bytes = 1000
 pub fn Dossier.code_of(self, flagged: Case) -> Str {
   claim result.size <= max_excerpt_bytes
 
-  excerpt(@lines[flagged.warning.line - 1])
+  if flagged.warning.is_whole_file { "" } else { excerpt(@lines[flagged.warning.line - 1]) }
 }
 
 fn excerpt(line: Str) -> Str { line.first_bytes(max_excerpt_bytes) }

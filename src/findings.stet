@@ -28,7 +28,11 @@ pub fn show_gone(all: [Gone], rows: [Size], edit selected: Size) {
   show_detail(
     former.warning.position_in(path),
     former.warning.description(),
-    "Old line: {code.trim()}",
+    if former.warning.is_whole_file {
+      "It was about the whole file."
+    } else {
+      "Old line: {code.trim()}"
+    },
   )
 }
 

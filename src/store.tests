@@ -111,5 +111,5 @@ test "a damaged journal is refused" {
 }
 
 test "an ordinary dossier has no field that the release before renames would refuse" {
-  expect not encode(waiting("a.py")).contains("is_retired")
+  expect not encode(waiting("a.py")).contains(each("is_retired", "digests", "is_whole_file"))
 }

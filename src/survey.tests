@@ -251,3 +251,37 @@ test "a warning on line 0 keeps its verdict through any edit, and one on line 1 
     was_listed = step.is_listed
   }
 }
+
+test "a verdict that an earlier release saved for line 0 still applies, even after an edit" {
+  io.save("a.py", "x\n")
+  earlier = survey_of("a.py:1: no header").all_excused()
+  io.save("a.py", each("x\n", "new\nx\n", "y\n"))
+  survey = survey_of("a.py:0: no header", earlier)
+  expect survey.gone.is_empty() and survey.dossiers[0].cases[0].verdict is not none
+}
+
+test "a verdict on line 1 stays with its line when line 0 gets the same message" {
+  io.save("a.py", "x\n")
+  earlier = survey_of("a.py:1: bad").all_excused()
+  (source, line) = each(("x\n", 1), ("new\nx\n", 2))
+  io.save("a.py", source)
+  cases = survey_of("a.py:{line}: bad\na.py:0: bad", earlier).dossiers[0].cases
+  expect cases.map(each => (each.warning.is_whole_file, each.verdict is none))
+    == [(true, true), (false, false)]
+}
+
+test "a warning about a whole file is in order among those on line 1, and saved just once" {
+  io.save("a.py", "x\n")
+  list = "a.py:0: b\na.py:1: c\na.py:1: a"
+  first = survey_of(list)
+  expect first.dossiers[0].cases.map(each => each.warning.message) == ["a", "b", "c"]
+  expect survey_of(list, first).unsaved.is_empty()
+}
+
+test "a changed message on line 0 is asked about with a reminder, whatever else has changed" {
+  io.save("a.py", "x\n")
+  earlier = survey_of("a.py:0: 1 line is too many").all_excused()
+  io.save("a.py", "y\nz\n")
+  survey = survey_of("a.py:0: 2 line is too many", earlier)
+  expect survey.gone.is_empty() and survey.dossiers[0].cases[0].earlier?.doubt == :message_changed
+}

@@ -23,7 +23,7 @@ pub fn Users.digests_of(self, warning: Warning) -> List<Text?> {
 }
 
 // Puts the old uses on each line in the order that they have in `found`.
-pub fn follow(former: Dossier, lines: [Text], found: [Warning], users: Users) -> Dossier {
+pub fn follow(take former: Dossier, lines: [Text], found: [Warning], users: Users) -> Dossier {
   if found.all(warning => warning.used_at.is_empty()) { return former }
 
   after = Version(lines, found)
@@ -42,7 +42,7 @@ pub fn follow(former: Dossier, lines: [Text], found: [Warning], users: Users) ->
     }
   }
 
-  Dossier { ..former, cases: known[..former.cases.size], dormant: known[former.cases.size..] }
+  former.with_known(known)
 }
 
 // Returns the old case for each of one line's new repeats. If that's unclear, it only has a

@@ -1,4 +1,5 @@
 // Reads a code checker's output.
+import json { Json }
 import ./gcc
 import ./spacing
 
@@ -6,7 +7,15 @@ pub type LineNumber = Size where it >= 1
 
 // gcc puts the warning for each use of a macro, an inlined function or a template on its
 // definition. `used_at` says which use it is.
-pub data Warning { line: LineNumber, column: Size? = none, message: Text, used_at: List<Text> = [] }
+pub data Warning {
+  line: LineNumber,
+  column: Size? = none,
+  message: Text,
+  used_at: List<Text> = [],
+  is_whole_file: Bool = false,  // the list has it on line 0, and it's only shown at line 1
+} where line == 1 or not is_whole_file, "a warning about a whole file isn't at line 1"
+
+pub Warning is Json { omits_defaults = true }
 
 pub fn Warning.description(self) -> Text {
   if @used_at.is_empty() { @message } else { "{@message} (used at {@used_at.join(", ")})" }
@@ -78,11 +87,13 @@ fn parse_line(text: Str) -> Listed? {
   (digits, some(after_line)) = after_path.cut(':') else return none
   if path.is_empty() or path[0].is_space() or gcc.is_excerpt(text) { return none }
 
-  // Some checkers put a warning about a whole file on line 0.
-  line = max(try parse_number(digits), 1)
+  line = try parse_number(digits)
   (column, message) = split_column(after_line)
   if message.is_empty() or is_note(message) or gcc.is_explanation(message) { return none }
-  Listed { path, warning: Warning { line, column, message } }
+  Listed {
+    path,
+    warning: Warning { line: max(line, 1), column, message, is_whole_file: line == 0 },
+  }
 }
 
 fn split_column(text: Str) -> (Size?, Str) {

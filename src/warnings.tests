@@ -7,7 +7,10 @@ test "a warning has a file, a line, a message and maybe a column" {
     == listed("./a b.py", 3, 80, "E501 line too long")
   expect parse_line("a.py:12: error: no attribute: x")
     == listed("a.py", 12, none, "error: no attribute: x")
-  expect parse_line("a.py:0:0: no docstring\r") == listed("a.py", 1, 0, "no docstring")
+  expect parse_line("a.py:0:0: no docstring\r") == Listed {
+    path: "a.py",
+    warning: Warning { line: 1, column: 0, message: "no docstring", is_whole_file: true },
+  }
 }
 
 test "a compiler's excerpts, notes and totals aren't warnings" {
