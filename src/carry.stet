@@ -1,21 +1,74 @@
 // Brings one file's dossier up to date, in steps that each have a module of their own.
 import ./dossier { Dossier, Update }
 import ./uses { Users }
+import ./verdicts { Case, Verdict }
 import ./warnings { Warning }
 import ./whole_files
 
 // Carries the verdicts over to the file's new text and warnings, which are in order of position.
 pub fn over(former: Dossier, lines: [Text], found: [Warning], users: Users) -> Update {
+  claim result.dossier.path == former.path and result.dossier.lines == lines
+
+  // Every warning gets a case, and no case is made up.
+  claim every warning in found { result.dossier.cases.any(each => each.warning == warning) }
+  claim every each in result.dossier.cases { found.has(each.warning) }
+
+  // No verdict is multiplied.
+  claim every verdict: Verdict {
+    result.dossier.copies_of(verdict) <= former.copies_of(verdict)
+  }
+
+  // The verdicts, the dormant cases and what's gone are just those that `Dossier.updated` gave.
+  claim every Dossier.updated returned part { includes(result, part) }
+  claim every each in result.dossier.cases {
+    any Dossier.updated returned part { has_verdict_on(part.dossier.cases, each) }
+  }
+
+  claim every gone in result.gone {
+    any Dossier.updated returned part { part.gone.has(gone) }
+  }
+
   var rest = whole_files.recognize(former, lines, found)
   whole = whole_files.split_off(edit rest)
+  on_line_0 = found.filter(warning => warning.is_whole_file)
+  on_lines = found.filter(warning => not warning.is_whole_file)
+  prove every warning in found { on_line_0.has(warning) or on_lines.has(warning) }
   whole_files.join(
-    over_part(whole, whole_files.text, found.filter(warning => warning.is_whole_file), users),
-    over_part(rest, lines, found.filter(warning => not warning.is_whole_file), users),
+    over_part(whole, whole_files.text, on_line_0, users),
+    over_part(rest, lines, on_lines, users),
   )
 }
 
 fn over_part(take former: Dossier, lines: [Text], found: [Warning], users: Users) -> Update {
+  claim result.dossier.path == (old former).path and result.dossier.lines == lines
+  claim every warning in found { result.dossier.cases.any(each => each.warning == warning) }
+  claim every each in result.dossier.cases { found.has(each.warning) }
+  claim every Dossier.updated returned part { includes(result, part) }
+  claim any Dossier.updated returned part {
+    result.gone == part.gone
+      and every each in result.dossier.cases { has_verdict_on(part.dossier.cases, each) }
+  }
+
+  claim every verdict: Verdict {
+    result.dossier.copies_of(verdict) <= (old former).copies_of(verdict)
+  }
+
   var update = uses.follow(former, lines, found, users).updated(lines, found)
   for edit each in update.dossier.cases { each.digests = users.digests_of(each.warning) }
   update
+}
+
+spec fn includes(update: Update, part: Update) -> Bool {
+  (every each in part.dossier.cases { has_verdict_on(update.dossier.cases, each) })
+    and (every kept in part.dossier.dormant { update.dossier.dormant.has(kept) })
+    and every gone in part.gone { update.gone.has(gone) }
+}
+
+// Says that one of the cases has this one's warning, with the same verdict and reminder.
+spec fn has_verdict_on(cases: [Case], wanted: Case) -> Bool {
+  any each in cases {
+    each.warning == wanted.warning
+      and each.verdict == wanted.verdict
+      and each.earlier == wanted.earlier
+  }
 }

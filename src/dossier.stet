@@ -95,10 +95,7 @@ pub fn Dossier.updated(self, lines: [Text], found: [Warning]) -> Update {
   }
 
   // No verdict is multiplied, counting those that are kept for a later run.
-  claim every verdict: Verdict {
-    copies(result.dossier.cases, verdict) + copies(result.dossier.dormant, verdict)
-      <= copies(@cases, verdict) + copies(@dormant, verdict)
-  }
+  claim every verdict: Verdict { result.dossier.copies_of(verdict) <= @copies_of(verdict) }
 
   // A verdict is only kept with its own message, on a line that differs at most in spacing.
   claim every kept in result.dossier.dormant {
@@ -218,6 +215,9 @@ pub fn Dossier.known(self) -> List<Case> {
 
 // Replaces each of `known()`.
 pub fn Dossier.with_known(take self, known: [Case]) -> Dossier {
+  require known.size == @cases.size + @dormant.size
+
+  // allow(slow-guard): It's one more pass over cases that have just been built.
   Dossier { ..self, cases: known[..@cases.size], dormant: known[@cases.size..] }
 }
 
@@ -297,17 +297,21 @@ spec fn is_moved(former: Case, kept: Case, place: Size) -> Bool {
     and kept.warning.line == place + 1
 }
 
-spec fn copies(cases: [Case], verdict: Verdict) -> Int {
+pub spec fn Dossier.copies_of(self, verdict: Verdict) -> Int {
+  copies(@cases, verdict) + copies(@dormant, verdict)
+}
+
+pub spec fn copies(cases: [Case], verdict: Verdict) -> Int {
   cases.count(each => each.verdict == verdict)
 }
 
-spec fn unmatched_copies(known: [Case], origins: [Size?], verdict: Verdict) -> Int {
+pub spec fn unmatched_copies(known: [Case], origins: [Size?], verdict: Verdict) -> Int {
   range_list(0, known.size).count(at => known[at].verdict == verdict and not origins.has(at))
 }
 
 // The copies of a verdict that were carried over, and those that weren't, are no more than there
 // were.
-proof fn carried_once(known: [Case], cases: [Case], origins: [Size?], verdict: Verdict) {
+pub proof fn carried_once(known: [Case], cases: [Case], origins: [Size?], verdict: Verdict) {
   require cases.size == origins.size
   require every first in 0..origins.size, second in 0..first {
     origins[first] is none or origins[first] != origins[second]

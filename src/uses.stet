@@ -1,11 +1,11 @@
 // Keeps the uses of a macro, an inlined function or a template with their own verdicts. They're
 // repeats on one line, which are matched by their order, and renaming a file can change that.
-import ./dossier { Dossier }
-import ./matching { Spot, Version }
+import ./dossier { Dossier, copies }
+import ./matching { Rank, Spot, Version }
 import ./renames { File }
 import ./unique
-import ./verdicts { Case, Earlier }
-import ./warnings { Warning }
+import ./verdicts { Case, Earlier, Verdict }
+import ./warnings { Warning, gist }
 
 // The files that uses are in, as they are on the disk now. One that can't be read is in neither
 // map.
@@ -22,60 +22,104 @@ pub fn Users.digests_of(self, warning: Warning) -> List<Text?> {
   @paths_of(warning).map(path => @digests.get(path))
 }
 
-// Puts the old uses on each line in the order that they have in `found`.
+// Puts the old uses on each line in the order that they have in `found`. One that's unclear is left
+// with a reminder.
 pub fn follow(take former: Dossier, lines: [Text], found: [Warning], users: Users) -> Dossier {
+  spec was = (old former).cases + (old former).dormant
+  claim result.path == (old former).path and result.lines == (old former).lines
+  claim if found.all(warning => warning.used_at.is_empty()) { result == old former }
+
+  // A verdict only goes to a repeat of its own warning, and none is multiplied.
+  claim result.cases.size == (old former).cases.size
+  claim result.dormant.size == (old former).dormant.size
+  claim every at, now in result.cases + result.dormant {
+    now.verdict is none or any each in was {
+      each.verdict == now.verdict
+        and each.warning.line == was[at].warning.line
+        and gist(each.warning.message) == gist(was[at].warning.message)
+    }
+  }
+
+  claim every verdict: Verdict { result.copies_of(verdict) <= (old former).copies_of(verdict) }
+
   if found.all(warning => warning.used_at.is_empty()) { return former }
 
-  after = Version(lines, found)
-  var repeats = Map<Spot, List<(Size, Warning)>>()
-  for at, matched in matching.match_up(former.version(), after).origins {
-    if matched is some(origin) {
-      repeats.get_or_insert(after.spots[at], []).push((origin, found[at]))
+  (known, before) = (former.known(), former.version())
+  origins = matching.match_up(before, Version(lines, found)).origins
+  sources = find_sources(known, before.spots, origins, found, users)
+
+  taken = Set.of(sources)
+  var reminders = Map<Spot, Earlier>()
+  for origin, each in known {
+    if not taken.has(origin) and former.reminder_of(each, :ambiguous) is some(earlier) {
+      _ = reminders.get_or_insert(before.spots[origin], earlier)
     }
   }
 
-  var known = former.known()
-  for _, pairs in repeats {
-    olds = pairs.map(((origin, _)) => known[origin])
-    for at, heir in reordered(former, olds, pairs.map(((_, warning)) => warning), users) {
-      known[pairs[at].0] = heir
-    }
-  }
-
-  former.with_known(known)
-}
-
-// Returns the old case for each of one line's new repeats. If that's unclear, it only has a
-// reminder.
-fn reordered(former: Dossier, olds: [Case], news: [Warning], users: Users) -> List<Case> {
-  names = new_names(olds, news, users) else return olds
-  origins = pair_in_order(
-    news.map(warning => users.paths_of(warning).map(path => some(path))),
-    olds.map(each => users.paths_of(each.warning).map(path => names.get(path))),
-  )
-
-  taken = Set.of(origins)
-  var earlier: Earlier? = none
-  for origin, each in olds {
-    if earlier is none and not taken.has(origin) { earlier = former.reminder_of(each, :ambiguous) }
-  }
-
-  List.filled_by(news.size, at => {
-    if origins[at] is some(origin) {
-      olds[origin]
+  reordered = List.filled_by(known.size, at => {
+    if sources[at] is some(source) {
+      known[source]
     } else {
-      Case { ..olds[at], verdict: none, earlier }
+      Case { ..known[at], verdict: none, earlier: reminders.get(before.spots[at]) }
     }
   })
+
+  prove every verdict: Verdict { copies(reordered, verdict) <= copies(known, verdict) } by {
+    dossier.carried_once(known, reordered, sources, verdict)
+  }
+
+  former.with_known(reordered)
 }
 
-// Uses that are in the same files are paired in order, if there are as many as before.
-fn pair_in_order(news: [List<Text?>], olds: [List<Text?>]) -> List<Size?> {
-  (new_ranks, old_ranks) = (matching.ranks(news), matching.ranks(olds))
-  unique.partners(
-    List.filled_by(news.size, at => (news[at], new_ranks[at])),
-    List.filled_by(olds.size, at => (olds[at], old_ranks[at])),
-  )
+// The repeats of a warning whose uses are in the same files. A path is none if it's unclear.
+data Group { spot: Spot, paths: List<Text?> }
+
+// Returns, for each position in `known`, that of the case which belongs there. `origins` has the
+// position that each of `found` would be matched with.
+fn find_sources(
+  known: [Case],
+  spots: [Spot],
+  origins: [Size?],
+  found: [Warning],
+  users: Users,
+) -> List<Size?> {
+  require spots.size == known.size
+  claim result.size == known.size
+  claim every at, each in result {
+    if each is some(source) {
+      source < known.size
+        and spots[source] == spots[at]
+        and every other in 0..at { result[other] != source }
+    }
+  }
+
+  var repeats = Map<Spot, List<(Size, Warning)>>()
+  for at, matched in origins {
+    if matched is some(origin) {
+      repeats.get_or_insert(spots[origin], []).push((origin, found[at]))
+    }
+  }
+
+  var old_paths = List.filled(known.size, List<Text?>()), new_paths = copy old_paths
+  for _, pairs in repeats {
+    olds = pairs.map(((origin, _)) => known[origin])
+    names = new_names(olds, pairs.map(((_, warning)) => warning), users) else continue
+    for (origin, warning) in pairs {
+      old_paths[origin] = users.paths_of(known[origin].warning).map(path => names.get(path))
+      new_paths[origin] = users.paths_of(warning).map(path => some(path))
+    }
+  }
+
+  unique.partners(ranked(spots, new_paths), ranked(spots, old_paths))
+}
+
+// A group's uses are paired in order, if there are as many as before.
+fn ranked(spots: [Spot], paths: [List<Text?>]) -> List<(Group, Rank)> {
+  claim result.size == spots.size and every at, spot in spots { result[at].0.spot == spot }
+
+  groups = List.filled_by(spots.size, at => Group { spot: spots[at], paths: paths[at] })
+  ranks = matching.ranks(groups)
+  List.filled_by(spots.size, at => (groups[at], ranks[at]))
 }
 
 // Returns the path that each of the old uses' files has now, where that's clear. Returns none if

@@ -1,30 +1,49 @@
 // A warning about a whole file has no flagged line. So those are carried over apart from the rest,
 // as if they were on the one line of a file that never changes.
-import ./dossier { Dossier, Update }
+import ./dossier { Dossier, Update, copies }
 import ./spacing { squeeze }
-import ./verdicts { Case }
+import ./verdicts { Case, Verdict }
 import ./warnings { Warning, gist }
 
 pub const text: List<Text> = [""]
 
 // Takes out what's about the whole file, and returns it as a dossier of its own.
 pub fn split_off(edit former: Dossier) -> Dossier {
+  claim former.path == (old former).path
+  claim every verdict: Verdict {
+    result.copies_of(verdict) + former.copies_of(verdict) == (old former).copies_of(verdict)
+  }
+
   whole = Dossier {
     path: former.path,
-    cases: former.cases.filter(each => each.warning.is_whole_file),
-    dormant: former.dormant.filter(each => each.warning.is_whole_file),
+    cases: take_whole(edit former.cases),
+    dormant: take_whole(edit former.dormant),
     unreported: former.unreported.filter(gone => gone.former.warning.is_whole_file),
     lines: text,
     is_retired: former.is_retired,
   }
 
-  former.cases.retain(each => not each.warning.is_whole_file)
-  former.dormant.retain(each => not each.warning.is_whole_file)
   former.unreported.retain(gone => not gone.former.warning.is_whole_file)
   whole
 }
 
+fn take_whole(edit cases: List<Case>) -> List<Case> {
+  claim every verdict: Verdict {
+    copies(result, verdict) + copies(cases, verdict) == copies(old cases, verdict)
+  }
+
+  var whole = List<Case>()
+  for each in replace(edit cases, []) {
+    if each.warning.is_whole_file { whole.push(each) } else { cases.push(each) }
+  }
+
+  whole
+}
+
 pub fn join(whole: Update, take rest: Update) -> Update {
+  claim every each in whole.dossier.cases { result.dossier.cases.has(each) }
+  claim every each in (old rest).dossier.cases { result.dossier.cases.has(each) }
+
   Update {
     dossier: Dossier {
       ..rest.dossier,
@@ -37,12 +56,20 @@ pub fn join(whole: Update, take rest: Update) -> Update {
 }
 
 fn merged(whole: [Case], rest: [Case]) -> List<Case> {
+  claim every each: Case { result.has(each) == (whole.has(each) or rest.has(each)) }
+  claim every verdict: Verdict {
+    copies(result, verdict) == copies(whole, verdict) + copies(rest, verdict)
+  }
+
   if whole.is_empty() { rest } else { (whole + rest).sorted_by(each => each.warning.sort_key()) }
 }
 
 // An earlier release saved these warnings as if they were on line 1. This marks each case there
 // that the list now has on line 0, unless it's needed for a warning on that line.
 pub fn recognize(former: Dossier, lines: [Text], found: [Warning]) -> Dossier {
+  claim result.path == former.path
+  claim every verdict: Verdict { result.copies_of(verdict) == former.copies_of(verdict) }
+
   var unknown = tally(found.filter(warning => warning.is_whole_file))
   var known = former.known()
   for each in known {
