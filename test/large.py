@@ -1,17 +1,15 @@
 #!/usr/bin/env python3
 """Judges two thousand warnings in the built program, then renames and edits every file."""
-import fcntl
 import glob
 import json
 import os
-import pty
 import random
-import select
 import shutil
-import struct
-import subprocess
-import termios
+import sys
 import time
+
+sys.dont_write_bytecode = True
+from driver import printed, run
 
 FILES, FUNCTIONS = 50, 20  # Each function has two warnings.
 random.seed(1)
@@ -44,36 +42,6 @@ def write(project):
     with open("list", "w") as warnings:
         warnings.writelines(listing)
     return labels
-
-
-def run(keys):
-    """Types the keys and then q, and returns the lines of the report."""
-    terminal, device = pty.openpty()
-    fcntl.ioctl(terminal, termios.TIOCSWINSZ, struct.pack("HHHH", 24, 80, 0, 0))
-    child = subprocess.Popen([os.environ["PROGRAM"], "list"], stdin=device, stdout=device)
-    os.close(device)
-    output, unsent, started = b"", keys.encode() + b"q", time.monotonic()
-    try:
-        while select.select([terminal], [], [], 120)[0]:
-            try:
-                output += os.read(terminal, 1 << 16)
-            except OSError:  # The program has closed the terminal.
-                break
-            if unsent and b"q quit" in output:
-                unsent = unsent[os.write(terminal, unsent):]
-        assert child.wait(10) == 0
-    finally:
-        child.kill()
-    print(f"{len(keys)} keys took {time.monotonic() - started:.2f} s")
-    after_screen = output.decode().rsplit("\x1b[?1049l", 1)[1]
-    return after_screen.splitlines()
-
-
-def printed(*options):
-    """Runs --print with no terminal, and returns its exit code and its rows."""
-    command = [os.environ["PROGRAM"], "list", "--print", *options]
-    done = subprocess.run(command, stdin=subprocess.DEVNULL, stdout=subprocess.PIPE, text=True)
-    return done.returncode, done.stdout.splitlines()
 
 
 def saved_choices(labels):
@@ -173,3 +141,28 @@ os.rename("old", "new")
 write({f"new/{number}/init.py": [function("same")] for number in range(1000)})
 assert run("") == ["0 to judge, 2 to fix, 1998 excused, 0 waiting, 0 gone"]
 assert [row.split(":")[0] for row in printed("fix")[1]] == ["new/7/init.py"] * 2
+
+
+# Nor each use of a macro with every other, when all their files get new names.
+def write_uses(name):
+    with open("list", "w") as warnings:
+        for number in range(5000):
+            with open(name(number), "w") as source:
+                source.write(f"int f{number} = M + M;\n")
+            for column in (11, 15):
+                warnings.write("m.h:1:9: warning: bad\n")
+                warnings.write(f"{name(number)}:1:{column}: note: in expansion of macro 'M'\n")
+
+
+shutil.rmtree(".judged")
+with open("m.h", "w") as header:
+    header.write("#define M 1\n")
+started = time.monotonic()
+write_uses(lambda number: f"a{number}.c")
+run("fEy")
+for path in glob.glob("a*.c"):
+    os.remove(path)
+write_uses(lambda number: f"z{4999 - number}.c")
+assert run("") == ["0 to judge, 1 to fix, 9999 excused, 0 waiting, 0 gone"]
+assert printed("fix") == (3, ["m.h:1:9: warning: bad (used at z4999.c:1:11)"])
+assert time.monotonic() - started < 30
