@@ -14,6 +14,7 @@ pub fn split_off(edit former: Dossier) -> Dossier {
     result.copies_of(verdict) + former.copies_of(verdict) == (old former).copies_of(verdict)
   }
 
+  // allow(slow-guard): It's a few more passes over one file's cases.
   whole = Dossier {
     path: former.path,
     cases: take_whole(edit former.cases),
