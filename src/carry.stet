@@ -30,13 +30,18 @@ pub fn over(former: Dossier, lines: [Text], found: [Warning], users: Users) -> U
 
   var rest = whole_files.recognize(former, lines, found)
   whole = whole_files.split_off(edit rest)
-  on_line_0 = found.filter(warning => warning.is_whole_file)
-  on_lines = found.filter(warning => not warning.is_whole_file)
-  prove every warning in found { on_line_0.has(warning) or on_lines.has(warning) }
-  whole_files.join(
-    over_part(whole, whole_files.text, on_line_0, users),
-    over_part(rest, lines, on_lines, users),
-  )
+  on_line_0 =
+    over_part(whole, whole_files.text, found.filter(warning => warning.is_whole_file), users)
+  on_lines = over_part(rest, lines, found.filter(warning => not warning.is_whole_file), users)
+  prove every warning in found {
+    if warning.is_whole_file { on_line_0.dossier.cases.any(each => each.warning == warning) }
+  }
+
+  prove every warning in found {
+    if not warning.is_whole_file { on_lines.dossier.cases.any(each => each.warning == warning) }
+  }
+
+  whole_files.join(on_line_0, on_lines)
 }
 
 fn over_part(take former: Dossier, lines: [Text], found: [Warning], users: Users) -> Update {
