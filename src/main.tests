@@ -912,3 +912,142 @@ test "a warning about a whole file keeps its verdict when the first line changes
     press(start("list", "q quit"), "\x1b[C\x1b[C", "> 1 │ #include <c>")
   })
 }
+
+test "a warning about a whole file is gone with its file, and returns with another text"
+    with scenarios {
+  with_project(() => {
+    write_file("a.cc", "int x;\n")
+    write_file("list", "a.cc:0: No copyright\n")
+    judge_by("e", "1 of 1 judged")
+
+    remove_file("a.cc")
+    write_file("list", "")
+    app = start("list", "Gone 1")
+    press(app, "\x1b[C".repeat(4), "It was about the whole file.")
+    expect final_report(app) == [
+      "Gone (excused): a.cc:1: No copyright",
+      "0 to judge, 0 to fix, 0 excused, 0 waiting, 1 gone",
+    ]
+
+    write_file("a.cc", "int y;\n")
+    write_file("list", "a.cc:0: No copyright\n")
+    expect report_of_a_run() == one_excused
+  })
+}
+
+test "a warning about a whole file follows a rename, and outlasts the one on line 1"
+    with scenarios {
+  with_project(() => {
+    write_file("a.py", "import os\n")
+    write_file("list", "a.py:0: No copyright\na.py:1: Unused import\n")
+    judge_by("ef", "2 of 2 judged")
+
+    remove_file("a.py")
+    list = "lib/b.py:0: No copyright\nlib/b.py:1: Unused import\n"
+    write_file("lib/b.py", "import os\n")
+    write_file("list", list)
+    expect report_of_a_run() == ["0 to judge, 1 to fix, 1 excused, 0 waiting, 0 gone"]
+
+    write_file("lib/b.py", "import re\n")
+    write_file("list", list)
+    expect report_of_a_run() == ["1 to judge, 0 to fix, 1 excused, 0 waiting, 0 gone"]
+    expect print("queue") == found(["lib/b.py:1: Unused import"])
+  })
+}
+
+const unused_in_header = "h.h:2:7: warning: unused variable ‘unused’ [-Wunused-variable]"
+const int_use = "#include \"h.h\"\nint f() \{ return half(1); }\n"
+
+// Writes a template in h.h, and a use of it in each of a.cc and b.cc.
+fn write_template() {
+  write_file("h.h", "template <class T> int half(T x) \{\n  int unused;\n  return x / 2;\n}\n")
+  write_file("a.cc", int_use)
+  write_file("b.cc", "#include \"h.h\"\nint g() \{ return half(1L); }\n")
+}
+
+// What g++ prints for these files, which use the template in h.h.
+fn template_list(paths: [Str]) -> Text {
+  paths
+    .map(path => """
+      In file included from {path}:1:
+      h.h: In instantiation of ‘int half(T) [with T = {if path == "b.cc" { "long " } else { "" }}int]’:
+      {path}:2:22:   required from here
+      {unused_in_header}
+          2 |   int unused;
+            |       ^~~~~~
+
+      """)
+    .join("")
+}
+
+fn found_template_use(path: Str) -> CommandResult {
+  found(["{unused_in_header} (used at {path}:2:22)"])
+}
+
+// Starts after a run that has excused the template's use in a.cc, and marked that in b.cc to fix.
+fn with_judged_template(scene: fn()) {
+  with_project(() => {
+    write_template()
+    write_file("list", template_list(["a.cc", "b.cc"]))
+    judge_by("ef", "2 of 2 judged")
+    scene()
+  })
+}
+
+test "a template's uses keep their verdicts when one's file is renamed" with scenarios {
+  with_judged_template(() => {
+    remove_file("a.cc")
+    write_file("z.cc", int_use)
+    write_file("list", template_list(["b.cc", "z.cc"]))
+    expect report_of_a_run() == ["0 to judge, 1 to fix, 1 excused, 0 waiting, 0 gone"]
+    expect print("excused") == found_template_use("z.cc")
+    expect print("fix") == found_template_use("b.cc")
+  })
+}
+
+test "a filter looks at a warning's own file and message, and not at its uses" with scenarios {
+  with_judged_template(() => {
+    expect print("excused --only a.cc") == nothing_found
+    expect print("excused --only in:a.cc") == nothing_found
+    expect print("excused --only in:h.h") == found_template_use("a.cc")
+  })
+}
+
+test "a list with only some uses costs their verdicts on the screen, but not with --print"
+    with scenarios {
+  with_judged_template(() => {
+    (short, whole) = (template_list(["b.cc"]), template_list(["a.cc", "b.cc"]))
+    write_file("list", short)
+    expect print("queue") == found_template_use("b.cc")
+    write_file("list", whole)
+    expect print("queue") == nothing_found
+
+    write_file("list", short)
+    _ = report_of_a_run()
+    write_file("list", whole)
+    app = start("list", "q quit")
+    press(app, "E", "Nothing to judge as a set: 2 left out")
+    expect final_report(app) == ["2 to judge, 0 to fix, 0 excused, 0 waiting, 0 gone"]
+  })
+}
+
+// An earlier release wrote this. It has uses, a warning on line 0, a reminder and a warning that's
+// gone.
+const old_store = embed "end_to_end/old_store/"
+
+test "a store from an earlier release is read, and left as it was to the byte" with scenarios {
+  with_project(() => {
+    write_template()
+    write_file("a.py", "print(11)\neval(s)\n")
+    write_file(
+      "list",
+      template_list(["a.cc", "b.cc"]) + "a.py:0: No copyright\na.py:1: T201 print\n",
+    )
+    for (name, bytes) in old_store { write_file(".judged/{name}", bytes) }
+
+    before = disk_contents()
+    expect final_report(start("list", "Old line: print(1)"))
+      == ["1 to judge, 1 to fix, 2 excused, 0 waiting, 0 gone"]
+    expect disk_contents() == before
+  })
+}

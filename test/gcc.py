@@ -84,3 +84,13 @@ add("a.cc", "int g() { return half(1L); }")
 add("b.cc", "#warning old")
 check(GXX)
 assert run("") == totals(5, 0, 0) and "used at" not in printed("queue")[1][-1]
+
+start("header")
+add("h.h", "template <class T> int half(T x) {", "  int unused;", "  return x / 2;", "}")
+add("a.cc", '#include "h.h"', "int f() { return half(1); }")
+add("b.cc", '#include "h.h"', "int g() { return half(1L); }")
+check(GXX)
+run("ef")
+os.rename("a.cc", "z.cc")
+check(GXX)
+assert run("") == totals(0, 1, 1) and uses("excused") == ["z.cc:2"] and uses("fix") == ["b.cc:2"]
