@@ -53,7 +53,8 @@ pub data Gone { path: Text, former: Case, code: Text }
 
 pub data Update { dossier: Dossier, gone: List<Gone> }
 
-// Carries the verdicts over to the file's new text and warnings, which are in order of position.
+// Matches the old warnings with `found` by following their lines into the new text, and so decides
+// each one's verdict and what's gone. `found` is in order of position.
 pub fn Dossier.updated(self, lines: [Text], found: [Warning]) -> Update {
   spec last_run = @version()
   spec this_run = Version(lines, found)
@@ -140,27 +141,11 @@ pub fn Dossier.updated(self, lines: [Text], found: [Warning]) -> Update {
     }
   }
 
-  known = @known()
-  before = @version()
-  after = Version(lines, found)
+  (known, before, after) = (@known(), @version(), Version(lines, found))
   matched = matching.match_up(before, after)
-  Succession { links, gone } = successors.find(before, after, matched, @cases.size)
-
-  // A warning that succeeds none of the last run's may succeed a dormant one.
-  var all_links = copy links
-  if not @dormant.is_empty()
-      and any at in 0..found.size { matched.origins[at] is none and links[at] is none } {
-    all_links = successors.find(before, after, matched, known.size).links
-  }
-
-  cases = List.filled_by(found.size, at => {
-    if matched.origins[at] is some(origin) {
-      Case { ..known[origin], warning: found[at] }
-    } else {
-      Case { warning: found[at], earlier: @reminder(known, links[at] else all_links[at]) }
-    }
-  })
-
+  succession = successors.find(before, after, matched, @cases.size)
+  reminded_of = with_dormant_links(succession.links, before, after, matched, @cases.size)
+  cases = @cases_for(found, known, matched.origins, reminded_of)
   dormant = still_dormant(known, before, after, matched)
   prove every verdict: Verdict {
     copies(cases, verdict) + copies(dormant, verdict) <= copies(known, verdict)
@@ -168,16 +153,65 @@ pub fn Dossier.updated(self, lines: [Text], found: [Warning]) -> Update {
     carried_once(known, cases, matched.origins, verdict)
   }
 
-  arrivals = List.filled_by(found.size, at => Size(at)).filter(at => {
-    links[at] is none and not (matched.origins[at] is some(origin) and origin < @cases.size)
-  })
-
-  just_gone = gone.map(at => Gone { path: @path, former: known[at], code: @code_of(known[at]) })
   is_retired = @is_retired and found.is_empty()
   Update {
     dossier: Dossier { path: @path, cases, dormant, unreported: [], lines, is_retired },
-    gone: just_gone + still_gone(@unreported, lines, after.spots, arrivals),
+    gone: @to_report(lines, after.spots, matched.origins, succession),
   }
+}
+
+// Gives each warning the case of its match, or else a new one, which reminds of the old warning
+// that it's linked to.
+fn Dossier.cases_for(
+  self,
+  found: [Warning],
+  known: [Case],
+  origins: [Size?],
+  links: [Link?],
+) -> List<Case> {
+  List.filled_by(found.size, at => {
+    if origins[at] is some(origin) {
+      Case { ..known[origin], warning: found[at] }
+    } else {
+      Case { warning: found[at], earlier: @reminder(known, links[at]) }
+    }
+  })
+}
+
+// A warning that succeeds none of the last run's may succeed a dormant one. The last run had the
+// first `listed` of the old warnings, and `links` are to those.
+fn with_dormant_links(
+  links: [Link?],
+  before: Version,
+  after: Version,
+  matched: Matching,
+  listed: Size,
+) -> List<Link?> {
+  has_unlinked = any at in 0..links.size { matched.origins[at] is none and links[at] is none }
+  if listed == before.spots.size or not has_unlinked { return links }
+
+  all_links = successors.find(before, after, matched, before.spots.size).links
+  List.filled_by(links.size, at => links[at] else all_links[at])
+}
+
+// Returns the warnings that have just disappeared, and then those that an earlier run didn't get to
+// report.
+fn Dossier.to_report(
+  self,
+  lines: [Text],
+  spots: [Spot],
+  origins: [Size?],
+  succession: Succession,
+) -> List<Gone> {
+  arrivals = List.filled_by(spots.size, at => Size(at)).filter(at => {
+    succession.links[at] is none and not (origins[at] is some(origin) and origin < @cases.size)
+  })
+
+  succession.gone.map(at => @as_gone(@cases[at])) + still_gone(@unreported, lines, spots, arrivals)
+}
+
+pub fn Dossier.as_gone(self, former: Case) -> Gone {
+  Gone { path: @path, former, code: @code_of(former) }
 }
 
 // Leaves out the warnings that have come back. `arrivals` has the position of each warning that the

@@ -299,7 +299,7 @@ fn retired(former: Dossier, edit stand_ins: Map<Spot, Int>) -> Dossier {
     if edit stand_ins.get(spot_of(each.warning)) is some(count) and count > 0 {
       count -= 1
     } else {
-      unreported.push(Gone { path: former.path, former: each, code: former.code_of(each) })
+      unreported.push(former.as_gone(each))
     }
   }
 
