@@ -1,5 +1,6 @@
 // Brings one file's dossier up to date, in steps that each have a module of their own.
 import ./dossier { Dossier, Update }
+import ./old_stores
 import ./uses { Users }
 import ./verdicts { Case, Verdict }
 import ./warnings { Warning }
@@ -28,7 +29,7 @@ pub fn over(former: Dossier, lines: [Text], found: [Warning], users: Users) -> U
     any Dossier.updated returned part { part.gone.has(gone) }
   }
 
-  var rest = whole_files.recognize(former, lines, found)
+  var rest = old_stores.upgrade(former, lines, found)
   whole = whole_files.split_off(edit rest)
   on_line_0 =
     over_part(whole, whole_files.text, found.filter(warning => warning.is_whole_file), users)

@@ -1,0 +1,66 @@
+// An earlier release saved a warning on line 0 as if it were on line 1, with no mark. Only today's
+// list can show which of the cases on that line are about the whole file.
+import ./dossier { Dossier }
+import ./spacing { squeeze }
+import ./verdicts { Case, Verdict }
+import ./warnings { Warning, gist }
+
+// Marks the cases on line 1 that the list now has on line 0.
+pub fn upgrade(former: Dossier, lines: [Text], found: [Warning]) -> Dossier {
+  claim result.path == former.path
+  claim every verdict: Verdict { result.copies_of(verdict) == former.copies_of(verdict) }
+
+  var known = former.known()
+  var to_mark = unmarked_on_line_0(known, found)
+  if to_mark.is_empty() or known.is_empty() { return former }
+
+  // The old cases on line 1 were the warnings on line 0 and those on the first line together. If
+  // today's don't add up to as many, it's unclear which were which, and none is marked.
+  saved = tally(known.map(each => each.warning).filter(warning => warning.line == 1))
+  on_first_line = tally(on_old_first_line(former.lines[0], lines, found))
+  to_mark.retain((wording, on_line_0) => {
+    saved.get(wording) == on_line_0 + (on_first_line.get(wording) else 0)
+  })
+
+  for edit each in known {
+    if each.warning.line == 1
+        and edit to_mark.get(wording_of(each.warning)) is some(left)
+        and left > 0 {
+      each.warning.is_whole_file = true
+      left -= 1
+    }
+  }
+
+  former.with_known(known)
+}
+
+// Counts the list's warnings on line 0, but not those that a case is already marked for.
+fn unmarked_on_line_0(known: [Case], found: [Warning]) -> Map<Wording, Int> {
+  var counts = tally(found.filter(warning => warning.is_whole_file))
+  for each in known {
+    if each.warning.is_whole_file { _ = counts.swap_remove(wording_of(each.warning)) }
+  }
+
+  counts
+}
+
+// Returns the warnings that may be on what was the first line, whether it's been edited or moved.
+fn on_old_first_line(old_first_line: Str, lines: [Text], found: [Warning]) -> List<Warning> {
+  squeezed = squeeze(old_first_line)
+  is_alike = lines.map(line => squeeze(line) == squeezed)
+  found.filter(warning => {
+    not warning.is_whole_file and (warning.line == 1 or is_alike[warning.line - 1])
+  })
+}
+
+data Wording { column: Size?, gist: Text }
+
+fn wording_of(warning: Warning) -> Wording {
+  Wording { column: warning.column, gist: gist(warning.message) }
+}
+
+fn tally(all: [Warning]) -> Map<Wording, Int> {
+  var counts = Map<Wording, Int>()
+  for warning in all { counts.increment(wording_of(warning)) }
+  counts
+}
