@@ -1,13 +1,14 @@
 // Brings one file's dossier up to date, in steps that each have a module of their own.
 import ./dossier { Dossier, Update }
 import ./old_stores
-import ./uses { Users }
+import ./use_files { UseFiles }
+import ./uses
 import ./verdicts { Case, Verdict }
 import ./warnings { Warning }
 import ./whole_files
 
 // Carries the verdicts over to the file's new text and warnings, which are in order of position.
-pub fn over(former: Dossier, lines: [Text], found: [Warning], users: Users) -> Update {
+pub fn over(former: Dossier, lines: [Text], found: [Warning], files: UseFiles) -> Update {
   claim result.dossier.path == former.path and result.dossier.lines == lines
 
   // Every warning gets a case, and no case is made up.
@@ -32,8 +33,8 @@ pub fn over(former: Dossier, lines: [Text], found: [Warning], users: Users) -> U
   var rest = old_stores.upgrade(former, lines, found)
   whole = whole_files.split_off(edit rest)
   on_line_0 =
-    over_part(whole, whole_files.text, found.filter(warning => warning.is_whole_file), users)
-  on_lines = over_part(rest, lines, found.filter(warning => not warning.is_whole_file), users)
+    over_part(whole, whole_files.text, found.filter(warning => warning.is_whole_file), files)
+  on_lines = over_part(rest, lines, found.filter(warning => not warning.is_whole_file), files)
   prove every warning in found {
     if warning.is_whole_file { on_line_0.dossier.cases.any(each => each.warning == warning) }
   }
@@ -45,7 +46,7 @@ pub fn over(former: Dossier, lines: [Text], found: [Warning], users: Users) -> U
   whole_files.join(on_line_0, on_lines)
 }
 
-fn over_part(take former: Dossier, lines: [Text], found: [Warning], users: Users) -> Update {
+fn over_part(take former: Dossier, lines: [Text], found: [Warning], files: UseFiles) -> Update {
   claim result.dossier.path == (old former).path and result.dossier.lines == lines
   claim every warning in found { result.dossier.cases.any(each => each.warning == warning) }
   claim every each in result.dossier.cases { found.has(each.warning) }
@@ -59,8 +60,8 @@ fn over_part(take former: Dossier, lines: [Text], found: [Warning], users: Users
     result.dossier.copies_of(verdict) <= (old former).copies_of(verdict)
   }
 
-  var update = uses.follow(former, lines, found, users).updated(lines, found)
-  for edit each in update.dossier.cases { each.digests = users.digests_of(each.warning) }
+  var update = uses.follow(former, lines, found, files).updated(lines, found)
+  for edit each in update.dossier.cases { each.digests = files.digests_of(each.warning) }
   update
 }
 

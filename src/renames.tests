@@ -480,7 +480,9 @@ fn run_for_uses() -> List<Text> {
   desk = open()
   desk.close()
   expect desk.survey.gone.is_empty()
-  desk.survey.dossiers[0].cases.map(each => "{wording.tag(each, day)} {each.warning.users()[0]}")
+  desk.survey.dossiers[0].cases.map(
+    each => "{wording.tag(each, day)} {each.warning.use_files()[0]}"
+  )
 }
 
 test "the uses in files with the same lines go by the ends of their paths, or are asked about" {

@@ -7,7 +7,7 @@ import system { FileTime }
 import ./carry
 import ./dossier { Dossier, Gone, Update }
 import ./renames { Arrival }
-import ./uses { Users }
+import ./use_files { UseFiles }
 import ./warnings { Listed, Warning }
 
 const project: Path = "."
@@ -81,7 +81,7 @@ pub fn take_survey(list: Path, take saved: Map<Text, Dossier>) -> Survey {
   by_path = survey.group_by_path(listing.warnings)
   survey.renames = find_renames(by_path, saved)
   renamed = with_changes(saved, survey.renames)
-  survey.add_files(by_path, renamed, read_users(by_path, renamed), listed_at)
+  survey.add_files(by_path, renamed, read_use_files(by_path, renamed), listed_at)
   survey
 }
 
@@ -140,25 +140,25 @@ fn is_missing(path: Str) -> Bool {
 }
 
 // Reads each file that a listed warning is used in, or was.
-fn read_users(by_path: Map<Text, List<Warning>>, saved: Map<Text, Dossier>) -> Users {
+fn read_use_files(by_path: Map<Text, List<Warning>>, saved: Map<Text, Dossier>) -> UseFiles {
   claim carry.over never called
 
   var spellings = Set<Text>()
   for path, found in by_path {
-    for warning in found { spellings.extend(warning.users()) }
+    for warning in found { spellings.extend(warning.use_files()) }
     former = saved.get(path) else continue
-    for each in former.known() { spellings.extend(each.warning.users()) }
+    for each in former.known() { spellings.extend(each.warning.use_files()) }
   }
 
-  var users = Users {}
+  var files = UseFiles {}
   for spelled in spellings {
     path = path_in_project(spelled) catch _ { continue }
     (lines, _) = read_source(path, []) catch _ { continue }
-    users.digests[path] = codec.hex(sha256.sha256(lines.join("\n")))
-    users.paths[spelled] = path
+    files.digests[path] = codec.hex(sha256.sha256(lines.join("\n")))
+    files.paths[spelled] = path
   }
 
-  users
+  files
 }
 
 // Gives each file one spelling, so that a.py, ./a.py and its absolute path share their verdicts.
@@ -207,7 +207,7 @@ fn Survey.add_files(
   edit self,
   by_path: Map<Text, List<Warning>>,
   saved: Map<Text, Dossier>,
-  users: Users,
+  files: UseFiles,
   listed_at: FileTime?,
 ) {
   proved require every path, dossier in saved { dossier.path == path }
@@ -241,7 +241,7 @@ fn Survey.add_files(
     }
 
     listed = in_order(by_path.get(path) else [])
-    @add_file(saved.get(path) else Dossier { path }, listed, users, listed_at)
+    @add_file(saved.get(path) else Dossier { path }, listed, files, listed_at)
   }
 }
 
@@ -250,7 +250,7 @@ fn Survey.add_file(
   edit self,
   former: Dossier,
   found: [Warning],
-  users: Users,
+  files: UseFiles,
   listed_at: FileTime?,
 ) {
   claim @other_lines == old @other_lines and @renames == old @renames
@@ -278,7 +278,7 @@ fn Survey.add_file(
   (lines, modified) = read_source(former.path, found) catch problem {
     // A deleted file's warnings are gone. It may come back, so its verdicts stay with the old text.
     if found.is_empty() {
-      return @add(former, carry.over(former, former.lines, [], users))
+      return @add(former, carry.over(former, former.lines, [], files))
     }
 
     for warning in found { @skip(former.path, warning, problem.reason) }
@@ -289,7 +289,7 @@ fn Survey.add_file(
     @newer_files.push(former.path)
   }
 
-  @add(former, carry.over(former, lines, found, users))
+  @add(former, carry.over(former, lines, found, files))
 }
 
 fn Survey.add(edit self, former: Dossier, take update: Update) {

@@ -4,27 +4,13 @@ import ./dossier { Dossier, copies }
 import ./matching { Rank, Spot, Version }
 import ./renames { File }
 import ./unique
+import ./use_files { UseFiles }
 import ./verdicts { Case, Earlier, Verdict }
 import ./warnings { Warning, gist }
 
-// The files that uses are in, as they are on the disk now. One that can't be read is in neither
-// map.
-pub data Users {
-  paths: Map<Text, Text> = Map(),    // for each way that the checker has spelled one
-  digests: Map<Text, Text> = Map(),  // of their lines, by path
-}
-
-fn Users.paths_of(self, warning: Warning) -> List<Text> {
-  warning.users().map(spelled => @paths.get(spelled) else spelled)
-}
-
-pub fn Users.digests_of(self, warning: Warning) -> List<Text?> {
-  @paths_of(warning).map(path => @digests.get(path))
-}
-
 // Puts the old uses on each line in the order that they have in `found`. One that's unclear is left
 // with a reminder.
-pub fn follow(take former: Dossier, lines: [Text], found: [Warning], users: Users) -> Dossier {
+pub fn follow(take former: Dossier, lines: [Text], found: [Warning], files: UseFiles) -> Dossier {
   spec was = (old former).cases + (old former).dormant
   claim result.path == (old former).path and result.lines == (old former).lines
   claim if found.all(warning => warning.used_at.is_empty()) { result == old former }
@@ -46,7 +32,7 @@ pub fn follow(take former: Dossier, lines: [Text], found: [Warning], users: User
 
   (known, before) = (former.known(), former.version())
   origins = matching.match_up(before, Version(lines, found)).origins
-  sources = find_sources(known, before.spots, origins, found, users)
+  sources = find_sources(known, before.spots, origins, found, files)
 
   taken = Set.of(sources)
   var reminders = Map<Spot, Earlier>()
@@ -81,7 +67,7 @@ fn find_sources(
   spots: [Spot],
   origins: [Size?],
   found: [Warning],
-  users: Users,
+  files: UseFiles,
 ) -> List<Size?> {
   require spots.size == known.size
   claim result.size == known.size
@@ -103,10 +89,10 @@ fn find_sources(
   var old_paths = List.filled(known.size, List<Text?>()), new_paths = copy old_paths
   for _, pairs in repeats {
     olds = pairs.map(((origin, _)) => known[origin])
-    names = new_names(olds, pairs.map(((_, warning)) => warning), users) else continue
+    names = new_names(olds, pairs.map(((_, warning)) => warning), files) else continue
     for (origin, warning) in pairs {
-      old_paths[origin] = users.paths_of(known[origin].warning).map(path => names.get(path))
-      new_paths[origin] = users.paths_of(warning).map(path => some(path))
+      old_paths[origin] = files.paths_of(known[origin].warning).map(path => names.get(path))
+      new_paths[origin] = files.paths_of(warning).map(path => some(path))
     }
   }
 
@@ -124,37 +110,37 @@ fn ranked(spots: [Spot], paths: [List<Text?>]) -> List<(Group, Rank)> {
 
 // Returns the path that each of the old uses' files has now, where that's clear. Returns none if
 // files have only been edited, since uses that are replaced or reordered go by their order.
-fn new_names(olds: [Case], news: [Warning], users: Users) -> Map<Text, Text>? {
+fn new_names(olds: [Case], news: [Warning], files: UseFiles) -> Map<Text, Text>? {
   var before = Map<Text, Text?>()
   for each in olds {
-    for at, path in users.paths_of(each.warning) { before[path] = each.digests.get(at) else none }
+    for at, path in files.paths_of(each.warning) { before[path] = each.digests.get(at) else none }
   }
 
   // A file has kept its name, unless that now has the lines of another.
-  listed = Set.of(news.flat_map(warning => users.paths_of(warning)))
+  listed = Set.of(news.flat_map(warning => files.paths_of(warning)))
   old_texts = Set.of(before.values().filter(digest => digest is not none))
-  var names = Map<Text, Text>(), leavers = List<User>()
+  var names = Map<Text, Text>(), leavers = List<UseFile>()
   for path, digest in before {
-    now = users.digests.get(path)
+    now = files.digests.get(path)
     if listed.has(path) and (now == digest or not old_texts.has(now)) {
       names[path] = path
     } else {
-      leavers.push(User { path, digest })
+      leavers.push(UseFile { path, digest })
     }
   }
 
   arrivals = listed.keys()
     .filter(path => not names.has(path))
-    .map(path => User { path, digest: users.digests.get(path) })
+    .map(path => UseFile { path, digest: files.digests.get(path) })
   moved_texts = texts_of(leavers).intersection(texts_of(arrivals))
-  have_traded_names = not leavers.is_empty() and leavers.all(user => moved_texts.has(user.digest))
-  if leavers.all(user => users.fate(user) is :edited) and not have_traded_names { return none }
+  have_traded_names = not leavers.is_empty() and leavers.all(file => moved_texts.has(file.digest))
+  if leavers.all(file => fate(file, files) is :edited) and not have_traded_names { return none }
 
   // A file that's as it was still has its uses, so the list has only left them out.
-  leavers.retain(user => users.fate(user) is not :unchanged)
+  leavers.retain(file => fate(file, files) is not :unchanged)
   origins = renames.pair_files(
-    leavers.map(user => user.file(moved_texts)),
-    arrivals.map(user => user.file(moved_texts)),
+    leavers.map(file => file.file(moved_texts)),
+    arrivals.map(file => file.file(moved_texts)),
   )
 
   for at, arrival in arrivals {
@@ -165,15 +151,15 @@ fn new_names(olds: [Case], news: [Warning], users: Users) -> Map<Text, Text>? {
 }
 
 // The digest is none if the file couldn't be read, or an earlier release saved the use.
-data User { path: Text, digest: Text? }
+data UseFile { path: Text, digest: Text? }
 
-fn texts_of(files: [User]) -> Set<Text?> {
-  Set.of(files.map(user => user.digest).filter(digest => digest is not none))
+fn texts_of(files: [UseFile]) -> Set<Text?> {
+  Set.of(files.map(file => file.digest).filter(digest => digest is not none))
 }
 
 // The files whose lines haven't turned up may have been edited too. They're all taken to be alike,
 // so that only their paths can tell them apart.
-fn User.file(self, moved_texts: Set<Text?>) -> File {
+fn UseFile.file(self, moved_texts: Set<Text?>) -> File {
   File {
     path: @path,
     lines: if @digest is some(digest) and moved_texts.has(digest) { [digest] } else { [] },
@@ -182,7 +168,7 @@ fn User.file(self, moved_texts: Set<Text?>) -> File {
 
 type Fate = missing | unchanged | edited
 
-fn Users.fate(self, former: User) -> Fate {
-  digest = @digests.get(former.path) else return :missing
+fn fate(former: UseFile, files: UseFiles) -> Fate {
+  digest = files.digests.get(former.path) else return :missing
   if former.digest == digest { :unchanged } else { :edited }
 }

@@ -22,7 +22,7 @@ pub fn Warning.description(self) -> Text {
 }
 
 // The file of each place in `used_at`, as the checker spelled it.
-pub fn Warning.users(self) -> List<Text> { @used_at.map(place => Text(gcc.file_of(place))) }
+pub fn Warning.use_files(self) -> List<Text> { @used_at.map(place => Text(gcc.file_of(place))) }
 
 pub fn Warning.position_in(self, path: Str) -> Text {
   if @column is some(column) { "{path}:{@line}:{column}" } else { "{path}:{@line}" }
