@@ -1,4 +1,4 @@
-// Brings one file's dossier up to date, in steps that each have a module of their own.
+// Takes one file through the steps of a run, which each have a module of their own.
 import ./dossier { Dossier, Update }
 import ./old_stores
 import ./use_files { UseFiles }
@@ -7,7 +7,8 @@ import ./verdicts { Case, Verdict }
 import ./warnings { Warning }
 import ./whole_files
 
-// Carries the verdicts over to the file's new text and warnings, which are in order of position.
+// Brings a saved dossier up to date with the file's new text and warnings, which are in order of
+// position. What's about the whole file takes the same steps as the rest, but apart from it.
 pub fn over(former: Dossier, lines: [Text], found: [Warning], files: UseFiles) -> Update {
   claim result.dossier.path == former.path and result.dossier.lines == lines
 
@@ -30,39 +31,17 @@ pub fn over(former: Dossier, lines: [Text], found: [Warning], files: UseFiles) -
     any Dossier.updated returned part { part.gone.has(gone) }
   }
 
+  on_line_0 = found.filter(warning => warning.is_whole_file)
+  on_lines = found.filter(warning => not warning.is_whole_file)
+
   var rest = old_stores.upgrade(former, lines, found)
-  whole = whole_files.split_off(edit rest)
-  on_line_0 =
-    over_part(whole, whole_files.text, found.filter(warning => warning.is_whole_file), files)
-  on_lines = over_part(rest, lines, found.filter(warning => not warning.is_whole_file), files)
-  prove every warning in found {
-    if warning.is_whole_file { on_line_0.dossier.cases.any(each => each.warning == warning) }
-  }
-
-  prove every warning in found {
-    if not warning.is_whole_file { on_lines.dossier.cases.any(each => each.warning == warning) }
-  }
-
-  whole_files.join(on_line_0, on_lines)
-}
-
-fn over_part(take former: Dossier, lines: [Text], found: [Warning], files: UseFiles) -> Update {
-  claim result.dossier.path == (old former).path and result.dossier.lines == lines
-  claim every warning in found { result.dossier.cases.any(each => each.warning == warning) }
-  claim every each in result.dossier.cases { found.has(each.warning) }
-  claim every Dossier.updated returned part { includes(result, part) }
-  claim any Dossier.updated returned part {
-    result.gone == part.gone
-      and every each in result.dossier.cases { has_verdict_on(part.dossier.cases, each) }
-  }
-
-  claim every verdict: Verdict {
-    result.dossier.copies_of(verdict) <= (old former).copies_of(verdict)
-  }
-
-  var update = uses.follow(former, lines, found, files).updated(lines, found)
-  for edit each in update.dossier.cases { each.digests = files.digests_of(each.warning) }
-  update
+  var whole = whole_files.split_off(edit rest)
+  whole = uses.follow(whole, whole_files.text, on_line_0, files)
+  rest = uses.follow(rest, lines, on_lines, files)
+  whole_files.join(
+    whole.updated(whole_files.text, on_line_0, files),
+    rest.updated(lines, on_lines, files),
+  )
 }
 
 spec fn includes(update: Update, part: Update) -> Bool {

@@ -5,6 +5,7 @@ import ./fit { is_doubled, only_inserts }
 import ./matching { Matching, Spot, Version, leads_to }
 import ./spacing { squeeze, visible }
 import ./successors { Doubt, Link, Succession }
+import ./use_files { UseFiles }
 import ./verdicts { Case, Earlier, Verdict }
 import ./vetoes { moved_alone, points_two_ways }
 import ./warnings { Warning, gist, rule }
@@ -55,7 +56,7 @@ pub data Update { dossier: Dossier, gone: List<Gone> }
 
 // Matches the old warnings with `found` by following their lines into the new text, and so decides
 // each one's verdict and what's gone. `found` is in order of position.
-pub fn Dossier.updated(self, lines: [Text], found: [Warning]) -> Update {
+pub fn Dossier.updated(self, lines: [Text], found: [Warning], files: UseFiles) -> Update {
   spec last_run = @version()
   spec this_run = Version(lines, found)
   spec matches = matching.match_up(last_run, this_run)
@@ -145,7 +146,7 @@ pub fn Dossier.updated(self, lines: [Text], found: [Warning]) -> Update {
   matched = matching.match_up(before, after)
   succession = successors.find(before, after, matched, @cases.size)
   reminded_of = with_dormant_links(succession.links, before, after, matched, @cases.size)
-  cases = @cases_for(found, known, matched.origins, reminded_of)
+  cases = @cases_for(found, known, matched.origins, reminded_of, files)
   dormant = still_dormant(known, before, after, matched)
   prove every verdict: Verdict {
     copies(cases, verdict) + copies(dormant, verdict) <= copies(known, verdict)
@@ -168,12 +169,14 @@ fn Dossier.cases_for(
   known: [Case],
   origins: [Size?],
   links: [Link?],
+  files: UseFiles,
 ) -> List<Case> {
   List.filled_by(found.size, at => {
+    (warning, digests) = (found[at], files.digests_of(found[at]))
     if origins[at] is some(origin) {
-      Case { ..known[origin], warning: found[at] }
+      Case { ..known[origin], warning, digests }
     } else {
-      Case { warning: found[at], earlier: @reminder(known, links[at]) }
+      Case { warning, earlier: @reminder(known, links[at]), digests }
     }
   })
 }

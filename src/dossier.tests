@@ -7,7 +7,7 @@ const excuse = Verdict { choice: :excuse, judged_on: day }
 
 fn Dossier.next(self, marked: [Str]) -> Update {
   (lines, found) = annotated(marked)
-  @updated(lines, found)
+  @updated(lines, found, UseFiles {})
 }
 
 fn all_excused(marked: [Str]) -> Dossier {
