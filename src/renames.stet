@@ -1,7 +1,7 @@
 // Decides which files have been renamed, and gives their dossiers the new names.
 import ./dossier { Dossier, Gone }
 import ./matching { Spot }
-import ./unique { is_only }
+import ./pairing { File }
 import ./verdicts { Case, Earlier, Verdict }
 import ./warnings { Warning, gist }
 
@@ -104,81 +104,10 @@ spec fn is_kept(former: Dossier, now: Dossier) -> Bool {
 }
 
 fn find_origins(missing: [Dossier], arrivals: [Arrival]) -> List<Size?> {
-  pair_files(
-    missing.map(file => File { path: file.path, lines: file.lines }),
-    arrivals.map(file => File { path: file.path, lines: file.lines }),
+  pairing.pair_files(
+    missing.map(file => File { path: file.path, content: file.lines }),
+    arrivals.map(file => File { path: file.path, content: file.lines }),
   )
-}
-
-pub data File { path: Text, lines: List<Text> }
-
-// Two files are the same if these are equal. `ending` tells apart files that have the same lines.
-data Identity { lines: List<Text>, ending: Text }
-
-// Returns, for each arrival, the position of the missing file that it clearly is.
-pub fn pair_files(missing: [File], arrivals: [File]) -> List<Size?> {
-  spec old_texts = missing.map(file => file.lines)
-  spec new_texts = arrivals.map(file => file.lines)
-  claim result.size == arrivals.size
-
-  // An edited file is never taken for renamed, nor one old file for two new ones.
-  claim every at, arrival in arrivals {
-    if result[at] is some(origin) {
-      origin < missing.size and missing[origin].lines == arrival.lines
-    }
-  }
-
-  claim every first in 0..arrivals.size, second in 0..first {
-    result[first] is none or result[first] != result[second]
-  }
-
-  // If just one missing file has these lines, it's followed exactly when just one new file has
-  // them.
-  claim every origin in 0..missing.size, at in 0..arrivals.size {
-    if is_only(old_texts, origin) and old_texts[origin] == new_texts[at] {
-      (result[at] == origin) == is_only(new_texts, at)
-    }
-  }
-
-  // Paths only count among several missing files. If one has become two, either may be the copy.
-  alone = unique.only_positions(missing.map(file => file.lines))
-  var old_endings = Map<List<Text>, Set<Text>>(), new_endings = Map<List<Text>, Set<Text>>()
-  for file in missing {
-    old_endings.get_or_insert(file.lines, Set()).extend(endings(file.path))
-  }
-
-  for file in arrivals {
-    new_endings.get_or_insert(file.lines, Set()).extend(endings(file.path))
-  }
-
-  unique.partners(
-    arrivals.map(file => identify(file.path, file.lines, alone.has(file.lines), old_endings)),
-    missing.map(file => identify(file.path, file.lines, alone.has(file.lines), new_endings)),
-  )
-}
-
-// Uses the longest ending that the path shares with a file on the other side that has these lines.
-fn identify(
-  path: Str,
-  lines: [Text],
-  is_alone: Bool,
-  others: Map<List<Text>, Set<Text>>,
-) -> Identity {
-  claim result.lines == lines and if is_alone { result.ending == "" }
-
-  if not is_alone and others.get(lines) is some(theirs) {
-    for ending in endings(path) {
-      if theirs.has(ending) { return Identity { lines, ending } }
-    }
-  }
-
-  Identity { lines, ending: "" }
-}
-
-// Turns "a/b/c" into "a/b/c", "b/c" and "c".
-fn endings(path: Str) -> List<Text> {
-  names = path.split('/').list()
-  List.filled_by(names.size, at => names[at..].join("/"))
 }
 
 fn renamed(former: Dossier, arrival: Arrival) -> Dossier {
@@ -227,7 +156,9 @@ fn NameChange.apply_to_all(self, cases: [Case]) -> List<Case> {
   cases.map(each => @apply(each)).sorted_by(each => each.warning.sort_key())
 }
 
-// A message that the list still has may only be quoting the code, so it's left alone.
+// A message that the list still has may only be quoting the code, so it's left alone. This only
+// renames the uses that are in the warning's own file. `uses.new_names` later follows those in
+// other files.
 fn NameChange.apply(self, former: Case) -> Case {
   claim is_carried(former, result)
   claim if @listed.has(spot_of(former.warning)) { result.warning.message == former.warning.message }

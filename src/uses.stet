@@ -2,7 +2,7 @@
 // repeats on one line, which are matched by their order, and renaming a file can change that.
 import ./dossier { Dossier, copies }
 import ./matching { Rank, Spot, Version }
-import ./renames { File }
+import ./pairing { File }
 import ./unique
 import ./use_files { UseFiles }
 import ./verdicts { Case, Earlier, Verdict }
@@ -108,41 +108,33 @@ fn ranked(spots: [Spot], paths: [List<Text?>]) -> List<(Group, Rank)> {
   List.filled_by(spots.size, at => (groups[at], ranks[at]))
 }
 
-// Returns the path that each of the old uses' files has now, where that's clear. Returns none if
-// files have only been edited, since uses that are replaced or reordered go by their order.
-fn new_names(olds: [Case], news: [Warning], files: UseFiles) -> Map<Text, Text>? {
-  var before = Map<Text, Text?>()
-  for each in olds {
-    for at, path in files.paths_of(each.warning) { before[path] = each.digests.get(at) else none }
-  }
+// The digest is none if the file couldn't be read, or an earlier release saved the use.
+data UseFile { path: Text, digest: Text? }
 
-  // A file has kept its name, unless that now has the lines of another.
+// Returns the path that each of the old uses' files has now, where that's clear. Returns none if
+// the uses go by their order instead. If the warning's own file was renamed, `NameChange.apply` in
+// renames.stet has already given the uses there its new path, so that one has kept its name here.
+fn new_names(olds: [Case], news: [Warning], files: UseFiles) -> Map<Text, Text>? {
+  formers = saved_files(olds, files)
+  old_digests = digests_in(formers)
   listed = Set.of(news.flat_map(warning => files.paths_of(warning)))
-  old_texts = Set.of(before.values().filter(digest => digest is not none))
   var names = Map<Text, Text>(), leavers = List<UseFile>()
-  for path, digest in before {
-    now = files.digests.get(path)
-    if listed.has(path) and (now == digest or not old_texts.has(now)) {
-      names[path] = path
+  for former in take formers {
+    if listed.has(former.path) and not is_name_taken(former, old_digests, files) {
+      names[former.path] = former.path
     } else {
-      leavers.push(UseFile { path, digest })
+      leavers.push(former)
     }
   }
 
   arrivals = listed.keys()
     .filter(path => not names.has(path))
     .map(path => UseFile { path, digest: files.digests.get(path) })
-  moved_texts = texts_of(leavers).intersection(texts_of(arrivals))
-  have_traded_names = not leavers.is_empty() and leavers.all(file => moved_texts.has(file.digest))
-  if leavers.all(file => fate(file, files) is :edited) and not have_traded_names { return none }
+  moved = digests_in(leavers).intersection(digests_in(arrivals))
+  if were_only_edited(leavers, files) and not have_traded_names(leavers, moved) { return none }
 
-  // A file that's as it was still has its uses, so the list has only left them out.
-  leavers.retain(file => fate(file, files) is not :unchanged)
-  origins = renames.pair_files(
-    leavers.map(file => file.file(moved_texts)),
-    arrivals.map(file => file.file(moved_texts)),
-  )
-
+  leavers.retain(former => not is_only_left_out(former, files))
+  origins = pairing.pair_files(to_pair(leavers, moved), to_pair(arrivals, moved))
   for at, arrival in arrivals {
     if origins[at] is some(origin) { names[leavers[origin].path] = arrival.path }
   }
@@ -150,25 +142,52 @@ fn new_names(olds: [Case], news: [Warning], files: UseFiles) -> Map<Text, Text>?
   names
 }
 
-// The digest is none if the file couldn't be read, or an earlier release saved the use.
-data UseFile { path: Text, digest: Text? }
-
-fn texts_of(files: [UseFile]) -> Set<Text?> {
-  Set.of(files.map(file => file.digest).filter(digest => digest is not none))
-}
-
-// The files whose lines haven't turned up may have been edited too. They're all taken to be alike,
-// so that only their paths can tell them apart.
-fn UseFile.file(self, moved_texts: Set<Text?>) -> File {
-  File {
-    path: @path,
-    lines: if @digest is some(digest) and moved_texts.has(digest) { [digest] } else { [] },
+// Returns each file of these cases' uses once, as it was when they were saved.
+fn saved_files(cases: [Case], files: UseFiles) -> List<UseFile> {
+  var digests = Map<Text, Text?>()
+  for each in cases {
+    for at, path in files.paths_of(each.warning) { digests[path] = each.digests.get(at) else none }
   }
+
+  digests.map((path, digest) => UseFile { path, digest })
 }
 
-type Fate = missing | unchanged | edited
+fn digests_in(all: [UseFile]) -> Set<Text?> {
+  Set.of(all.map(file => file.digest).filter(digest => digest is not none))
+}
 
-fn fate(former: UseFile, files: UseFiles) -> Fate {
-  digest = files.digests.get(former.path) else return :missing
-  if former.digest == digest { :unchanged } else { :edited }
+// A name that's still listed is the same file's, unless it now has the lines that another had.
+fn is_name_taken(former: UseFile, old_digests: Set<Text?>, files: UseFiles) -> Bool {
+  now = files.digests.get(former.path)
+  now != former.digest and old_digests.has(now)
+}
+
+// If files have only been edited, their uses were replaced or reordered, and not renamed.
+fn were_only_edited(leavers: [UseFile], files: UseFiles) -> Bool {
+  leavers.all(former => files.digests.get(former.path) is some(now) and former.digest != now)
+}
+
+// Files that trade names look edited, but each one's lines have turned up under another name.
+fn have_traded_names(leavers: [UseFile], moved: Set<Text?>) -> Bool {
+  not leavers.is_empty() and leavers.all(former => moved.has(former.digest))
+}
+
+// A file that's as it was still has its uses, so the list has only left them out.
+fn is_only_left_out(former: UseFile, files: UseFiles) -> Bool {
+  files.digests.get(former.path) is some(now) and former.digest == now
+}
+
+type Content = unchanged(digest: Text) | perhaps_edited
+
+// `moved` has the digests that have left one name and turned up under another. Any other file may
+// have been edited too, so only their paths can tell those apart.
+fn to_pair(all: [UseFile], moved: Set<Text?>) -> List<File<Content>> {
+  all.map(file => File {
+    path: file.path,
+    content: if file.digest is some(digest) and moved.has(digest) {
+      Content.unchanged(digest)
+    } else {
+      Content.perhaps_edited
+    },
+  })
 }
