@@ -37,7 +37,7 @@ pub fn show_gone(all: [Gone], rows: [Size], edit selected: Size) {
 }
 
 pub fn show_skipped(survey: Survey, edit selected: Size) {
-  count = survey.unreadable.size + survey.other_lines.size
+  count = survey.skipped.size + survey.other_lines.size
   selected = ui.list("skipped", count, selected, row => ui.label(skipped_at(survey, row).text))
   skipped = skipped_at(survey, selected)
   show_detail("Skipped", skipped.text, "Why: {skipped.reason}")
@@ -46,12 +46,12 @@ pub fn show_skipped(survey: Survey, edit selected: Size) {
 data SkippedLine { text: Text, reason: Text }
 
 fn skipped_at(survey: Survey, row: Size) -> SkippedLine {
-  if survey.unreadable.get(row) is some(skipped) {
+  if survey.skipped.get(row) is some(skipped) {
     return SkippedLine { text: skipped.warning.listed_as(skipped.path), reason: skipped.reason }
   }
 
   SkippedLine {
-    text: survey.other_lines[row - survey.unreadable.size],
+    text: survey.other_lines[row - survey.skipped.size],
     reason: "it isn't a warning of the form FILE:LINE: MESSAGE",
   }
 }

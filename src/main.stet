@@ -12,6 +12,7 @@ import ./desk { Desk }
 import ./dossier { Dossier }
 import ./filters { Filter }
 import ./report
+import ./sources
 import ./store
 import ./survey
 import ./view { Screen, WaitDays }
@@ -175,7 +176,7 @@ fn print_tab(options: Options, tab: report.TabName) -> u8 {
 
 // Says that the warning has a case in its file's dossier, which isn't in the queue.
 spec fn has_settled(desk: Desk, listed: warnings.Listed) -> Bool {
-  any survey.path_in_project(spelled) returned path {
+  any sources.path_in_project(spelled) returned path {
     spelled == listed.path and any dossier in desk.survey.dossiers, each in dossier.cases {
       dossier.path == path
         and each.warning == listed.warning

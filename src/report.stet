@@ -60,14 +60,14 @@ pub fn printable(lines: [Text]) -> Text {
 // Returns the reasons to doubt that the queue is the whole story.
 pub fn cautions(survey: Survey) -> List<Text> {
   claim result.is_empty()
-    == (survey.unreadable.is_empty()
+    == (survey.skipped.is_empty()
       and survey.newer_files.is_empty()
       and (survey.has_warnings or survey.other_lines.is_empty()))
 
   var found = List<Text>()
-  if survey.unreadable.first() is some(first) {
+  if survey.skipped.first() is some(first) {
     found.push(
-      "Skipped {survey.unreadable.size.with_noun("warning", "warnings")}. The first: {first.reason}."
+      "Skipped {survey.skipped.size.with_noun("warning", "warnings")}. The first: {first.reason}."
     )
   }
 

@@ -1,16 +1,15 @@
 // Reads the warning list and the files that it names, and brings every dossier up to date.
 import codec
-import file_details
 import io
 import sha256
 import system { FileTime }
 import ./carry
+import ./decoding
 import ./dossier { Dossier, Gone, Update }
 import ./renames { Arrival }
+import ./sources { Source, is_missing, path_in_project }
 import ./use_files { UseFiles }
 import ./warnings { Listed, Warning }
-
-const project: Path = "."
 
 // A warning that can't be asked about.
 pub data Skipped { path: Text, warning: Warning, reason: Text }
@@ -20,13 +19,11 @@ pub data Survey {
   unsaved: Set<Size> = Set(),    // the positions of those that differ from what's saved
   renames: List<Dossier> = [],   // what renaming changes in the store, to be saved before those
   gone: List<Gone> = [],
-  unreadable: List<Skipped> = [],  // one for each warning whose file couldn't be used
+  skipped: List<Skipped> = [],
   other_lines: List<Text> = [],
   has_warnings: Bool = false,
   newer_files: List<Text> = [],  // changed since the list was written, so its lines may be wrong
 }
-
-type Unusable { reason: Text }
 
 // Fails only if the list can't be read. The dossier of a source file that can't be read is left as
 // it is.
@@ -60,7 +57,7 @@ pub fn take_survey(list: Path, take saved: Map<Text, Dossier>) -> Survey {
 
   // No warning is skipped unless a path or a file couldn't be used, and none is made up.
   claim if succeeds {
-    result.unreadable.is_empty() or path_in_project failed _ or read_source failed _
+    result.skipped.is_empty() or path_in_project failed _ or has_refused_a_source()
   }
 
   claim if succeeds {
@@ -71,7 +68,7 @@ pub fn take_survey(list: Path, take saved: Map<Text, Dossier>) -> Survey {
     }
   }
 
-  listing = warnings.parse(split_lines(io.read(list), decode_listed))
+  listing = warnings.parse(decoding.list_lines(io.read(list)))
   listed_at = io.stat(list)?.modified
   var survey = Survey {
     other_lines: listing.other_lines,
@@ -120,7 +117,7 @@ fn find_renames(by_path: Map<Text, List<Warning>>, saved: Map<Text, Dossier>) ->
     invariant every arrival in arrivals { is_free(arrival.path, saved) }
 
     // Its warnings aren't checked here, so that it's followed even if they have to be skipped.
-    (lines, _) = read_source(path, []) catch _ { continue }
+    Source { lines, .. } = sources.read(path) catch _ { continue }
     if saved.get(path) is some(returned) and returned.lines == lines { continue }
     arrivals.push(Arrival { path, lines, found: in_order(by_path.get(path) else []) })
   }
@@ -132,11 +129,6 @@ fn find_renames(by_path: Map<Text, List<Warning>>, saved: Map<Text, Dossier>) ->
 fn is_free(path: Str, saved: Map<Text, Dossier>) -> Bool {
   former = saved.get(path) else return true
   former.has_nothing_to_lose()
-}
-
-// A file that can't be looked for may still be there.
-fn is_missing(path: Str) -> Bool {
-  project.inside(path) is some(file) and not (io.exists(file) catch _ { true })
 }
 
 // Reads each file that a listed warning is used in, or was.
@@ -153,7 +145,7 @@ fn read_use_files(by_path: Map<Text, List<Warning>>, saved: Map<Text, Dossier>) 
   var files = UseFiles {}
   for spelled in spellings {
     path = path_in_project(spelled) catch _ { continue }
-    (lines, _) = read_source(path, []) catch _ { continue }
+    Source { lines, .. } = sources.read(path) catch _ { continue }
     files.digests[path] = codec.hex(sha256.sha256(lines.join("\n")))
     files.paths[spelled] = path
   }
@@ -164,8 +156,8 @@ fn read_use_files(by_path: Map<Text, List<Warning>>, saved: Map<Text, Dossier>) 
 // Gives each file one spelling, so that a.py, ./a.py and its absolute path share their verdicts.
 fn Survey.group_by_path(edit self, all: [Listed]) -> Map<Text, List<Warning>> {
   claim carry.over never called
-  claim identical(self, Survey { ..old self, unreadable: @unreadable })
-  claim @unreadable == old @unreadable or path_in_project failed _
+  claim identical(self, Survey { ..old self, skipped: @skipped })
+  claim @skipped == old @skipped or path_in_project failed _
   claim every _, found in result {
     every warning in found { is_listed(warning, all) }
   }
@@ -179,7 +171,7 @@ fn Survey.group_by_path(edit self, all: [Listed]) -> Map<Text, List<Warning>> {
   var by_path = Map<Text, List<Warning>>()
   for listed in all {
     path = path_in_project(listed.path) catch _ {
-      @skip(listed.path, listed.warning, "its path can't be followed within the working folder")
+      @skip(listed.path, [listed.warning], "its path can't be followed within the working folder")
       continue
     }
 
@@ -187,19 +179,6 @@ fn Survey.group_by_path(edit self, all: [Listed]) -> Map<Text, List<Warning>> {
   }
 
   by_path
-}
-
-// Only the disk can say where a `..` leads, since the name before it may be a link.
-pub fn path_in_project(spelled: Str) -> Text {
-  claim Path.relative_path_of failed _
-    or (succeeds
-      and any Path.relative_path_of(_, text) returned path { text == spelled and result == path })
-
-  project.relative_path_of(spelled) catch outside {
-    (start, some(rest)) = spelled.cut_text("/../") else fail outside
-    folder = project.relative_path_of(start)
-    file_details.resolve_inside_text(project, "./{folder}/../{rest}", :keep_link)
-  }
 }
 
 // Takes in each file that has warnings now, or had some before.
@@ -212,12 +191,12 @@ fn Survey.add_files(
 ) {
   proved require every path, dossier in saved { dossier.path == path }
   proved require @dossiers.is_empty() and @gone.is_empty()
-  claim @other_lines == old @other_lines and (old @unreadable).is_prefix_of(@unreadable)
+  claim @other_lines == old @other_lines and (old @skipped).is_prefix_of(@skipped)
   claim every path, found in by_path {
     every warning in found { @accounts_for(path, warning) }
   }
 
-  claim @unreadable == old @unreadable or read_source failed _
+  claim @skipped == old @skipped or has_refused_a_source()
   claim every dossier in @dossiers { has_only(dossier, by_path.get(dossier.path) else []) }
   claim @has_one_per_file() and @renames == old @renames
   claim @continues(saved) and @has_what_is_gone()
@@ -226,9 +205,9 @@ fn Survey.add_files(
   paths = Set.of(by_path.keys() + saved.keys()).keys().sorted()
   prove paths.all_distinct(path => path)
   for done, path in paths {
-    invariant @other_lines == old @other_lines and (old @unreadable).is_prefix_of(@unreadable)
+    invariant @other_lines == old @other_lines and (old @skipped).is_prefix_of(@skipped)
     invariant every dossier in @dossiers { paths[..done].has(dossier.path) }
-    invariant @unreadable == old @unreadable or read_source failed _
+    invariant @skipped == old @skipped or has_refused_a_source()
     invariant every dossier in @dossiers { has_only(dossier, by_path.get(dossier.path) else []) }
     invariant @has_one_per_file() and @renames == old @renames
     invariant @continues(saved)
@@ -254,7 +233,7 @@ fn Survey.add_file(
   listed_at: FileTime?,
 ) {
   claim @other_lines == old @other_lines and @renames == old @renames
-  claim (old @unreadable).is_prefix_of(@unreadable) and (old @dossiers).is_prefix_of(@dossiers)
+  claim (old @skipped).is_prefix_of(@skipped) and (old @dossiers).is_prefix_of(@dossiers)
   claim every warning in found { @accounts_for(former.path, warning) }
   claim @dossiers.size <= old @dossiers.size + 1
   claim every at in old @dossiers.size..@dossiers.size {
@@ -262,34 +241,37 @@ fn Survey.add_file(
   }
 
   claim @mentions(former.path)
-  claim @unreadable == old @unreadable or read_source failed _
+  claim @skipped == old @skipped or has_refused_a_source()
   claim @unsaved.has_all(old @unsaved)
 
   // The file is either skipped, or updated once.
   claim (@dossiers.size == old @dossiers.size and @gone == old @gone and carry.over never called)
-    or (any carry.over(source, _, _, _) returned update {
-      source == former
+    or (any carry.over(given, _, _, _) returned update {
+      given == former
         and @dossiers == old @dossiers + [update.dossier]
         and update.dossier.path == former.path
         and @gone == old @gone + update.gone
         and (update.dossier == former or @unsaved.has(old @dossiers.size))
     } and every carry.over returned update { @gone == old @gone + update.gone })
 
-  (lines, modified) = read_source(former.path, found) catch problem {
+  source = sources.read(former.path) catch problem {
     // A deleted file's warnings are gone. It may come back, so its verdicts stay with the old text.
     if found.is_empty() {
       return @add(former, carry.over(former, former.lines, [], files))
     }
 
-    for warning in found { @skip(former.path, warning, problem.reason) }
-    return
+    return @skip(former.path, found, problem.reason)
   }
 
-  if not found.is_empty() and listed_at is some(time) and modified > time {
+  source.check_line_numbers(found) catch problem {
+    return @skip(former.path, found, problem.reason)
+  }
+
+  if not found.is_empty() and listed_at is some(time) and source.modified > time {
     @newer_files.push(former.path)
   }
 
-  @add(former, carry.over(former, lines, found, files))
+  @add(former, carry.over(former, source.lines, found, files))
 }
 
 fn Survey.add(edit self, former: Dossier, take update: Update) {
@@ -298,8 +280,8 @@ fn Survey.add(edit self, former: Dossier, take update: Update) {
   @dossiers.push(take update.dossier)
 }
 
-fn Survey.skip(edit self, path: Str, warning: Warning, reason: Str) {
-  @unreadable.push(Skipped { path, warning, reason })
+fn Survey.skip(edit self, path: Str, found: [Warning], reason: Str) {
+  for warning in found { @skipped.push(Skipped { path, warning, reason }) }
 }
 
 // A compiler repeats a header's warnings for each file that includes it, so exact repeats are
@@ -336,51 +318,8 @@ fn in_order(found: [Warning]) -> List<Warning> {
   kept.sorted_by(warning => warning.sort_key())
 }
 
-// Returns the file's lines, and when it was last changed.
-fn read_source(path: Str, found: [Warning]) -> (List<Text>, FileTime) {
-  file = project.inside(path) else fail Unusable { reason: "its path doesn't name a file" }
-  (bytes, stat) = read_with_stat(file) catch e { fail Unusable { reason: "can't read {e}" } }
-  lines = split_lines(bytes, decode)
-
-  // gcc ends a line at a carriage return, and Go doesn't, so a line number below one is unclear.
-  if lines.find_where(line => line.has('\r')) is some(at)
-      and found.any(warning => warning.line > at + 1) {
-    fail Unusable {
-      reason: "{path}:{at + 1} has a stray carriage return, so the line numbers below it are unclear",
-    }
-  }
-
-  if found.any(warning => warning.line > lines.size) {
-    fail Unusable { reason: "the list names a line past the end of its file, so it's out of date" }
-  }
-
-  (lines, stat.modified)
-}
-
-fn read_with_stat(path: Path) -> (List<u8>, system.Stat) {
-  file = io.open(path)
-  (file.read_all(), file.stat())
-}
-
-// What follows the last line break is a line too, even if it's empty, since checkers can flag it.
-fn split_lines(bytes: [u8], to_text: fn([u8]) -> Text) -> List<Text> {
-  content = bytes.strip_prefix("\u{feff}") else bytes
-  content.split('\n').map(line => to_text(line.strip_suffix("\r") else line))
-}
-
-// Old projects have files that aren't UTF-8. Reading those as Latin-1 keeps different bytes
-// different, which a replacement character wouldn't.
-fn decode(line: [u8]) -> Text {
-  if line.utf8() is some(text) { return text }
-  var text = ""
-  for byte in line { text.push_char(Char(byte)) }
-  text
-}
-
-// A line of the list begins with a path, which has to keep its bytes to name the same file.
-fn decode_listed(line: [u8]) -> Text {
-  end_of_path = line.find_or_end(':')
-  system.decode_file_name(line[..end_of_path]) + decode(line[end_of_path..])
+spec fn has_refused_a_source() -> Bool {
+  sources.read failed _ or Source.check_line_numbers failed _
 }
 
 spec fn is_listed(warning: Warning, all: [Listed]) -> Bool {
@@ -388,7 +327,7 @@ spec fn is_listed(warning: Warning, all: [Listed]) -> Bool {
 }
 
 pub spec fn Survey.has_notice(self, path: Str, warning: Warning) -> Bool {
-  any skipped in @unreadable { skipped.path == path and skipped.warning == warning }
+  any each in @skipped { each.path == path and each.warning == warning }
 }
 
 pub spec fn Survey.accounts_for(self, path: Str, warning: Warning) -> Bool {
@@ -439,5 +378,5 @@ spec fn is_saved_as(former: Dossier, saved: Map<Text, Dossier>) -> Bool {
 
 // Says that the file has a dossier or a notice.
 pub spec fn Survey.mentions(self, path: Str) -> Bool {
-  @dossiers.any(dossier => dossier.path == path) or @unreadable.any(skipped => skipped.path == path)
+  @dossiers.any(dossier => dossier.path == path) or @skipped.any(each => each.path == path)
 }

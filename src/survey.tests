@@ -45,17 +45,13 @@ test "a file that can't be used is skipped, and its warnings aren't gone" {
   first = survey_of("a.py:3: bad")
   if each(true, false) { io.remove("a.py") } else { io.save("a.py", "x\n") }
   second = survey_of("a.py:3: bad", first)
-  expect second.unreadable.map(each => each.warning.listed_as(each.path)) == ["a.py:3: bad"]
+  expect second.skipped.map(each => each.warning.listed_as(each.path)) == ["a.py:3: bad"]
   expect second.dossiers.is_empty() and second.gone.is_empty()
 }
 
 test "a list can't name a file outside the project" {
   survey = survey_of("../secret:1: bad\n/etc/passwd:1: bad\n.:1: bad")
-  expect survey.unreadable.size == 3 and survey.dossiers.is_empty()
-}
-
-test "line endings and a byte-order mark are dropped, and Latin-1 is read" {
-  expect split_lines(concat(["\u{feff}é\r\n", [u8(0xe8)], "\n"]), decode) == ["é", "è", ""]
+  expect survey.skipped.size == 3 and survey.dossiers.is_empty()
 }
 
 fn Survey.all_excused(self) -> Survey {
@@ -126,7 +122,7 @@ test "every way to a file within the project finds it, and none leads out" (
   top = if is_absolute { "/here/" } else { "" }
   way = top + detours.first_items(8).map(each => each.text).join("")
   survey = survey_of("{way}a.h:1:1: bad\n{way}../a.h:1:2: bad")
-  expect survey.positions() == ["a.h:1:1"] and survey.unreadable.size == 1
+  expect survey.positions() == ["a.h:1:1"] and survey.skipped.size == 1
 }
 
 test "a file whose name is in Latin-1 is found" {
@@ -147,7 +143,7 @@ test "a warning below a stray carriage return isn't pinned to the wrong line" {
   // gcc counts `int u;` as line 4.
   io.save("a.c", "/* a */\r/* b */\nint f() \{\nint u;\nreturn 1;\n}\n")
   survey = survey_of("a.c:4:5: warning: unused variable 'u'")
-  expect survey.dossiers.is_empty() and survey.unreadable[0].reason.contains("carriage return")
+  expect survey.dossiers.is_empty() and survey.skipped[0].reason.contains("carriage return")
 }
 
 table Ending | text: Str {
@@ -167,7 +163,7 @@ test "however its checker counts lines, a warning is on the flagged one or is sk
   io.save("a.c", "{above}flagged{last.text}{"x\n".repeat(2 * endings.size)}")
   survey = survey_of("a.c:{each(by_lf, by_either)}: bad")
   expect survey.dossiers.all(file => file.lines[file.cases[0].warning.line - 1].contains("flagged"))
-  if by_lf == by_either { expect survey.unreadable.is_empty() }
+  if by_lf == by_either { expect survey.skipped.is_empty() }
 }
 
 test "verdicts aren't swapped when the list has two warnings on one line the other way round" {

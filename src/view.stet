@@ -191,7 +191,7 @@ fn row_count(desk: Desk, tab: Tab, filter: Filter) -> Size {
   if tab is :gone {
     desk.gone_rows(filter).size
   } else {
-    desk.survey.unreadable.size + desk.survey.other_lines.size
+    desk.survey.skipped.size + desk.survey.other_lines.size
   }
 }
 
