@@ -1,13 +1,11 @@
 // Reads the warning list and the files that it names, and brings every dossier up to date.
-import codec
 import io
-import sha256
 import system { FileTime }
 import ./carry
 import ./decoding
 import ./dossier { Dossier, Gone, Update }
-import ./renames { Arrival }
-import ./sources { Source, is_missing, path_in_project }
+import ./rename_search { only_changes_missing }
+import ./sources { Source, path_in_project }
 import ./use_files { UseFiles }
 import ./warnings { Listed, Warning }
 
@@ -76,7 +74,7 @@ pub fn take_survey(list: Path, take saved: Map<Text, Dossier>) -> Survey {
   }
 
   by_path = survey.group_by_path(listing.warnings)
-  survey.renames = find_renames(by_path, saved)
+  survey.renames = rename_search.find(by_path, saved)
   renamed = with_changes(saved, survey.renames)
   survey.add_files(by_path, renamed, read_use_files(by_path, renamed), listed_at)
   survey
@@ -95,42 +93,6 @@ fn with_changes(take saved: Map<Text, Dossier>, changes: [Dossier]) -> Map<Text,
   saved
 }
 
-fn find_renames(by_path: Map<Text, List<Warning>>, saved: Map<Text, Dossier>) -> List<Dossier> {
-  proved require every path, dossier in saved { dossier.path == path }
-  claim only_changes_missing(result, saved)
-  claim carry.over never called
-
-  new_paths = by_path.keys().filter(path => is_free(path, saved)).sorted()
-  if new_paths.is_empty() { return [] }
-  var missing = List<Dossier>()
-  for known in saved.keys().sorted() {
-    invariant only_changes_missing(missing, saved)
-
-    former = saved.get(known) else panic("it's one of the keys")
-    if not former.is_retired and is_missing(known) { missing.push(former) }
-  }
-
-  if missing.is_empty() { return [] }
-
-  var arrivals = List<Arrival>()
-  for path in new_paths {
-    invariant every arrival in arrivals { is_free(arrival.path, saved) }
-
-    // Its warnings aren't checked here, so that it's followed even if they have to be skipped.
-    Source { lines, .. } = sources.read(path) catch _ { continue }
-    if saved.get(path) is some(returned) and returned.lines == lines { continue }
-    arrivals.push(Arrival { path, lines, found: in_order(by_path.get(path) else []) })
-  }
-
-  renames.follow(missing, arrivals)
-}
-
-// Says that a renamed file may take this name.
-fn is_free(path: Str, saved: Map<Text, Dossier>) -> Bool {
-  former = saved.get(path) else return true
-  former.has_nothing_to_lose()
-}
-
 // Reads each file that a listed warning is used in, or was.
 fn read_use_files(by_path: Map<Text, List<Warning>>, saved: Map<Text, Dossier>) -> UseFiles {
   claim carry.over never called
@@ -142,18 +104,11 @@ fn read_use_files(by_path: Map<Text, List<Warning>>, saved: Map<Text, Dossier>) 
     for each in former.known() { spellings.extend(each.warning.use_files()) }
   }
 
-  var files = UseFiles {}
-  for spelled in spellings {
-    path = path_in_project(spelled) catch _ { continue }
-    Source { lines, .. } = sources.read(path) catch _ { continue }
-    files.digests[path] = codec.hex(sha256.sha256(lines.join("\n")))
-    files.paths[spelled] = path
-  }
-
-  files
+  use_files.read(spellings)
 }
 
 // Gives each file one spelling, so that a.py, ./a.py and its absolute path share their verdicts.
+// Each file's warnings are then ready to be matched.
 fn Survey.group_by_path(edit self, all: [Listed]) -> Map<Text, List<Warning>> {
   claim carry.over never called
   claim identical(self, Survey { ..old self, skipped: @skipped })
@@ -178,6 +133,7 @@ fn Survey.group_by_path(edit self, all: [Listed]) -> Map<Text, List<Warning>> {
     by_path.get_or_insert(path, []).push(listed.warning)
   }
 
+  for _, edit found in by_path { found = warnings.in_order(warnings.without_repeats(found)) }
   by_path
 }
 
@@ -219,8 +175,7 @@ fn Survey.add_files(
       }
     }
 
-    listed = in_order(by_path.get(path) else [])
-    @add_file(saved.get(path) else Dossier { path }, listed, files, listed_at)
+    @add_file(saved.get(path) else Dossier { path }, by_path.get(path) else [], files, listed_at)
   }
 }
 
@@ -284,40 +239,6 @@ fn Survey.skip(edit self, path: Str, found: [Warning], reason: Str) {
   for warning in found { @skipped.push(Skipped { path, warning, reason }) }
 }
 
-// A compiler repeats a header's warnings for each file that includes it, so exact repeats are
-// dropped. Without a column they could be about two things on the line, and are kept.
-fn in_order(found: [Warning]) -> List<Warning> {
-  claim every warning: Warning {
-    result.count_of(warning)
-      == if warning.column is none {
-        found.count_of(warning)
-      } else {
-        min(found.count_of(warning), 1)
-      }
-  }
-
-  claim every warning: Warning { result.has(warning) == found.has(warning) }
-
-  var seen = Set<Warning>(), kept = List<Warning>()
-  for done, warning in found {
-    invariant every each: Warning {
-      seen.has(each) == found[..done].has(each)
-        and kept.has(each) == found[..done].has(each)
-        and kept.count_of(each)
-          == if each.column is none {
-            found[..done].count_of(each)
-          } else {
-            min(found[..done].count_of(each), 1)
-          }
-    }
-
-    if warning.column is none or not seen.has(warning) { kept.push(warning) }
-    seen.add(warning)
-  }
-
-  kept.sorted_by(warning => warning.sort_key())
-}
-
 spec fn has_refused_a_source() -> Bool {
   sources.read failed _ or Source.check_line_numbers failed _
 }
@@ -360,12 +281,6 @@ pub spec fn Survey.has_what_is_gone(self) -> Bool {
     and every gone in @gone {
       any carry.over returned update { update.gone.has(gone) }
     }
-}
-
-spec fn only_changes_missing(changes: [Dossier], saved: Map<Text, Dossier>) -> Bool {
-  every changed in changes {
-    is_free(changed.path, saved) or any is_missing(path) returned true { path == changed.path }
-  }
 }
 
 spec fn has_only(dossier: Dossier, found: [Warning]) -> Bool {

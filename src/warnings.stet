@@ -49,6 +49,48 @@ fn with_padded_numbers(text: Str) -> Text {
   padded
 }
 
+pub fn in_order(take found: List<Warning>) -> List<Warning> {
+  claim every warning: Warning { result.count_of(warning) == (old found).count_of(warning) }
+  claim every warning: Warning { result.has(warning) == (old found).has(warning) }
+
+  found.sort_by(warning => warning.sort_key())
+  found
+}
+
+// A compiler repeats a header's warnings for each file that includes it, so exact repeats are
+// dropped. Without a column they could be about two things on the line, and are kept.
+pub fn without_repeats(found: [Warning]) -> List<Warning> {
+  claim every warning: Warning {
+    result.count_of(warning)
+      == if warning.column is none {
+        found.count_of(warning)
+      } else {
+        min(found.count_of(warning), 1)
+      }
+  }
+
+  claim every warning: Warning { result.has(warning) == found.has(warning) }
+
+  var seen = Set<Warning>(), kept = List<Warning>()
+  for done, warning in found {
+    invariant every each: Warning {
+      seen.has(each) == found[..done].has(each)
+        and kept.has(each) == found[..done].has(each)
+        and kept.count_of(each)
+          == if each.column is none {
+            found[..done].count_of(each)
+          } else {
+            min(found[..done].count_of(each), 1)
+          }
+    }
+
+    if warning.column is none or not seen.has(warning) { kept.push(warning) }
+    seen.add(warning)
+  }
+
+  kept
+}
+
 // A warning, and its file as the checker spelled it.
 pub data Listed { path: Text, warning: Warning }
 

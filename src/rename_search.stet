@@ -1,0 +1,50 @@
+// Looks on the disk for the files that may have been renamed: those in the store that are missing,
+// and those in the list that are new. `renames` then decides which is which.
+import ./carry
+import ./dossier { Dossier }
+import ./renames { Arrival }
+import ./sources { Source, is_missing }
+import ./warnings { Warning }
+
+// `by_path` has the list's warnings. Returns the dossiers to put in the store.
+pub fn find(by_path: Map<Text, List<Warning>>, saved: Map<Text, Dossier>) -> List<Dossier> {
+  proved require every path, dossier in saved { dossier.path == path }
+  claim only_changes_missing(result, saved)
+  claim carry.over never called
+
+  new_paths = by_path.keys().filter(path => is_free(path, saved)).sorted()
+  if new_paths.is_empty() { return [] }
+  var missing = List<Dossier>()
+  for known in saved.keys().sorted() {
+    invariant only_changes_missing(missing, saved)
+
+    former = saved.get(known) else panic("it's one of the keys")
+    if not former.is_retired and is_missing(known) { missing.push(former) }
+  }
+
+  if missing.is_empty() { return [] }
+
+  var arrivals = List<Arrival>()
+  for path in new_paths {
+    invariant every arrival in arrivals { is_free(arrival.path, saved) }
+
+    // Its warnings aren't checked here, so that it's followed even if they have to be skipped.
+    Source { lines, .. } = sources.read(path) catch _ { continue }
+    if saved.get(path) is some(returned) and returned.lines == lines { continue }
+    arrivals.push(Arrival { path, lines, found: by_path.get(path) else [] })
+  }
+
+  renames.follow(missing, arrivals)
+}
+
+// Says that a renamed file may take this name.
+fn is_free(path: Str, saved: Map<Text, Dossier>) -> Bool {
+  former = saved.get(path) else return true
+  former.has_nothing_to_lose()
+}
+
+pub spec fn only_changes_missing(changes: [Dossier], saved: Map<Text, Dossier>) -> Bool {
+  every changed in changes {
+    is_free(changed.path, saved) or any is_missing(path) returned true { path == changed.path }
+  }
+}
