@@ -36,8 +36,8 @@ pub fn over(former: Dossier, lines: [Text], found: [Warning], files: UseFiles) -
 
   var rest = old_stores.upgrade(former, lines, found)
   var whole = whole_files.split_off(edit rest)
-  whole = uses.follow(whole, whole_files.text, on_line_0, files)
-  rest = uses.follow(rest, lines, on_lines, files)
+  whole = uses.reorder(whole, whole_files.text, on_line_0, files)
+  rest = uses.reorder(rest, lines, on_lines, files)
   whole_files.join(
     whole.updated(whole_files.text, on_line_0, files),
     rest.updated(lines, on_lines, files),

@@ -249,7 +249,7 @@ pub spec fn Desk.is_saved(self, file: Size) -> Bool {
     }
 }
 
-// Says that no other case has changed, nor any file's text or dormant verdicts, and that every
+// Says that no other case has changed, nor any file's text or dormant cases, and that every
 // other file that had to be saved still has to be.
 pub spec fn Desk.differs_only_at(self, ids: [CaseId], earlier: Desk) -> Bool {
   @folder == earlier.folder

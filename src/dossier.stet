@@ -283,8 +283,8 @@ pub fn Dossier.reminder_of(self, former: Case, doubt: Doubt) -> Earlier? {
   Earlier { doubt, code: @code_of(former), message: former.warning.message, verdict }
 }
 
-// Moves each case that has no match to its line's new position, if it's worth keeping. It isn't
-// if that line still has the same warning, because then the match was ambiguous.
+// Moves each case that has no match, judged or not, to its line's new position. It's dropped if
+// that line can't be followed, or still has the same warning, because then the match was ambiguous.
 fn still_dormant(known: [Case], before: Version, after: Version, matched: Matching) -> List<Case> {
   require known.size == before.spots.size and matched.places.size == before.code.size
   claim every verdict: Verdict {
@@ -324,9 +324,8 @@ fn still_dormant(known: [Case], before: Version, after: Version, matched: Matchi
   dormant
 }
 
-// Says that `kept` has the same verdict, reminder and message, on the line at `place`, counting
-// from
-// 0.
+// Says that `kept` has the same verdict, reminder and message, and is on the line at `place`. That
+// counts from 0.
 spec fn is_moved(former: Case, kept: Case, place: Size) -> Bool {
   kept.verdict == former.verdict
     and kept.earlier == former.earlier

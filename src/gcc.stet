@@ -75,9 +75,12 @@ const steps: List<Text> = [
 
 // Says that this message only explains the warning below it, though it has a place of its own.
 pub fn is_explanation(message: Str) -> Bool {
-  plain = message.trim_prefix("recursively ").replace("‘", "'").replace("’", "'")
+  plain = with_straight_quotes(message.trim_prefix("recursively "))
   plain == "required from here" or steps.any(step => plain.starts_with(step))
 }
+
+// gcc's quotes are curly in some locales, and straight in others.
+pub fn with_straight_quotes(text: Str) -> Text { text.replace("‘", "'").replace("’", "'") }
 
 // As in "   12 | int x;", which has no space before it from line 10,000 on.
 pub fn is_excerpt(line: Str) -> Bool {

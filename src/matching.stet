@@ -8,6 +8,10 @@ import ./warnings { Warning, gist }
 // What a warning says, and the position of its line, counting from 0.
 pub data Spot { line: Size, gist: Text }
 
+pub fn Spot.new(warning: Warning) -> Spot {
+  Spot { line: warning.line - 1, gist: gist(warning.message) }
+}
+
 // A file at one run, without its spacing or the line numbers in its messages. Warnings that share a
 // line are in the order of `Warning.sort_key`.
 pub data Version { code: List<Text>, spots: List<Spot> }
@@ -20,10 +24,7 @@ pub fn Version.new(lines: [Text], found: [Warning]) -> Version {
     result.spots[at].line == warning.line - 1 and result.spots[at].gist == gist(warning.message)
   }
 
-  Version {
-    code: lines.map(line => squeeze(line)),
-    spots: found.map(warning => Spot { line: warning.line - 1, gist: gist(warning.message) }),
-  }
+  Version { code: lines.map(line => squeeze(line)), spots: found.map(warning => Spot(warning)) }
 }
 
 pub data Matching {

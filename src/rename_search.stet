@@ -34,7 +34,7 @@ pub fn find(by_path: Map<Text, List<Warning>>, saved: Map<Text, Dossier>) -> Lis
     arrivals.push(Arrival { path, lines, found: by_path.get(path) else [] })
   }
 
-  renames.follow(missing, arrivals)
+  renames.move_dossiers(missing, arrivals)
 }
 
 // Says that a renamed file may take this name.

@@ -3,14 +3,14 @@ import ./dossier { Dossier, Gone }
 import ./matching { Spot }
 import ./pairing { File }
 import ./verdicts { Case, Earlier, Verdict }
-import ./warnings { Warning, gist }
+import ./warnings { Warning }
 
 // A file that the list names, and that's new to the store.
 pub data Arrival { path: Text, lines: List<Text>, found: List<Warning> }
 
 // `missing` has the dossiers whose files no longer exist. Returns the dossiers to put in the store,
 // with an empty one for each name to forget.
-pub fn follow(missing: [Dossier], arrivals: [Arrival]) -> List<Dossier> {
+pub fn move_dossiers(missing: [Dossier], arrivals: [Arrival]) -> List<Dossier> {
   spec clear = find_origins(missing, arrivals)
 
   // In a clear rename, the dossier goes to the new name and leaves nothing under the old one.
@@ -117,7 +117,7 @@ fn renamed(former: Dossier, arrival: Arrival) -> Dossier {
   change = NameChange {
     from: former.path,
     to: arrival.path,
-    listed: Set.of(arrival.found.map(warning => spot_of(warning))),
+    listed: Set.of(arrival.found.map(warning => Spot(warning))),
   }
 
   Dossier {
@@ -161,10 +161,10 @@ fn NameChange.apply_to_all(self, cases: [Case]) -> List<Case> {
 // other files.
 fn NameChange.apply(self, former: Case) -> Case {
   claim is_carried(former, result)
-  claim if @listed.has(spot_of(former.warning)) { result.warning.message == former.warning.message }
+  claim if @listed.has(Spot(former.warning)) { result.warning.message == former.warning.message }
 
   was = former.warning
-  message = if @listed.has(spot_of(was)) { was.message } else { @apply_in(was.message) }
+  message = if @listed.has(Spot(was)) { was.message } else { @apply_in(was.message) }
   used_at = was.used_at.map(place => @apply_in(place))
   Case { ..former, warning: Warning { ..was, message, used_at } }
 }
@@ -202,7 +202,7 @@ fn in_doubt(formers: [Dossier], candidates: [Arrival]) -> List<Dossier> {
   var reminders = Map<Spot, Earlier?>()
   for former in formers {
     for each in former.known() {
-      edit reminder = reminders.get_or_insert(spot_of(each.warning), none)
+      edit reminder = reminders.get_or_insert(Spot(each.warning), none)
       if reminder is none { reminder = former.reminder_of(each, :ambiguous) }
     }
   }
@@ -210,10 +210,10 @@ fn in_doubt(formers: [Dossier], candidates: [Arrival]) -> List<Dossier> {
   var changes = List<Dossier>(), stand_ins = Map<Spot, Int>()
   for arrival in candidates {
     cases = arrival.found.filter_map(warning => {
-      Case { warning, earlier: try reminders.get(spot_of(warning)) }
+      Case { warning, earlier: try reminders.get(Spot(warning)) }
     })
 
-    for each in cases { stand_ins.increment(spot_of(each.warning)) }
+    for each in cases { stand_ins.increment(Spot(each.warning)) }
     changes.push(Dossier { path: arrival.path, cases, lines: arrival.lines })
   }
 
@@ -227,7 +227,7 @@ fn retired(former: Dossier, edit stand_ins: Map<Spot, Int>) -> Dossier {
 
   var unreported = copy former.unreported
   for each in former.cases {
-    if edit stand_ins.get(spot_of(each.warning)) is some(count) and count > 0 {
+    if edit stand_ins.get(Spot(each.warning)) is some(count) and count > 0 {
       count -= 1
     } else {
       unreported.push(former.as_gone(each))
@@ -235,8 +235,4 @@ fn retired(former: Dossier, edit stand_ins: Map<Spot, Int>) -> Dossier {
   }
 
   Dossier { ..former, cases: [], dormant: former.known(), unreported, is_retired: true }
-}
-
-fn spot_of(warning: Warning) -> Spot {
-  Spot { line: warning.line - 1, gist: gist(warning.message) }
 }

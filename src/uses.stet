@@ -10,7 +10,7 @@ import ./warnings { Warning, gist }
 
 // Puts the old uses on each line in the order that they have in `found`. One that's unclear is left
 // with a reminder.
-pub fn follow(take former: Dossier, lines: [Text], found: [Warning], files: UseFiles) -> Dossier {
+pub fn reorder(take former: Dossier, lines: [Text], found: [Warning], files: UseFiles) -> Dossier {
   spec was = (old former).cases + (old former).dormant
   claim result.path == (old former).path and result.lines == (old former).lines
   claim if found.all(warning => warning.used_at.is_empty()) { result == old former }

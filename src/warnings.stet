@@ -197,7 +197,7 @@ fn without_digits(text: Str) -> Text {
 
 // Returns the message without its numbers and quoted names, which leaves the rule that was broken.
 pub fn rule(message: Str) -> Text {
-  plain = message.replace("‘", "'").replace("’", "'")
+  plain = gcc.with_straight_quotes(message)
   var kept = List<u8>(), quoting = spacing.Quoting()
   for at, byte in plain.bytes {
     if not quoting.step(plain, at) { kept.push(byte) }
