@@ -21,6 +21,23 @@ pub fn over(former: Dossier, lines: [Text], found: [Warning], files: UseFiles) -
     result.dossier.copies_of(verdict) <= former.copies_of(verdict)
   }
 
+  // `Dossier.updated` is given what was saved, in its two parts, and nothing else.
+  claim Dossier.updated.calls.size == 2
+  claim any old_stores.upgrade(saved, _, _) returned upgraded {
+    saved == former
+      and is_updated(upgraded, true, whole_files.text, found)
+      and is_updated(upgraded, false, lines, found)
+  }
+
+  // So if no warning has a use, it gets every saved case, with its verdict and its reminder.
+  claim if found.all(warning => warning.used_at.is_empty()) {
+    every was in former.cases + former.dormant {
+      any Dossier.updated(given, _, _, _) returned _ {
+        any now in given.cases + given.dormant { old_stores.is_only_marked(was, now) }
+      }
+    }
+  }
+
   // The verdicts, the dormant cases and what's gone are just those that `Dossier.updated` gave.
   claim every Dossier.updated returned part { includes(result, part) }
   claim every each in result.dossier.cases {
@@ -42,6 +59,18 @@ pub fn over(former: Dossier, lines: [Text], found: [Warning], files: UseFiles) -
     whole.updated(whole_files.text, on_line_0, files),
     rest.updated(lines, on_lines, files),
   )
+}
+
+// Says that `Dossier.updated` was given one part of `saved`, once its uses had been put in order,
+// along with these lines and that part's share of `found`.
+spec fn is_updated(saved: Dossier, is_whole: Bool, lines: [Text], found: [Warning]) -> Bool {
+  share = found.filter(warning => warning.is_whole_file == is_whole)
+  any uses.reorder(part, _, _, _) returned reordered {
+    whole_files.is_part(part, saved, is_whole)
+      and any Dossier.updated(given, text, listed, _) returned _ {
+        given == reordered and text == lines and listed == share
+      }
+  }
 }
 
 spec fn includes(update: Update, part: Update) -> Bool {

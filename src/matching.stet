@@ -157,6 +157,10 @@ pub fn ranks<K: Key + Copy + Owned>(keys: [K]) -> List<Rank> {
     result[at].earlier == keys[..at].count_of(key) and result[at].total == keys.count_of(key)
   }
 
+  claim every at in 0..keys.size, other in 0..at {
+    if keys[other] == keys[at] { result[other].earlier < result[at].earlier }
+  }
+
   var counts = Map<K, Int>(), earlier = List<Int>()
   for at, key in keys {
     invariant earlier.size == at
@@ -166,6 +170,11 @@ pub fn ranks<K: Key + Copy + Owned>(keys: [K]) -> List<Rank> {
 
     invariant every done in 0..at {
       earlier[done] == keys[..done].count(each => each == keys[done])
+    }
+
+    invariant every done in 0..at { earlier[done] < (counts.get(keys[done]) else 0) }
+    invariant every done in 0..at, other in 0..done {
+      if keys[other] == keys[done] { earlier[other] < earlier[done] }
     }
 
     earlier.push(counts.get(key) else 0)

@@ -7,7 +7,12 @@ import ./warnings { Warning, gist }
 
 // Marks the cases on line 1 that the list now has on line 0.
 pub fn upgrade(former: Dossier, lines: [Text], found: [Warning]) -> Dossier {
-  claim result.path == former.path
+  // Nothing changes but those marks.
+  claim result.path == former.path and result.lines == former.lines
+  claim result.unreported == former.unreported and result.is_retired == former.is_retired
+  claim are_only_marked(former.cases, result.cases)
+  claim are_only_marked(former.dormant, result.dormant)
+  claim if found.all(warning => not warning.is_whole_file) { result == former }
   claim every verdict: Verdict { result.copies_of(verdict) == former.copies_of(verdict) }
 
   var known = former.known()
@@ -34,8 +39,21 @@ pub fn upgrade(former: Dossier, lines: [Text], found: [Warning]) -> Dossier {
   former.with_known(known)
 }
 
+spec fn are_only_marked(before: [Case], after: [Case]) -> Bool {
+  after.size == before.size and every at, was in before { is_only_marked(was, after[at]) }
+}
+
+// Says that the case is as it was, unless it's on line 1 and is now about the whole file.
+pub spec fn is_only_marked(was: Case, now: Case) -> Bool {
+  now == was
+    or (was.warning.line == 1
+      and now == Case { ..was, warning: Warning { ..was.warning, is_whole_file: true } })
+}
+
 // Counts the list's warnings on line 0, but not those that a case is already marked for.
 fn unmarked_on_line_0(known: [Case], found: [Warning]) -> Map<Wording, Int> {
+  claim if found.all(warning => not warning.is_whole_file) { result.is_empty() }
+
   var counts = tally(found.filter(warning => warning.is_whole_file))
   for each in known {
     if each.warning.is_whole_file { _ = counts.swap_remove(wording_of(each.warning)) }
@@ -60,6 +78,8 @@ fn wording_of(warning: Warning) -> Wording {
 }
 
 fn tally(all: [Warning]) -> Map<Wording, Int> {
+  claim if all.is_empty() { result.is_empty() }
+
   var counts = Map<Wording, Int>()
   for warning in all { counts.increment(wording_of(warning)) }
   counts

@@ -39,12 +39,28 @@ pub fn find(by_path: Map<Text, List<Warning>>, saved: Map<Text, Dossier>) -> Lis
 
 // Says that a renamed file may take this name.
 fn is_free(path: Str, saved: Map<Text, Dossier>) -> Bool {
+  claim result == keeps_nothing_for(path, saved)
+
   former = saved.get(path) else return true
   former.has_nothing_to_lose()
 }
 
+// Says that each change is to a file that's missing, or for which the store has nothing that a user
+// would miss.
 pub spec fn only_changes_missing(changes: [Dossier], saved: Map<Text, Dossier>) -> Bool {
   every changed in changes {
-    is_free(changed.path, saved) or any is_missing(path) returned true { path == changed.path }
+    keeps_nothing_for(changed.path, saved)
+      or any is_missing(path) returned true { path == changed.path }
+  }
+}
+
+// Says that the store has no verdict, reminder or unreported warning under this name, and no
+// warning that the last run had. This mustn't call `is_free`, or it would share its mistakes.
+spec fn keeps_nothing_for(path: Str, saved: Map<Text, Dossier>) -> Bool {
+  if saved.get(path) is some(former) {
+    former.cases.is_empty()
+      and former.unreported.is_empty()
+      and (every kept in former.dormant { kept.verdict is none })
+      and every kept in former.dormant { kept.earlier is none }
   }
 }

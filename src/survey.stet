@@ -50,7 +50,8 @@ pub fn take_survey(list: Path, take saved: Map<Text, Dossier>) -> Survey {
     every path, _ in saved { result.mentions(path) }
   }
 
-  // A rename leaves a saved file alone unless it's missing, or has nothing to lose.
+  // A rename leaves a saved file alone unless it's missing, or has no verdict, reminder or
+  // unreported warning.
   claim if succeeds { only_changes_missing(result.renames, saved) }
 
   // No warning is skipped unless a path or a file couldn't be used, and none is made up.
@@ -108,7 +109,6 @@ fn read_use_files(by_path: Map<Text, List<Warning>>, saved: Map<Text, Dossier>) 
 }
 
 // Gives each file one spelling, so that a.py, ./a.py and its absolute path share their verdicts.
-// Each file's warnings are then ready to be matched.
 fn Survey.group_by_path(edit self, all: [Listed]) -> Map<Text, List<Warning>> {
   claim carry.over never called
   claim identical(self, Survey { ..old self, skipped: @skipped })
@@ -133,8 +133,24 @@ fn Survey.group_by_path(edit self, all: [Listed]) -> Map<Text, List<Warning>> {
     by_path.get_or_insert(path, []).push(listed.warning)
   }
 
-  for _, edit found in by_path { found = warnings.in_order(warnings.without_repeats(found)) }
-  by_path
+  ready_to_match(by_path)
+}
+
+fn ready_to_match(by_path: Map<Text, List<Warning>>) -> Map<Text, List<Warning>> {
+  claim every path, found in by_path {
+    result.get(path) is some(kept) and every warning in found { kept.has(warning) }
+  }
+
+  claim every path, kept in result {
+    by_path.get(path) is some(found) and every warning in kept { found.has(warning) }
+  }
+
+  var ready = Map<Text, List<Warning>>()
+  for path, found in by_path {
+    ready[path] = warnings.in_order(warnings.without_repeats(found))
+  }
+
+  ready
 }
 
 // Takes in each file that has warnings now, or had some before.
@@ -236,6 +252,10 @@ fn Survey.add(edit self, former: Dossier, take update: Update) {
 }
 
 fn Survey.skip(edit self, path: Str, found: [Warning], reason: Str) {
+  claim identical(self, Survey { ..old self, skipped: @skipped })
+  claim (old @skipped).is_prefix_of(@skipped)
+  claim every warning in found { @has_notice(path, warning) }
+
   for warning in found { @skipped.push(Skipped { path, warning, reason }) }
 }
 

@@ -14,6 +14,16 @@ pub fn reorder(take former: Dossier, lines: [Text], found: [Warning], files: Use
   spec was = (old former).cases + (old former).dormant
   claim result.path == (old former).path and result.lines == (old former).lines
   claim if found.all(warning => warning.used_at.is_empty()) { result == old former }
+  claim result.unreported == (old former).unreported
+
+  // A case stays just as it is unless it, or one of its repeats, is about a use.
+  claim every at, now in result.cases + result.dormant {
+    now == was[at] or any each in was {
+      not each.warning.used_at.is_empty()
+        and each.warning.line == was[at].warning.line
+        and gist(each.warning.message) == gist(was[at].warning.message)
+    }
+  }
 
   // A verdict only goes to a repeat of its own warning, and none is multiplied.
   claim result.cases.size == (old former).cases.size
@@ -79,8 +89,14 @@ fn find_sources(
     }
   }
 
+  claim every at, spot in spots { result[at] == at or has_uses_at(spot, known, spots) }
+
   var repeats = Map<Spot, List<(Size, Warning)>>()
   for at, matched in origins {
+    invariant every spot, pairs in repeats {
+      every pair in pairs { spots.get(pair.0) == spot }
+    }
+
     if matched is some(origin) {
       repeats.get_or_insert(spots[origin], []).push((origin, found[at]))
     }
@@ -88,6 +104,11 @@ fn find_sources(
 
   var old_paths = List.filled(known.size, List<Text?>()), new_paths = copy old_paths
   for _, pairs in repeats {
+    invariant old_paths.size == known.size and new_paths.size == known.size
+    invariant every at, spot in spots {
+      has_uses_at(spot, known, spots) or (old_paths[at].is_empty() and new_paths[at].is_empty())
+    }
+
     olds = pairs.map(((origin, _)) => known[origin])
     names = new_names(olds, pairs.map(((_, warning)) => warning), files) else continue
     for (origin, warning) in pairs {
@@ -96,15 +117,47 @@ fn find_sources(
     }
   }
 
-  unique.partners(ranked(spots, new_paths), ranked(spots, old_paths))
+  (new_keys, old_keys) = (ranked(spots, new_paths), ranked(spots, old_paths))
+  prove every at, spot in spots {
+    if not has_uses_at(spot, known, spots) { new_keys[at] == old_keys[at] }
+  } by {
+    prove has_no_paths_at(spot, spots, new_paths) and has_no_paths_at(spot, spots, old_paths)
+  }
+
+  unique.partners(new_keys, old_keys)
+}
+
+spec fn has_uses_at(spot: Spot, known: [Case], spots: [Spot]) -> Bool {
+  any at, each in known {
+    spots.get(at) == spot and not each.warning.used_at.is_empty()
+  }
+}
+
+spec fn has_no_paths_at(spot: Spot, spots: [Spot], paths: [List<Text?>]) -> Bool {
+  every at, each in paths { spots.get(at) != spot or each.is_empty() }
 }
 
 // A group's uses are paired in order, if there are as many as before.
 fn ranked(spots: [Spot], paths: [List<Text?>]) -> List<(Group, Rank)> {
   claim result.size == spots.size and every at, spot in spots { result[at].0.spot == spot }
+  claim every at in 0..spots.size { unique.is_only(result, at) }
+  claim every at, spot in spots {
+    if has_no_paths_at(spot, spots, paths) {
+      result[at].0.paths.is_empty()
+        and result[at].1.earlier == spots[..at].count_of(spot)
+        and result[at].1.total == spots.count_of(spot)
+    }
+  }
 
   groups = List.filled_by(spots.size, at => Group { spot: spots[at], paths: paths[at] })
   ranks = matching.ranks(groups)
+  prove every at, spot in spots {
+    if has_no_paths_at(spot, spots, paths) {
+      groups[..at].count_of(groups[at]) == spots[..at].count_of(spot)
+        and groups.count_of(groups[at]) == spots.count_of(spot)
+    }
+  }
+
   List.filled_by(spots.size, at => (groups[at], ranks[at]))
 }
 
@@ -115,6 +168,8 @@ data UseFile { path: Text, digest: Text? }
 // the uses go by their order instead. If the warning's own file was renamed, `NameChange.apply` in
 // renames.stet has already given the uses there its new path, so that one has kept its name here.
 fn new_names(olds: [Case], news: [Warning], files: UseFiles) -> Map<Text, Text>? {
+  claim if olds.all(each => each.warning.used_at.is_empty()) { result is none }
+
   formers = saved_files(olds, files)
   old_digests = digests_in(formers)
   listed = Set.of(news.flat_map(warning => files.paths_of(warning)))
@@ -144,6 +199,8 @@ fn new_names(olds: [Case], news: [Warning], files: UseFiles) -> Map<Text, Text>?
 
 // Returns each file of these cases' uses once, as it was when they were saved.
 fn saved_files(cases: [Case], files: UseFiles) -> List<UseFile> {
+  claim if cases.all(each => each.warning.used_at.is_empty()) { result.is_empty() }
+
   var digests = Map<Text, Text?>()
   for each in cases {
     for at, path in files.paths_of(each.warning) { digests[path] = each.digests.get(at) else none }

@@ -8,7 +8,7 @@ pub const text: List<Text> = [""]
 // Takes out what's about the whole file, and returns it as a dossier of its own. Both parts of a
 // retired dossier are retired.
 pub fn split_off(edit former: Dossier) -> Dossier {
-  claim former.path == (old former).path
+  claim is_part(result, old former, true) and is_part(former, old former, false)
   claim every verdict: Verdict {
     result.copies_of(verdict) + former.copies_of(verdict) == (old former).copies_of(verdict)
   }
@@ -27,7 +27,20 @@ pub fn split_off(edit former: Dossier) -> Dossier {
   whole
 }
 
+// Says that `part` has all of `full` that's about the whole file, or all that isn't, and no more.
+pub spec fn is_part(part: Dossier, full: Dossier, is_whole: Bool) -> Bool {
+  part.path == full.path
+    and part.lines == (if is_whole { text } else { full.lines })
+    and part.is_retired == full.is_retired
+    and part.cases == full.cases.filter(each => each.warning.is_whole_file == is_whole)
+    and part.dormant == full.dormant.filter(each => each.warning.is_whole_file == is_whole)
+    and part.unreported
+      == full.unreported.filter(gone => gone.former.warning.is_whole_file == is_whole)
+}
+
 fn take_whole(edit cases: List<Case>) -> List<Case> {
+  claim result == (old cases).filter(each => each.warning.is_whole_file)
+  claim cases == (old cases).filter(each => not each.warning.is_whole_file)
   claim every verdict: Verdict {
     copies(result, verdict) + copies(cases, verdict) == copies(old cases, verdict)
   }
