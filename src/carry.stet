@@ -55,10 +55,21 @@ pub fn over(former: Dossier, lines: [Text], found: [Warning], files: UseFiles) -
   var whole = whole_files.split_off(edit rest)
   whole = uses.reorder(whole, whole_files.text, on_line_0, files)
   rest = uses.reorder(rest, lines, on_lines, files)
-  whole_files.join(
-    whole.updated(whole_files.text, on_line_0, files),
-    rest.updated(lines, on_lines, files),
-  )
+  whole_update = whole.updated(whole_files.text, on_line_0, files)
+  rest_update = rest.updated(lines, on_lines, files)
+  prove every warning in found {
+    if warning.is_whole_file {
+      whole_update.dossier.cases.any(each => each.warning == warning)
+    }
+  }
+
+  prove every warning in found {
+    if not warning.is_whole_file {
+      rest_update.dossier.cases.any(each => each.warning == warning)
+    }
+  }
+
+  whole_files.join(whole_update, rest_update)
 }
 
 // Says that `Dossier.updated` was given one part of `saved`, once its uses had been put in order,

@@ -1,6 +1,6 @@
 // A warning about a whole file has no flagged line. So those are carried over apart from the rest,
 // as if they were on the one line of a file that never changes.
-import ./dossier { Dossier, Update, copies }
+import ./dossier { Dossier, Gone, Update, copies }
 import ./verdicts { Case, Verdict }
 
 pub const text: List<Text> = [""]
@@ -56,8 +56,28 @@ fn take_whole(edit cases: List<Case>) -> List<Case> {
 // A file stays retired only until the list names it again. Each part has only seen its own
 // warnings, so either can end that.
 pub fn join(whole: Update, take rest: Update) -> Update {
+  claim result.dossier.path == (old rest).dossier.path
+    and result.dossier.lines == (old rest).dossier.lines
   claim every each in whole.dossier.cases { result.dossier.cases.has(each) }
   claim every each in (old rest).dossier.cases { result.dossier.cases.has(each) }
+  claim every each: Case {
+    result.dossier.cases.has(each)
+      == (whole.dossier.cases.has(each) or (old rest).dossier.cases.has(each))
+  }
+
+  claim every each: Case {
+    result.dossier.dormant.has(each)
+      == (whole.dossier.dormant.has(each) or (old rest).dossier.dormant.has(each))
+  }
+
+  claim every gone: Gone {
+    result.gone.has(gone) == (whole.gone.has(gone) or (old rest).gone.has(gone))
+  }
+
+  claim every verdict: Verdict {
+    result.dossier.copies_of(verdict)
+      == whole.dossier.copies_of(verdict) + (old rest).dossier.copies_of(verdict)
+  }
 
   Update {
     dossier: Dossier {
