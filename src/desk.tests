@@ -1,29 +1,24 @@
 import io
 import system { FakeDisk }
+import ./fake_project { open, write_project }
+import ./helpers { day }
 
 with Fs, Disk, FileInfo, FileControl = FakeDisk.new()
 
-const day = Date { year: 2027, month: 1, day: 6 }
 const excuse = Verdict { choice: :excuse, judged_on: day }
 const first = CaseId { file: 0, index: 0 }
 const second = CaseId { file: 0, index: 1 }
 const other = CaseId { file: 1, index: 0 }
+const all_three: List<CaseId> = [first, second, other]
 
-fn write_project() {
-  io.make_folders("kept")
-  io.save("a.py", "x\ny\n")
-  io.save("b.py", "z\n")
-  io.save("list", "a.py:1: bad\na.py:2: bad\nb.py:1: bad\n")
-}
-
-fn open(today: Date = day) -> Desk {
-  Desk(survey.take_survey("list", store.load("kept")), "kept", today)
+fn write_three_warnings() {
+  write_project([("a.py", "x\ny\n"), ("b.py", "z\n")], "a.py:1: bad\na.py:2: bad\nb.py:1: bad\n")
 }
 
 fn all_of(ids: [CaseId]) -> Outcome { Outcome { changed: ids, problem: none } }
 
 test "a verdict takes its warning out of the queue, and is saved at once" {
-  write_project()
+  write_three_warnings()
   var desk = open()
   expect desk.judge([second], excuse) == all_of([second])
   expect desk.ids(:queued) == [first, other] and desk.ids(:excused) == [second]
@@ -31,7 +26,7 @@ test "a verdict takes its warning out of the queue, and is saved at once" {
 }
 
 test "a warning returns to the queue when its wait is over" {
-  write_project()
+  write_three_warnings()
   var desk = open()
   _ = desk.judge([first], Verdict { choice: :wait(Date { ..day, day: 9 }), judged_on: day })
   expect open(Date { ..day, day: 8 }).ids(:waiting) == [first]
@@ -39,7 +34,7 @@ test "a warning returns to the queue when its wait is over" {
 }
 
 test "undo takes verdicts back one at a time, on the disk too" {
-  write_project()
+  write_three_warnings()
   var desk = open()
   _ = desk.judge([first], excuse)
   _ = desk.judge([first], Verdict { ..excuse, choice: :fix })
@@ -48,7 +43,7 @@ test "undo takes verdicts back one at a time, on the disk too" {
 }
 
 test "a verdict that can't be saved doesn't count, wherever the save fails" {
-  write_project()
+  write_three_warnings()
   open().close()
   var desk = open()
   Fs.failing_changes = [each(0..8)]
@@ -63,7 +58,7 @@ test "a verdict that can't be saved doesn't count, wherever the save fails" {
 }
 
 test "an undo that can't be saved leaves the verdict, and can be tried again" {
-  write_project()
+  write_three_warnings()
   var desk = open()
   _ = desk.judge([first], excuse)
   Fs.failing_changes = [each(0..8)]
@@ -78,7 +73,7 @@ test "an undo that can't be saved leaves the verdict, and can be tried again" {
 }
 
 test "a power cut loses no verdict that was accepted" {
-  write_project()
+  write_three_warnings()
   var desk = open(), accepted = List<CaseId>()
   Disk.power_loss_after = each(0..20)
   for id in [first, second, other] {
@@ -92,7 +87,7 @@ test "a power cut loses no verdict that was accepted" {
 }
 
 test "closing remembers the warnings that weren't judged" {
-  write_project()
+  write_three_warnings()
   open().close()
   io.save("list", "")
   expect open().survey.gone.size == 3
@@ -104,7 +99,7 @@ data Run { listed: [Bool; 3], judges: Bool, undoes: Bool, is_killed: Bool }
 test "whichever runs are killed, what has gone since the last report is in the next" (
   runs: List<Run>,
 ) {
-  write_project()
+  write_three_warnings()
   all: List<Text> = ["a.py:1: bad", "a.py:2: bad", "b.py:1: bad"]
 
   // A warning that only killed runs saw may be reported or not.
@@ -132,10 +127,8 @@ test "whichever runs are killed, what has gone since the last report is in the n
   }
 }
 
-const all_three: List<CaseId> = [first, second, other]
-
 test "one undo takes back a set, and restores each earlier verdict with its date" {
-  write_project()
+  write_three_warnings()
   var desk = open()
   _ = desk.judge([second], Verdict { choice: :fix, judged_on: Date { ..day, day: 1 } })
   before = copy desk.survey.dossiers
@@ -145,7 +138,7 @@ test "one undo takes back a set, and restores each earlier verdict with its date
 }
 
 test "wherever a set's save fails, the files before it stand, and are what undo takes back" {
-  write_project()
+  write_three_warnings()
   var desk = open()
   Fs.failing_changes = [each(0..14)]
   Outcome { changed, problem } = desk.judge(all_three, excuse)
@@ -160,7 +153,7 @@ test "wherever a set's save fails, the files before it stand, and are what undo 
 }
 
 test "wherever a set's undo fails, the rest is left for the next" {
-  write_project()
+  write_three_warnings()
   var desk = open()
   _ = desk.judge(all_three, excuse)
   Fs.failing_changes = [each(0..14)]
@@ -176,7 +169,7 @@ test "wherever a set's undo fails, the rest is left for the next" {
 }
 
 test "a power cut loses none of a set's verdicts that were accepted, and splits no file's" {
-  write_project()
+  write_three_warnings()
   var desk = open()
   Disk.power_loss_after = each(0..14)
   accepted = desk.judge(all_three, excuse).changed

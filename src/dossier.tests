@@ -1,8 +1,7 @@
 import time { Date }
-import ./helpers { annotated }
+import ./helpers { annotated, day }
 import ./verdicts { Verdict }
 
-const day = Date { year: 2027, month: 1, day: 6 }
 const excuse = Verdict { choice: :excuse, judged_on: day }
 
 fn Dossier.next(self, marked: [Str]) -> Update {

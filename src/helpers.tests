@@ -1,4 +1,7 @@
+import time { Date }
 import ./warnings { Warning }
+
+pub const day = Date { year: 2027, month: 1, day: 6 }
 
 // Reads a file from lines such as "x = 1 <- unused <- short name", which has two warnings.
 pub fn annotated(marked: [Str]) -> (List<Text>, List<Warning>) {

@@ -3,63 +3,18 @@ import file_details
 import io
 import system { FakeDisk, any_path }
 import time { Date }
-import ./desk { Desk }
+import ./fake_project { judge, open, run, write_copies, write_project }
 import ./filters { Filter }
-import ./helpers { sample_list }
+import ./helpers { day }
 import ./report
 import ./store
-import ./survey
 import ./verdicts { Verdict }
 import ./wording
 
 with Fs, Disk, FileInfo, FileControl = FakeDisk.new()
 
-const day = Date { year: 2027, month: 1, day: 6 }
 const one = "print(1)\n"
 const two = "print(1)\neval(s)\n"
-
-// Makes these the only source files, and lists their warnings.
-fn write_project(sources: [(Text, Text)]) {
-  io.remove_tree("p")
-  for (path, source) in sources { Fs.write_file(path, source.bytes) }
-  io.save("list", sample_list(sources))
-}
-
-fn write_copies(source: Str, paths: [Text]) {
-  write_project(paths.map(path => (path, Text(source))))
-}
-
-// Starts a run on the screen.
-fn open() -> Desk {
-  io.make_folders("kept")
-  desk = Desk(survey.take_survey("list", store.load("kept")), "kept", day)
-  store.save_together("kept", desk.survey.renames)
-  desk
-}
-
-// Judges the queue in order, where `f` is to fix and `e` excuses, and quits.
-fn judge(keys: Str) {
-  var desk = open()
-  for at, id in desk.ids(:queued) {
-    verdict = Verdict { choice: if keys[at] == 'f' { :fix } else { :excuse }, judged_on: day }
-    expect desk.judge([id], verdict).problem is none
-  }
-
-  desk.close()
-}
-
-// Returns the status and the place of each warning, and then those that are gone.
-fn rows(desk: Desk) -> List<Text> {
-  desk.survey.dossiers.flat_map(file => {
-    file.cases.map(each => "{wording.tag(each, day)} {file.path}:{each.warning.line}")
-  }) + desk.survey.gone.map(gone => "gone {gone.path}:{gone.former.warning.line}")
-}
-
-fn run() -> List<Text> {
-  desk = open()
-  desk.close()
-  rows(desk)
-}
 
 test "line endings and a byte order mark don't count, but spacing does" {
   write_copies(two, ["p/a"])

@@ -4,73 +4,82 @@ import io
 import sha256
 import system { FakeDisk }
 import extra/tui { Frame }
-import ./helpers { sample_list, sample_sources }
+import ./fake_project { open, write_project }
+import ./helpers { day, sample_sources }
 import ./store
-import ./survey
 import ./verdicts { Case }
 
 with Fs, Disk, FileInfo, FileControl = FakeDisk.new()
 
-const day = Date { year: 2027, month: 1, day: 6 }
 const right = "\x1b[C"
 const left = "\x1b[D"
 const down = "\x1b[B"
+const escape = "\x1b"
+const backspace = "\x7f"
 
-fn write_project(
+fn write_one_file(
   source: Str = "import os\nx=1\ny=2\n",
   list: Str = "a.py:1: unused\na.py:2: cramped\na.py:3: cramped",
 ) {
-  io.make_folders("kept")
-  io.save("a.py", source)
-  io.save("list", list)
+  write_project([("a.py", source)], list)
 }
 
-fn open(today: Date) -> Desk {
-  Desk(survey.take_survey("list", store.load("kept")), "kept", today)
+// A run on the screen, which a test types into.
+data App { desk: Desk, screen: Screen, session: ui.Session }
+
+fn App.new(
+  today: Date = day,
+  wait_days: WaitDays = 30,
+  only: Str = "",
+  size: (Int, Int) = (80, 24),
+) -> App {
+  App { desk: open(today), screen: Screen(wait_days, Filter(only)), session: ui.Session.new(size) }
 }
 
-fn draw(edit session: ui.Session, edit screen: Screen, edit desk: Desk, today: Date) -> Frame {
-  session.render((edit provider) => with ui.View = edit provider {
-    show(edit screen, edit desk, today)
+fn App.draw(edit self, today: Date = day) -> Frame {
+  @session.render((edit provider) => with ui.View = edit provider {
+    show(edit @screen, edit @desk, today)
   })
 }
 
-fn render(edit session: ui.Session, edit screen: Screen, edit desk: Desk, today: Date) -> Text {
-  draw(edit session, edit screen, edit desk, today).text()
+// Types the keys, and returns the text on the screen.
+fn App.press(edit self, keys: Str, today: Date = day) -> Text {
+  @session.send_keys(keys, uses_alt: false)
+  @draw(today).text()
 }
+
+fn App.totals(self) -> Text { report.summary(@desk).trim() }
 
 // Starts a run, and returns the text on the screen after these keys are typed.
 fn screen_after(keys: Str, today: Date = day, wait_days: WaitDays = 30, only: Str = "") -> Text {
-  var desk = open(today), screen = Screen(wait_days, Filter(only))
-  var session = ui.Session.new((80, 24))
-  session.send_keys(keys)
-  render(edit session, edit screen, edit desk, today)
+  var app = App(today, wait_days, only)
+  app.press(keys, today)
 }
 
 fn has_all(screen: Str, texts: [Str]) -> Bool { texts.all(text => screen.contains(text)) }
 
 test "the first warning is shown in context, with the keys" {
-  write_project()
+  write_one_file()
   expect has_all(screen_after(""), [
     "0 of 3 judged", "Not judged yet.", "> 1 │ import os", "  2 │ x=1", "wait 30 days",
   ])
 }
 
 test "a long message leaves room for the code, and a taller screen shows all of it" {
-  write_project(list: "a.py:1: {"long ".repeat(100)}ending")
+  write_one_file(list: "a.py:1: {"long ".repeat(100)}ending")
   expect screen_after("").contains("> 1 │ import os")
 
-  var desk = open(day), screen = Screen(30), session = ui.Session.new((80, 50))
-  expect render(edit session, edit screen, edit desk, day).contains("ending")
+  var app = App(size: (80, 50))
+  expect app.press("").contains("ending")
 }
 
 test "a warning in a macro says which use it's about" {
-  write_project(list: "a.py:1:1: bad\na.py:3:5: note: in expansion of macro 'M'")
+  write_one_file(list: "a.py:1:1: bad\na.py:3:5: note: in expansion of macro 'M'")
   expect screen_after("").contains("bad (used at a.py:3:5)")
 }
 
 test "each verdict moves on to the next warning" {
-  write_project()
+  write_one_file()
   expect has_all(screen_after("f"), ["a.py:1 is to fix.", "> 2 │"])
   expect has_all(screen_after("ew"), [
     "a.py:3 is waiting until 2027-02-05.",
@@ -80,13 +89,13 @@ test "each verdict moves on to the next warning" {
 }
 
 test "a warning can be passed over" {
-  write_project()
+  write_one_file()
   expect has_all(screen_after("{down}e"), ["a.py:2 is excused.", "> 3 │"])
   expect has_all(screen_after("{down}e"), ["a.py:3 is excused.", "> 1 │"])
 }
 
 test "undo returns to the warning" {
-  write_project()
+  write_one_file()
   expect has_all(screen_after("{down}eeeeuu"), [
     "Took back the verdict on a.py:3.",
     "1 of 3",
@@ -95,9 +104,9 @@ test "undo returns to the warning" {
 }
 
 test "it says why it's asking again" {
-  write_project()
+  write_one_file()
   _ = screen_after("wef")
-  write_project(
+  write_one_file(
     "import os\nx=5\ny=2\ny=2\n",
     "a.py:1: unused\na.py:2: cramped\na.py:3: cramped\na.py:4: cramped",
   )
@@ -118,7 +127,7 @@ test "it says why it's asking again" {
 }
 
 test "a verdict can be changed in its tab, and undo goes back there" {
-  write_project()
+  write_one_file()
   expect has_all(screen_after("fe{right}"), [
     "Queue 1", "To fix 1", "Excused 1", "It's to fix", "> 1 │",
   ])
@@ -133,38 +142,36 @@ test "a verdict can be changed in its tab, and undo goes back there" {
 }
 
 test "the Gone tab has each warning that disappeared, with its verdict and its line" {
-  write_project()
+  write_one_file()
   _ = screen_after("f")
-  write_project("x=1\ny=2\n", "a.py:1: cramped\na.py:2: cramped")
+  write_one_file("x=1\ny=2\n", "a.py:1: cramped\na.py:2: cramped")
   expect has_all(screen_after("{right.repeat(4)}e"), [
     "Gone 1", "to fix", "unused", "import os", "0 of 2",
   ])
 }
 
 test "the Skipped tab says why" {
-  write_project(list: "Checking...\nb.py:1: bad")
+  write_one_file(list: "Checking...\nb.py:1: bad")
   expect has_all(screen_after(right.repeat(5)), ["Skipped 2", "b.py:1: bad", "no such file"])
   expect has_all(screen_after(right.repeat(5) + down), ["Checking...", "isn't a warning"])
 }
 
 test "a verdict that can't be saved leaves the question on the screen" {
-  write_project()
+  write_one_file()
   Fs.free_bytes = 0
   expect has_all(screen_after("e"), ["Not saved", "0 of 3", "> 1 │"])
 }
 
 test "an undo that can't be saved says so, and the verdict stays" {
-  write_project()
-  var desk = open(day), screen = Screen(30), session = ui.Session.new((80, 24))
-  session.send_keys("e")
-  _ = render(edit session, edit screen, edit desk, day)
+  write_one_file()
+  var app = App()
+  _ = app.press("e")
   Fs.free_bytes = 0
-  session.send_keys("u")
-  expect has_all(render(edit session, edit screen, edit desk, day), ["not undone", "1 of 3"])
+  expect has_all(app.press("u"), ["not undone", "1 of 3"])
 }
 
 test "a wait can't end after the last date" {
-  write_project()
+  write_one_file()
   expect has_all(screen_after("w", wait_days: Int.max_value()), ["after the year 9999", "0 of 3"])
 }
 
@@ -173,20 +180,20 @@ test "whatever is pressed, at any size, the disk agrees with the screen" (
   columns: u8,
   rows: u8,
 ) {
-  write_project()
-  var desk = open(day), screen = Screen(30), session = ui.Session.new((columns % 100, rows % 30))
-  _ = render(edit session, edit screen, edit desk, day)
+  write_one_file()
+  var app = App(size: (columns % 100, rows % 30))
+  _ = app.draw()
   for choice in choices.first_items(40) {
-    events = session.active_events()
-    session.send_event(events[choice % events.size])
-    _ = render(edit session, edit screen, edit desk, day)
+    events = app.session.active_events()
+    app.session.send_event(events[choice % events.size])
+    _ = app.draw()
   }
 
-  expect open(day).survey.dossiers == desk.survey.dossiers
+  expect open(day).survey.dossiers == app.desk.survey.dossiers
 }
 
 test "the second file's warning is shown with its own place and code, and is the one judged" {
-  write_project("x = eval(first)\n", "a.py:1:1: S307 eval\nb.py:1:1: S307 eval")
+  write_one_file("x = eval(first)\n", "a.py:1:1: S307 eval\nb.py:1:1: S307 eval")
   io.save("b.py", "y = eval(second)\n")
   expect has_all(screen_after(""), ["a.py:1 ", "b.py:1 "])
 
@@ -216,14 +223,13 @@ type Keys = List<Key> where it.size <= 25
 
 // Each line of code and each message names its own place.
 fn write_three_files() {
-  io.make_folders("kept")
-  var list = ""
+  var sources = List<(Text, Text)>(), list = ""
   for (path, flagged) in [("a.py", [1, 3]), ("b.py", [2, 3]), ("c.py", [1, 2])] {
-    io.save("./{path}", [1, 2, 3].map(line => "code of {path}:{line}\n").join(""))
+    sources.push((path, [1, 2, 3].map(line => "code of {path}:{line}\n").join("")))
     for line in flagged { list.add("{path}:{line}:1: about {path}:{line}\n") }
   }
 
-  io.save("list", list)
+  write_project(sources, list)
 }
 
 // Returns the path and the line of each warning whose saved verdict was given on this date.
@@ -236,14 +242,14 @@ fn saved_on(date: Date) -> List<(Text, Size)> {
 
 fn expect_shown_is_judged(keys: [Key]) {
   write_three_files()
-  var desk = open(day), screen = Screen(30), session = ui.Session.new((80, 30))
-  var shown = draw(edit session, edit screen, edit desk, day)
+  var app = App(size: (80, 30))
+  var shown = app.draw()
   for step, key in keys {
     // Each key is pressed on a date of its own, which tells its verdict from the others.
     today = day.plus_days(step) else panic("there are few steps")
     (text, selected) = (shown.text(), ui.highlighted_text(shown))
-    session.send_keys(key.typed)
-    shown = draw(edit session, edit screen, edit desk, today)
+    app.session.send_keys(key.typed)
+    shown = app.draw(today)
 
     judged = saved_on(today)
     expect judged.size == Int(key is :fix | :excuse | :wait and text.contains("f fix"))
@@ -266,7 +272,7 @@ test "whatever was pressed before, a key judges the warning that was shown" (key
 }
 
 test "a filter hides rows and their counts, but not the progress" {
-  write_project()
+  write_one_file()
   shown = screen_after("", only: "CRAMP")
   expect has_all(shown, ["Filter: CRAMP", "Queue 2", "0 of 3 judged", "> 2 │"])
   expect not shown.contains("unused")
@@ -275,7 +281,7 @@ test "a filter hides rows and their counts, but not the progress" {
 }
 
 test "a tab that the filter empties says how many of its warnings are hidden" {
-  write_project()
+  write_one_file()
   _ = screen_after("f")
   hidden = screen_after("e", only: "nothing")
   expect has_all(hidden, ["The filter hides 2 warnings.", "Queue 0", "To fix 0", "1 of 3 judged"])
@@ -285,9 +291,9 @@ test "a tab that the filter empties says how many of its warnings are hidden" {
 }
 
 test "a filter applies to Gone, and not to Skipped or the cautions" {
-  write_project()
+  write_one_file()
   _ = screen_after("f")
-  write_project(list: "b.py:1: bad")
+  write_one_file(list: "b.py:1: bad")
   gone = screen_after(right.repeat(4), only: "cramped in:a.py")
   expect has_all(gone, ["Gone 2", "╭ a.py:2 ", "Old line: x=1"]) and not gone.contains("unused")
   expect screen_after(right.repeat(4), only: "in:b.py").contains("The filter hides 3 warnings.")
@@ -297,28 +303,12 @@ test "a filter applies to Gone, and not to Skipped or the cautions" {
 }
 
 test "an undo returns to its warning among the filter's rows" {
-  write_project()
+  write_one_file()
   expect has_all(screen_after("eu", only: "cramped"), ["Filter: cramped", "Queue 2", "> 2 │"])
 }
 
-const escape = "\x1b"
-const backspace = "\x7f"
-
-// A run that a test can type into more than once.
-data App { desk: Desk, screen: Screen, session: ui.Session }
-
-fn App.new(today: Date = day, size: (Int, Int) = (80, 24)) -> App {
-  App { desk: open(today), screen: Screen(30), session: ui.Session.new(size) }
-}
-
-// Types the keys, and returns the text on the screen.
-fn App.press(edit self, keys: Str, today: Date = day) -> Text {
-  @session.send_keys(keys, uses_alt: false)
-  render(edit @session, edit @screen, edit @desk, today)
-}
-
 test "the filter's line holds the current filter, which only Enter changes" {
-  write_project()
+  write_one_file()
   var app = App()
   expect has_all(app.press("/crampx{backspace}"), ["Filter: cramp", "Queue 3", "Esc cancel"])
   expect has_all(app.press("\r"), ["Filter: cramp", "Queue 2", "/ filter"])
@@ -332,7 +322,7 @@ test "the filter's line holds the current filter, which only Enter changes" {
 }
 
 test "on the filter's line, at any size, characters are only text" {
-  write_project()
+  write_one_file()
   var app = App(size: each((80, 24), (10, 2), (0, 0)))
   _ = app.press("e/few\tu q/[]FEWyé\r")
   expect app.screen.filter.text == "fewu q/[]FEWyé"
@@ -340,22 +330,16 @@ test "on the filter's line, at any size, characters are only text" {
 }
 
 test "a new filter starts at the first row, and the arrows work again" {
-  write_project()
+  write_one_file()
   expect screen_after("{down}{down}/cramp\r").contains("> 2 │")
   expect screen_after("/cramp\r{down}").contains("> 3 │")
   expect screen_after("/nothing\r/{backspace.repeat(7)}\r{down}").contains("> 2 │")
 }
 
 test "an undo clears a filter that would hide its warning" {
-  write_project()
+  write_one_file()
   shown = screen_after("e/cramp\ru")
   expect has_all(shown, ["Queue 3", "> 1 │"]) and not shown.contains("Filter:")
-}
-
-fn write_sample(sources: [(Text, Text)] = sample_sources) {
-  for folder in ["kept", "src", "src2"] { io.make_folders("./{folder}") }
-  for (path, source) in sources { Fs.files[path] = copy source.bytes }
-  io.save("list", sample_list(sources))
 }
 
 // Returns the status and the place of each row on the screen.
@@ -366,10 +350,8 @@ fn listed(screen: Str) -> List<Text> {
   })
 }
 
-fn App.totals(self) -> Text { report.summary(@desk).trim() }
-
 test "a set is asked about, and y judges each of its rows" {
-  write_sample()
+  write_project(sample_sources)
   var app = App()
   expect listed(app.press("/t201 in:src\r"))
     == ["new src/a.py:1", "new src/a.py:3", "new src/b.py:1"]
@@ -383,7 +365,7 @@ test "a set is asked about, and y judges each of its rows" {
 }
 
 test "any other key only cancels the question" {
-  write_sample()
+  write_project(sample_sources)
   var app = App()
   before = app.press("f/t201\rE{escape}")
   key = each(
@@ -408,7 +390,7 @@ test "any other key only cancels the question" {
 }
 
 test "one undo takes back a set, and clears a filter that hides any of it" {
-  write_sample()
+  write_project(sample_sources)
   var app = App()
   expect has_all(app.press("/queue few{escape}"), ["0 of 6 judged", "Queue 6"])
   expect app.press("fW").contains("Wait on 5 warnings in 3 files? y/n")
@@ -427,9 +409,9 @@ test "one undo takes back a set, and clears a filter that hides any of it" {
 }
 
 test "a set leaves out what's altered, and doesn't cover a warning that turns up later" {
-  write_sample()
+  write_project(sample_sources)
   _ = screen_after("Ey", only: "t201 in:src")
-  write_sample([
+  write_project([
     ("src/a.py", "print(1)\nx = eval(s)\nprint(22)\n"),
     ("src/b.py", "print(3)\nprint(5)\n"),
     sample_sources[2],
@@ -447,21 +429,21 @@ test "a set leaves out what's altered, and doesn't cover a warning that turns up
 }
 
 test "a set leaves out what's ambiguous, and includes what has expired" {
-  write_project()
+  write_one_file()
   _ = screen_after("wef")
-  write_project("import os\nx=1\ny=2\ny=2\n", "a.py:1: unused\na.py:3: cramped\na.py:4: cramped")
+  write_one_file("import os\nx=1\ny=2\ny=2\n", "a.py:1: unused\na.py:3: cramped\na.py:4: cramped")
   later = Date { ..day, month: 3 }
   expect screen_after("E", later).contains("Excuse 1 warning in 1 file? y/n  (2 left out")
   expect has_all(screen_after("Ey", later), ["a.py:1 is excused.", "Queue 2", "ambiguous"])
 }
 
 test "a set's keys do nothing in a tab that has no warnings to judge" {
-  write_project(list: "a.py:1: unused\nChecking...")
+  write_one_file(list: "a.py:1: unused\nChecking...")
   expect screen_after("{right.repeat(each(1..6))}Ey").contains("0 of 1 judged")
 }
 
 test "a set's wait can't end after the last date either" {
-  write_project()
+  write_one_file()
   expect has_all(screen_after("Wy", wait_days: Int.max_value()), ["after the year 9999", "0 of 3"])
 }
 
@@ -474,7 +456,7 @@ fn block_saves_of(path: Str) -> Path {
 }
 
 test "a set stops at a file that can't be saved, and undo takes back what was judged" {
-  write_sample()
+  write_project(sample_sources)
   var app = App()
   blocked = block_saves_of("src/b.py")
   expect app.press("E").contains("Excuse 6 warnings in 3 files? y/n")
@@ -489,7 +471,7 @@ test "a set stops at a file that can't be saved, and undo takes back what was ju
 }
 
 test "an undo that fails partway says so, and leaves the rest for the next" {
-  write_sample()
+  write_project(sample_sources)
   var app = App()
   _ = app.press("Ey")
   blocked = block_saves_of("src/b.py")
@@ -500,7 +482,7 @@ test "an undo that fails partway says so, and leaves the rest for the next" {
 }
 
 test "the help has every key, and fits 80 by 24 with two cautions and a filter" {
-  write_project(list: "a.py:1: unused\na.py:2: unused\nb.py:1: unused")
+  write_one_file(list: "a.py:1: unused\na.py:2: unused\nb.py:1: unused")
   Fs.time += 60_000_000_000
   io.save("a.py", "import os\nimport re\n")
   expect has_all(screen_after("e", only: "unused"), [
@@ -537,9 +519,9 @@ fn saved_cases() -> List<Case> { open(day).survey.dossiers.flat_map(dossier => d
 test "whatever came before, a set changes just the rows that it counted, and undo puts them back" (
   steps: Steps,
 ) {
-  write_sample()
+  write_project(sample_sources)
   _ = screen_after("{down}{down}e")
-  write_sample([("src/a.py", "print(1)\nx = eval(s)\nprint(22)\n")] + sample_sources[1..])
+  write_project([("src/a.py", "print(1)\nx = eval(s)\nprint(22)\n")] + sample_sources[1..])
   altered = 2
 
   var app = App(), history = List<List<Case>>()
@@ -593,7 +575,7 @@ fn with_verdict(former: Case, action: Action, today: Date) -> Case {
 }
 
 test "a click can't change the tab under a question, nor take the keys from the filter's line" {
-  write_project()
+  write_one_file()
   var app = App()
   click_on_tab = "\x1b[<0;14;2M\x1b[<0;14;2m"
   expect has_all(app.press("E{click_on_tab}"), ["Excuse 3 warnings", "> 1 │"])
