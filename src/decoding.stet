@@ -25,7 +25,3 @@ fn decode_listed(line: [u8]) -> Text {
   end_of_path = line.find_or_end(':')
   system.decode_file_name(line[..end_of_path]) + decode(line[end_of_path..])
 }
-
-test "line endings and a byte-order mark are dropped, and Latin-1 is read" {
-  expect source_lines(concat(["\u{feff}é\r\n", [u8(0xe8)], "\n"])) == ["é", "è", ""]
-}

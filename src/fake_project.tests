@@ -6,11 +6,14 @@ import time { Date }
 import ./desk { Desk }
 import ./helpers { day, sample_list }
 import ./store
-import ./survey
+import ./survey { Survey }
 import ./verdicts { Verdict }
 import ./wording
 
 with Fs, Disk, FileInfo, FileControl = FakeDisk.new()
+
+// Paths whose ends are alike in several ways.
+pub const places: List<Text> = ["p/a", "p/b", "p/x/a", "p/x/b", "p/y/a", "p/y/x/a"]
 
 // Makes these the only source files. Without a `list`, it flags each `print(` and `eval(` in them.
 pub fn write_project(sources: [(Text, Text)], list: Str? = none) {
@@ -56,4 +59,22 @@ pub fn run() -> List<Text> {
   desk = open()
   desk.close()
   rows(desk)
+}
+
+// Takes a survey of this list, as if the store had the dossiers of `earlier`.
+pub fn survey_of(list: Str, earlier: Survey = Survey {}) -> Survey {
+  io.save("list", list)
+  survey.take_survey("list", Map.of(earlier.dossiers, each => (each.path, each)))
+}
+
+pub fn positions(taken: Survey) -> List<Text> {
+  taken.dossiers.flat_map(file => file.cases.map(each => each.warning.position_in(file.path)))
+}
+
+pub fn all_excused(take judged: Survey) -> Survey {
+  for edit file in judged.dossiers {
+    for edit each in file.cases { each.verdict = Verdict { choice: :excuse, judged_on: day } }
+  }
+
+  judged
 }

@@ -3,6 +3,9 @@ import ./warnings { Warning }
 
 pub const day = Date { year: 2027, month: 1, day: 6 }
 
+// A line of a generated file. There are few, so that they often repeat.
+pub type Line = a | b | x | y
+
 // Reads a file from lines such as "x = 1 <- unused <- short name", which has two warnings.
 pub fn annotated(marked: [Str]) -> (List<Text>, List<Warning>) {
   var lines = List<Text>(), found = List<Warning>()

@@ -1,15 +1,13 @@
 // These take whole runs through the store, since a rename depends on what that has kept.
 import file_details
 import io
-import system { FakeDisk, any_path }
+import system { FakeDisk }
 import time { Date }
-import ./fake_project { judge, open, run, write_copies, write_project }
+import ./fake_project { judge, open, places, run, write_copies, write_project }
 import ./filters { Filter }
 import ./helpers { day }
 import ./report
 import ./store
-import ./verdicts { Verdict }
-import ./wording
 
 with Fs, Disk, FileInfo, FileControl = FakeDisk.new()
 
@@ -23,6 +21,13 @@ test "line endings and a byte order mark don't count, but spacing does" {
   expect run() == ["fix p/b:1", "excused p/b:2"]
   write_copies(each("print(1) \neval(s)\n", "{two}\n", two.trim()), ["p/c"])
   expect run() == ["new p/c:1", "new p/c:2", "gone p/b:1", "gone p/b:2"]
+}
+
+test "a path never counts for more than the lines" {
+  write_project([("p/src/a", one), ("p/src/b", two)])
+  judge("eff")
+  write_project([("p/lib/a", two), ("p/lib/b", one)])
+  expect run() == ["fix p/lib/a:1", "fix p/lib/a:2", "excused p/lib/b:1"]
 }
 
 test "the old name is forgotten, so it can be used again" {
@@ -56,6 +61,25 @@ test "a file that the store knows doesn't take another's verdicts" {
   judge("ef")
   write_copies(one, ["p/b"])
   expect run() == ["fix p/b:1", "gone p/a:1"]
+}
+
+test "a file can be renamed to the name of a deleted one that was never judged" {
+  write_project([("p/a", one), ("p/b", two)])
+  _ = run()
+  write_project([("p/a", one)])
+  judge("e")
+  write_project([("p/b", one)])
+  expect run() == ["excused p/b:1"]
+}
+
+test "an unjudged file that returns doesn't get the excuse of one with the same lines" {
+  write_copies(one, ["p/a", "p/b"])
+  _ = run()
+  write_copies(one, ["p/a"])
+  judge("e")
+  (name, status) = each(("p/b", "new"), ("p/c", "ambiguous"))
+  write_copies(one, [name])
+  expect run()[0] == "{status} {name}:1"
 }
 
 test "the verdicts on warnings that have disappeared go along" {
@@ -92,6 +116,36 @@ test "a rename is followed even if a stale list has its warnings skipped" {
   expect run() == ["excused p/b:1"]
 }
 
+test "a warning that mentions its own file keeps its verdict, even while it's away" {
+  write_copies(two, ["p/a.py"])
+  io.save("list", "p/a.py:1: `p/a.py` has no package\np/a.py:2: see ./p/a.py:1")
+  judge("fe")
+  write_copies(two, ["p/b.py"])
+  io.save("list", "p/b.py:1: `p/b.py` has no package")
+  expect report.rows(open(), :gone, Filter("")) == ["p/b.py:2: see ./p/b.py:1"]
+  expect run() == ["fix p/b.py:1", "gone p/b.py:2"]
+  io.save("list", "p/b.py:1: `p/b.py` has no package\np/b.py:2: see ./p/b.py:1")
+  expect run() == ["fix p/b.py:1", "excused p/b.py:2"]
+}
+
+test "a warning that goes on mentioning the old name keeps its verdict" {
+  for name in ["p/a.py", "p/b.py"] {
+    write_copies(one, [name])
+    io.save("list", "{name}:1: the string 'p/a.py' is a path")
+    if name == "p/a.py" { judge("e") }
+  }
+
+  expect run() == ["excused p/b.py:1"]
+}
+
+test "only a whole path is renamed in a message" {
+  change = NameChange { from: "a.c", to: "b.c", listed: Set() }
+  expect change.apply_in("a.c, ‘a.c’, ./a.c:3 or /top/a.c.") == "b.c, ‘b.c’, ./b.c:3 or /top/b.c."
+  others = "data.c, a.cpp, a.c.in or src/a.c"
+  expect change.apply_in(others) == others
+  expect NameChange { ..change, from: "test" }.apply_in("a test") == "a test"
+}
+
 test "files with the same lines each keep their own verdicts in a renamed folder" {
   write_copies(one, ["p/src/a", "p/src/init", "p/src/x/init", "p/src/y/init"])
   judge("efef")
@@ -112,13 +166,6 @@ test "a list that has only one of two such files leaves the other's verdict for 
   expect run() == ["fix p/lib/y/init:1", "gone p/src/x/init:1"]
   write_copies(one, ["p/lib/x/init", "p/lib/y/init"])
   expect run() == ["excused p/lib/x/init:1", "fix p/lib/y/init:1"]
-}
-
-test "a path never counts for more than the lines" {
-  write_project([("p/src/a", one), ("p/src/b", two)])
-  judge("eff")
-  write_project([("p/lib/a", two), ("p/lib/b", one)])
-  expect run() == ["fix p/lib/a:1", "fix p/lib/a:2", "excused p/lib/b:1"]
 }
 
 test "if one file has become two, both are asked about and nothing is gone" {
@@ -176,106 +223,6 @@ test "a list that's out of date can't put a reminder past a file's end" {
   expect run() == ["ambiguous p/b:1", "ambiguous p/c:1"]
 }
 
-test "a warning that mentions its own file keeps its verdict, even while it's away" {
-  write_copies(two, ["p/a.py"])
-  io.save("list", "p/a.py:1: `p/a.py` has no package\np/a.py:2: see ./p/a.py:1")
-  judge("fe")
-  write_copies(two, ["p/b.py"])
-  io.save("list", "p/b.py:1: `p/b.py` has no package")
-  expect report.rows(open(), :gone, Filter("")) == ["p/b.py:2: see ./p/b.py:1"]
-  expect run() == ["fix p/b.py:1", "gone p/b.py:2"]
-  io.save("list", "p/b.py:1: `p/b.py` has no package\np/b.py:2: see ./p/b.py:1")
-  expect run() == ["fix p/b.py:1", "excused p/b.py:2"]
-}
-
-test "so does one that goes on mentioning the old name" {
-  for name in ["p/a.py", "p/b.py"] {
-    write_copies(one, [name])
-    io.save("list", "{name}:1: the string 'p/a.py' is a path")
-    if name == "p/a.py" { judge("e") }
-  }
-
-  expect run() == ["excused p/b.py:1"]
-}
-
-test "the uses of a macro keep their own verdicts when a rename reorders them" {
-  for name in ["p/a.c", "p/z.c"] {
-    write_copies(two, [name])
-    io.save(
-      "list",
-      [name, "p/m.c"]
-        .map(user => {
-          "{name}:1:1: bad\n{user}:2:1: note: in expansion of macro 'M'\n"
-        })
-        .join(""),
-    )
-    if name == "p/a.c" { judge("fe") }
-  }
-
-  expect report.rows(open(), :fix, Filter("")) == ["p/z.c:1:1: bad (used at p/z.c:2:1)"]
-}
-
-test "only a whole path is renamed in a message" {
-  change = NameChange { from: "a.c", to: "b.c", listed: Set() }
-  expect change.apply_in("a.c, ‘a.c’, ./a.c:3 or /top/a.c.") == "b.c, ‘b.c’, ./b.c:3 or /top/b.c."
-  others = "data.c, a.cpp, a.c.in or src/a.c"
-  expect change.apply_in(others) == others
-  expect NameChange { ..change, from: "test" }.apply_in("a test") == "a test"
-}
-
-// What happens to a file before a run. An edit gives it these lines.
-type Change = keep | rename | rewrite([u8; 3])
-
-// `listed` says which of each file's three lines are flagged.
-data Step { changes: [Change; 2], listed: [Bool; 3], judges: Bool, is_killed: Bool }
-
-// Returns each run's cases, kept verdicts and gone warnings, without their paths.
-fn history(steps: [Step], follows_renames: Bool) -> List<(List<Case>, List<Case>, List<Case>)> {
-  io.remove_tree("kept")
-  var names = [0, 0], bodies = [[u8(0), 1, 2]; 2]
-  var seen = List<(List<Case>, List<Case>, List<Case>)>()
-  for number, step in steps {
-    var sources = List<(Text, Text)>(), list = ""
-    for file, change in step.changes {
-      if change is :rewrite(body) { bodies[file] = body }
-      if change is :rename and follows_renames { names[file] = (names[file] + 1) % 3 }
-      path = "p/{file}/{names[file]}.py"
-      sources.push((path, "file {file}\n" + bodies[file].map(line => "x{line % 4}\n").join("")))
-      list.add("{path}:1: {path} has no header\n")
-      for at in 0..3 {
-        if step.listed[at] { list.add("{path}:{at + 2}: bad\n") }
-      }
-    }
-
-    write_project(sources)
-    io.save("list", list)
-    var desk = open()
-    seen.push(
-      (
-        desk.survey.dossiers.flat_map(file => file.cases.filter(each => each.warning.line > 1)),
-        desk.survey.dossiers.flat_map(file => file.dormant),
-        desk.survey.gone.map(gone => gone.former),
-      )
-    )
-
-    if step.judges {
-      verdict = Verdict { choice: :excuse, judged_on: Date.from_day_number(number) }
-      expect desk.judge(desk.ids(:queued), verdict).problem is none
-    }
-
-    // The store only remembers an edit once a run has saved it.
-    if not step.is_killed or step.changes.any(change => change is :rewrite(_)) { desk.close() }
-  }
-
-  seen
-}
-
-test "every run is as it would have been with no renames" (steps: List<Step>) {
-  expect history(steps.first_items(6), true) == history(steps.first_items(6), false)
-}
-
-const places: List<Text> = ["p/a", "p/b", "p/x/a", "p/x/b", "p/y/a", "p/y/x/a"]
-
 test "however identical files move, no verdict is doubled, and only a drop in their number is gone" (
   layouts: [[Bool; 6]; 2],
   rest: List<[Bool; 6]>,
@@ -305,284 +252,52 @@ test "however identical files move, no verdict is doubled, and only a drop in th
   }
 }
 
-// A file that uses the macro in p/m.h on its last line, or its last two. Two of them may have the
-// same lines.
-data User { body: Body, uses_twice: Bool }
-type Body = red | green | blue
+// What happens to a file before a run. An edit gives it these lines.
+type Change = keep | rename | rewrite([u8; 3])
 
-// Writes the users under these paths, each below that many comments, and lists the uses in those
-// that are `listed`. Returns the place of each use, and its number, which is 2 * its user or one
-// more.
-fn write_users(
-  users: [User; 3],
-  paths: [Text],
-  comments: [Int; 3] = [0; 3],
-  listed: [Bool; 3] = [true; 3],
-) -> Map<Text, Int> {
-  var sources: List<(Text, Text)> = [("p/m.h", "#define M\n")], numbers = Map<Text, Int>()
-  for at, user in users {
-    count = if user.uses_twice { 2 } else { 1 }
-    sources.push((paths[at], "//\n".repeat(comments[at]) + "{user.body}\n" + "M\n".repeat(count)))
-    for use in 0..count {
-      if listed[at] {
-        numbers["{paths[at]}:{comments[at] + use + 2}:1"] = 2 * at + use
-      }
-    }
-  }
+// `listed` says which of each file's three lines are flagged.
+data Step { changes: [Change; 2], listed: [Bool; 3], judges: Bool, is_killed: Bool }
 
-  write_project(sources)
-  io.save(
-    "list",
-    numbers
-      .map((place, _) => "p/m.h:1:9: bad\n{place}: note: in expansion of macro 'M'\n")
-      .join(""),
-  )
-  numbers
-}
-
-// Gives each use a verdict whose date is its number.
-fn judge_uses(numbers: Map<Text, Int>) {
-  var desk = open()
-  for id in desk.ids(:queued) {
-    judged_on = Date.from_day_number(numbers[desk.case(id).warning.used_at[0]])
-    expect desk.judge([id], Verdict { choice: :excuse, judged_on }).problem is none
-  }
-
-  desk.close()
-}
-
-// Makes a run, and returns the number of each use with that of the use whose verdict it has.
-fn owners(numbers: Map<Text, Int>) -> List<(Int, Int?)> {
-  desk = open()
-  desk.close()
-  cases = desk.survey.dossiers.flat_map(file => file.cases)
-  expect cases.size == numbers.size
-  expect cases.all(each => each.verdict is not none or wording.tag(each, day) == "ambiguous")
-  cases.map(each => (numbers[each.warning.used_at[0]], each.verdict?.judged_on.day_number()))
-}
-
-fn shuffled_places(ranks: [u8; 6]) -> List<Text> {
-  [0, 1, 2, 3, 4, 5].sorted_by(at => ranks[at]).map(at => places[at])
-}
-
-test "however the files that use a macro are renamed, each use has its own verdict or is asked about" (
-  users: [User; 3],
-  ranks: [[u8; 6]; 2],
-  has_empty_run: Bool,
-) {
-  judge_uses(write_users(users, shuffled_places(ranks[0])))
-  numbers = write_users(users, shuffled_places(ranks[1]))
-  if has_empty_run {
-    list = io.read("list")
-    io.save("list", "")
-    _ = run()
-    io.save("list", list)
-  }
-
-  for (use, owner) in owners(numbers) {
-    if users.count(user => user == users[use / 2]) == 1 {
-      expect owner == use
-    } else if owner is some(other) {
-      // Nothing shows which of two files with the same lines has taken a name.
-      expect users[other / 2] == users[use / 2] and other % 2 == use % 2
-    }
-  }
-}
-
-test "a use never gets the verdict of one that the list has only left out" (
-  users: [User; 3],
-  listed: [[Bool; 3]; 2],
-) {
-  judge_uses(write_users(users, places, listed: listed[0]))
-  numbers = write_users(users, places, listed: listed[1])
-  if listed[0].has(true) {
-    expect owners(numbers).all(((use, owner)) => owner is none or owner == use)
-  }
-}
-
-test "each use keeps its verdict as lines are inserted in the files that use the macro" (
-  users: [User; 3],
-  inserted: [[Bool; 3]; 3],
-) {
-  var comments = [0; 3]
-  for round, is_inserted in inserted {
-    for at in 0..3 {
-      if is_inserted[at] { comments[at] += 1 }
-    }
-
-    numbers = write_users(users, places, comments)
-    if round == 0 { judge_uses(numbers) }
-    expect owners(numbers).all(((use, owner)) => owner == use)
-  }
-}
-
-// Writes these files, and lists a use of the macro in p/m.h on each line that has an M.
-fn write_uses(sources: [(Text, Text)]) {
-  write_project([("p/m.h", "#define M\n")] + sources)
-  var list = ""
-  for (path, source) in sources {
-    for at, line in source.lines() {
-      if line.has('M') {
-        list.add("p/m.h:1:9: bad\n{path}:{at + 1}:1: note: in expansion of macro 'M'\n")
-      }
-    }
-  }
-
-  io.save("list", list)
-}
-
-fn run_for_uses() -> List<Text> {
-  desk = open()
-  desk.close()
-  expect desk.survey.gone.is_empty()
-  desk.survey.dossiers[0].cases.map(
-    each => "{wording.tag(each, day)} {each.warning.use_files()[0]}"
-  )
-}
-
-test "the uses in files with the same lines go by the ends of their paths, or are asked about" {
-  write_uses([("p/m.c", "m M"), ("p/src/a.c", "M"), ("p/src/b.c", "M")])
-  judge("eef")
-  write_uses([("p/lib/a.c", "M"), ("p/lib/b.c", "M"), ("p/m.c", "m M")])
-  expect run_for_uses() == ["excused p/lib/a.c", "fix p/lib/b.c", "excused p/m.c"]
-  write_uses([("p/m.c", "m M"), ("p/x.c", "M"), ("p/y.c", "M")])
-  expect run_for_uses() == ["excused p/m.c", "ambiguous p/x.c", "ambiguous p/y.c"]
-}
-
-test "a use keeps its verdict if its file is the only one that's both renamed and edited" {
-  write_uses([("p/a.c", "a M"), ("p/b.c", "b M")])
-  judge("ef")
-  write_uses([("p/b.c", "b M"), ("p/z.c", "new\na M")])
-  expect run_for_uses() == ["fix p/b.c", "excused p/z.c"]
-  write_uses([("p/x.c", "a M"), ("p/y.c", "new\nb M")])
-  expect run_for_uses() == ["ambiguous p/x.c", "ambiguous p/y.c"]
-}
-
-test "uses that an earlier release saved go by their paths" {
-  write_uses([("p/a.c", "a M"), ("p/b.c", "b M")])
-  judge("ef")
-  var saved = copy store.load("kept")["p/m.h"]
-  for edit each in saved.cases { each.digests = [] }
-  store.save("kept", saved)
-  write_uses([("p/b.c", "b M"), ("p/z.c", "a M")])
-  expect run_for_uses() == ["fix p/b.c", "excused p/z.c"]
-}
-
-test "a use keeps its verdict when the checker spells its file another way" {
-  write_uses([("p/a.c", "a M"), ("p/b.c", "b M")])
-  judge("ef")
-  io.save("list", io.read_text("list").replace("p/", "./p/"))
-  expect run_for_uses() == ["excused ./p/a.c", "fix ./p/b.c"]
-}
-
-test "uses that are replaced go by their order" {
-  write_uses([("p/a.c", "a M"), ("p/b.c", "b M")])
-  judge("ef")
-  write_uses([("p/a.c", "a"), ("p/b.c", "b M"), ("p/c.c", "c M")])
-  expect run_for_uses() == ["excused p/b.c", "fix p/c.c"]
-}
-
-// One of a file's lines. It has up to three repeats of a warning, which are each excused or not. It
-// may then be altered, and in the end the list has those that are in `returning`.
-data Flagged { listed: [Bool; 3], excused: [Bool; 3], is_altered: Bool, returning: [Bool; 3] }
-
-// A run between two others. It finds each file missing, or else lists some of its lines.
-data Gap { is_missing: [Bool; 2], is_listed: [[Bool; 2]; 2] }
-
-// Writes two files, which have the same lines unless just one is altered.
-fn write_flagged(
-  files: [[Flagged; 2]; 2],
-  paths: [Str; 2],
-  is_edited: Bool,
-  repeats: fn(Size, Size) -> [Bool; 3],
-) {
-  var sources = List<(Text, Text)>(), list = ""
-  for file, lines in files {
-    var source = ""
-    for at, line in lines {
-      source.add("x{at} = {line.is_altered and is_edited}\n")
-      for column, is_listed in repeats(file, at) {
-        if is_listed { list.add("{paths[file]}:{at + 1}:{column}: bad\n") }
-      }
-    }
-
-    sources.push((paths[file], source))
-  }
-
-  write_project(sources)
-  io.save("list", list)
-}
-
-// Returns the cases of the last run.
-fn cases_after(files: [[Flagged; 2]; 2], gaps: [Gap], last_paths: [Str; 2]) -> List<Case> {
+// Returns each run's cases, kept verdicts and gone warnings, without their paths.
+fn history(steps: [Step], follows_renames: Bool) -> List<(List<Case>, List<Case>, List<Case>)> {
   io.remove_tree("kept")
-  paths = ["p/x/a", "p/x/b"]
-  write_flagged(files, paths, false, (file, at) => files[file][at].listed)
-  var desk = open()
-  for number, id in desk.ids(:queued) {
-    file = paths.find(desk.dossier(id).path) else panic("there are no others")
-    Warning { line, column, .. } = desk.case(id).warning
-    if files[file][line - 1].excused[column else panic("each has one")] {
-      _ = desk.judge([id], Verdict { choice: :excuse, judged_on: Date.from_day_number(number) })
-    }
-  }
-
-  desk.close()
-  write_flagged(files, paths, true, (file, at) => files[file][at].listed)
-  var before = run()
-  for gap in gaps {
-    write_flagged(files, paths, true, (file, at) => {
-      if gap.is_listed[file][at] and not gap.is_missing[file] {
-        files[file][at].listed
-      } else {
-        [false; 3]
+  var names = [0, 0], bodies = [[u8(0), 1, 2]; 2]
+  var seen = List<(List<Case>, List<Case>, List<Case>)>()
+  for number, step in steps {
+    var sources = List<(Text, Text)>(), list = ""
+    for file, change in step.changes {
+      if change is :rewrite(body) { bodies[file] = body }
+      if change is :rename and follows_renames { names[file] = (names[file] + 1) % 3 }
+      path = "p/{file}/{names[file]}.py"
+      sources.push((path, "file {file}\n" + bodies[file].map(line => "x{line % 4}\n").join("")))
+      list.add("{path}:1: {path} has no header\n")
+      for at in 0..3 {
+        if step.listed[at] { list.add("{path}:{at + 2}: bad\n") }
       }
-    })
-
-    for file, path in paths {
-      if gap.is_missing[file] { io.remove(any_path(path)) }
     }
 
-    // Just the warnings that have disappeared since the run before are reported.
-    now = run()
-    expect places_in(now, is_gone: true) == places_in(before, is_gone: false)
-      .filter(place => not places_in(now, is_gone: false).has(place))
-    before = now
+    write_project(sources, list)
+    var desk = open()
+    seen.push(
+      (
+        desk.survey.dossiers.flat_map(file => file.cases.filter(each => each.warning.line > 1)),
+        desk.survey.dossiers.flat_map(file => file.dormant),
+        desk.survey.gone.map(gone => gone.former),
+      )
+    )
+
+    if step.judges {
+      verdict = Verdict { choice: :excuse, judged_on: Date.from_day_number(number) }
+      expect desk.judge(desk.ids(:queued), verdict).problem is none
+    }
+
+    // The store only remembers an edit once a run has saved it.
+    if not step.is_killed or step.changes.any(change => change is :rewrite(_)) { desk.close() }
   }
 
-  write_flagged(files, last_paths, true, (file, at) => files[file][at].returning)
-  open().survey.dossiers.flat_map(file => file.cases)
+  seen
 }
 
-fn places_in(listed: [Text], is_gone: Bool) -> List<Text> {
-  listed
-    .filter(row => row.starts_with("gone") == is_gone)
-    .filter_map(row => Text(try row.cut(' ').1))
-}
-
-test "warnings return as if the runs that left their lines out hadn't happened" (
-  files: [[Flagged; 2]; 2],
-  gaps: [Gap; 2],
-) {
-  last_paths = each(["p/x/a", "p/x/b"], ["p/y/a", "p/y/b"], ["p/c", "p/d"])
-  expect cases_after(files, gaps, last_paths) == cases_after(files, [], last_paths)
-}
-
-test "a file can be renamed to the name of a deleted one that was never judged" {
-  write_project([("p/a", one), ("p/b", two)])
-  _ = run()
-  write_project([("p/a", one)])
-  judge("e")
-  write_project([("p/b", one)])
-  expect run() == ["excused p/b:1"]
-}
-
-test "an unjudged file that returns doesn't get the excuse of one with the same lines" {
-  write_copies(one, ["p/a", "p/b"])
-  _ = run()
-  write_copies(one, ["p/a"])
-  judge("e")
-  (name, status) = each(("p/b", "new"), ("p/c", "ambiguous"))
-  write_copies(one, [name])
-  expect run()[0] == "{status} {name}:1"
+test "every run is as it would have been with no renames" (steps: List<Step>) {
+  expect history(steps.first_items(6), true) == history(steps.first_items(6), false)
 }

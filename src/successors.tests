@@ -14,7 +14,7 @@ test "a warning on a line that was edited in place follows the old one" {
     == [(0, :line_changed)]
 }
 
-test "so does one whose message has another name or number" {
+test "a warning whose message has another name or number follows the old one" {
   expect links(["f() <- 3 branches"], ["f() <- 9 branches"]) == [(0, :message_changed)]
   expect links(["x=1 <- 'x' is unused"], ["y=1 <- 'y' is unused"]) == [(0, :message_changed)]
 }
