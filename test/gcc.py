@@ -40,6 +40,13 @@ def totals(*counts):
     return ["{} to judge, {} to fix, {} excused, 0 waiting, 0 gone".format(*counts)]
 
 
+start("readme")
+for top, keys, place in [("", "e", "hello.c:2:"), ("// This program does nothing.\n", "", "hello.c:3:")]:
+    with open("hello.c", "w") as source:
+        source.write(top + "int main(void) {\n    int spare;\n    return 0;\n}\n")
+    check("gcc -Wall -fsyntax-only hello.c")
+    assert run(keys) == totals(0, 0, 1) and printed("excused")[1][0].startswith(place)
+
 start("macro")
 add("m.h", "#define LESS(a, b) ((a) < (b))")
 for name in "ab":
