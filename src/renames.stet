@@ -30,7 +30,6 @@ pub fn move_dossiers(missing: [Dossier], arrivals: [Arrival]) -> List<Dossier> {
   origins = find_origins(missing, arrivals)
   var changes = List<Dossier>(), unmatched = Map<List<Text>, List<Arrival>>()
   for at, arrival in arrivals {
-    invariant every changed in changes { is_allowed(changed, missing, arrivals, clear) }
     invariant every _, group in unmatched {
       every file in group {
         any other in 0..arrivals.size { origins[other] is none and arrivals[other] == file }

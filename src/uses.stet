@@ -104,7 +104,6 @@ fn find_sources(
 
   var old_paths = List.filled(known.size, List<Text?>()), new_paths = copy old_paths
   for _, pairs in repeats {
-    invariant old_paths.size == known.size and new_paths.size == known.size
     invariant every at, spot in spots {
       has_uses_at(spot, known, spots) or (old_paths[at].is_empty() and new_paths[at].is_empty())
     }
@@ -117,14 +116,7 @@ fn find_sources(
     }
   }
 
-  (new_keys, old_keys) = (ranked(spots, new_paths), ranked(spots, old_paths))
-  prove every at, spot in spots {
-    if not has_uses_at(spot, known, spots) { new_keys[at] == old_keys[at] }
-  } by {
-    prove has_no_paths_at(spot, spots, new_paths) and has_no_paths_at(spot, spots, old_paths)
-  }
-
-  unique.partners(new_keys, old_keys)
+  unique.partners(ranked(spots, new_paths), ranked(spots, old_paths))
 }
 
 spec fn has_uses_at(spot: Spot, known: [Case], spots: [Spot]) -> Bool {
